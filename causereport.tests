@@ -1,0 +1,38 @@
+import ./samples { Sketch, chain, errors_in, forest, refused, too_large, upload }
+
+fn root_counts(failures: [Failure]) -> List<Text> {
+  Report(failures).root_causes.map(root => "{root.count} {root.value.code} {root.value.message}")
+}
+
+test "root causes are counted, and the commonest comes first" {
+  failures =
+    List.filled_by(200, task => upload(task, if task < 3 { too_large() } else { refused() }))
+  expect root_counts(failures)
+    == ["197 ECONNREFUSED connection refused", "3 TOO_LARGE file is too large"]
+}
+
+test "a root cause is its code and its message, and ties keep their order" {
+  failures = [
+    Failure { message: "denied", code: "EPERM" },
+    Failure { message: "denied", code: "EACCES" },
+    Failure { message: "Denied", code: "EPERM" },
+    Failure { message: "denied", code: "EACCES", fields: [Field { name: "task", value: "4" }] },
+  ]
+
+  expect root_counts(failures) == ["2 EACCES denied", "1 EPERM denied", "1 EPERM Denied"]
+}
+
+test "each root cause is listed once, with the number of times it occurs" (sketches: List<Sketch>) {
+  failures = forest(sketches)
+  leaves = errors_in(failures).filter(error => error.causes.is_empty())
+  roots = Report(failures).root_causes
+  expect roots.size == Set.of(leaves.map(leaf => (leaf.code, leaf.message))).size
+  for root in roots {
+    expect root.count
+      == leaves.count(leaf => leaf.code == root.value.code and leaf.message == root.value.message)
+  }
+}
+
+test "a chain of causes may be deeper than the call stack" {
+  expect root_counts([chain(200_000)]) == ["1 ECONNREFUSED connection refused"]
+}

@@ -1,0 +1,34 @@
+// The records that callers convert their errors into.
+
+// An error, along with the errors that caused it. One that has no causes is a root cause.
+pub data Failure {
+  message: Text,
+  code: Text = "",  // Such as "ECONNREFUSED", or empty if the error has none.
+  fields: List<Field> = [],
+  frames: List<Frame> = [],  // The innermost call comes first.
+  hints: List<Text> = [],    // What the reader could do about it.
+  causes: List<Failure> = [],
+}
+
+// A piece of context, such as a host's name or a task's number.
+pub data Field { name: Text, value: Text }
+
+// One call in a stack trace. The file is empty, and the line is none, if they aren't known.
+pub data Frame { function: Text, file: Text = "", line: Int? = none }
+
+// What tells one root cause from another.
+pub data RootCause { code: Text, message: Text }
+
+pub fn Failure.root_cause(self) -> RootCause? {
+  if @causes.is_empty() { RootCause { code: @code, message: @message } } else { none }
+}
+
+// An error and everything beneath it, with each error before its causes.
+pub spec fn Failure.with_causes(self) -> [Failure] {
+  [self] + @causes.flat_map(cause => cause.with_causes())
+}
+
+// Every error in these trees.
+pub spec fn all_errors(failures: [Failure]) -> [Failure] {
+  failures.flat_map(failure => failure.with_causes())
+}

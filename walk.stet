@@ -1,0 +1,46 @@
+// Lays trees of errors out as a list, so that no later step has to recurse. A chain of causes can
+// then be deeper than the call stack.
+
+import ./records { Failure, all_errors }
+
+// One error in a tree. `parent` is where its enclosing error is in the list.
+pub data Entry { error: read Failure, parent: Size?, depth: Size }
+
+// Lists every error, with each one before its causes.
+pub fn flatten(failures: [Failure]) -> List<Entry> {
+  claim result.map(entry => entry.error) == all_errors(failures)
+  claim result.count(entry => entry.depth == 0) == failures.size
+
+  var entries = List<Entry>(), pending = List<Entry>()
+  push_reversed(edit pending, failures, none, 0)
+  while pending.pop() is some(entry) {
+    invariant entries.map(done => done.error) + errors_left(pending) == all_errors(failures)
+    invariant entries.count(done => done.depth == 0) + pending.count(left => left.depth == 0)
+      == failures.size
+
+    push_reversed(edit pending, entry.error.causes, entries.size, entry.depth + 1)
+    entries.push(entry)
+  }
+
+  entries
+}
+
+fn push_reversed(edit pending: List<Entry>, errors: [Failure], parent: Size?, depth: Size) {
+  from errors
+
+  claim errors_left(pending) == all_errors(errors) + errors_left(old pending)
+  claim pending.count(left => left.depth == 0)
+    == (old pending).count(left => left.depth == 0) + if depth == 0 { errors.size } else { 0 }
+
+  for at, error in reverse errors {
+    invariant errors_left(pending) == all_errors(errors[at..]) + errors_left(old pending)
+
+    pending.push(Entry { error, parent, depth })
+  }
+}
+
+// The errors that will be listed by the time this stack is empty.
+spec fn errors_left(pending: [Entry]) -> [Failure] {
+  top = pending.last() else return []
+  top.error.with_causes() + errors_left(pending[..pending.size - 1])
+}
