@@ -1,0 +1,144 @@
+// Shortens a stack trace, without losing track of any frame.
+
+import ./records { Frame }
+
+// An error's frames, apart from the outermost `shared_count`, which its enclosing error has too.
+pub data Stack { frames: List<Frame>, shared_count: Size }
+
+pub fn Stack.new(frames: [Frame], enclosing: [Frame]) -> Stack {
+  // The frames that are left out can all be read from the end of the enclosing error's.
+  claim result.shared_count <= enclosing.size
+  claim result.frames + enclosing[enclosing.size - result.shared_count..] == frames
+
+  // No more could be left out.
+  claim if result.frames.last() is some(outermost) and result.shared_count < enclosing.size {
+    outermost != enclosing[enclosing.size - result.shared_count - 1]
+  }
+
+  var own = frames.size, outer = enclosing.size
+  while own > 0 and outer > 0 and frames[own - 1] == enclosing[outer - 1] {
+    invariant frames[own..] == enclosing[outer..]
+
+    own -= 1
+    outer -= 1
+  }
+
+  Stack { frames: copy frames[..own], shared_count: frames.size - own }
+}
+
+// The number of frames that the error had.
+pub fn Stack.size(self) -> Int { @frames.size + @shared_count }
+
+// A frame, or a count that stands for more copies of the frames just before it.
+pub type Piece = frame(Frame) | repeat(Repeat)
+
+// The last `length` frames, including any that were folded, occur `times` more times.
+pub data Repeat { length: Size, times: Size }
+
+pub spec fn Piece.frame_count(self) -> Int {
+  match self {
+    :frame(_) => 1
+    :repeat(run) => run.length * run.times
+  }
+}
+
+// Replaces each recursive run with its first cycle and a count. A cycle may be of any length, and
+// may have shorter runs inside it.
+pub fn fold(frames: [Frame]) -> List<Piece> {
+  claim unfolded(result) == frames
+  claim result.sum(piece => piece.frame_count()) == frames.size
+
+  search = CycleSearch(frames)
+  var pieces = List<Piece>(), at = 0
+  while at < frames.size {
+    invariant 0 <= at <= frames.size and unfolded(pieces) == frames[..at]
+    invariant pieces.sum(piece => piece.frame_count()) == at
+
+    // The search only proposes a length, so a slip there couldn't hide a frame.
+    run = repeat_at(frames, at, search.best_length(at))
+    folded = run.length * run.times
+
+    // A count takes a line too, so there's no point in folding just one frame.
+    if folded >= 2 {
+      proof continues_as_it_repeats(frames, at, run.length, folded)
+      pieces.push(:repeat(run))
+      at += folded
+    } else {
+      pieces.push(:frame(frames[at]))
+      at += 1
+    }
+  }
+
+  pieces
+}
+
+// Counts the whole copies of the `length` items before `at` that follow them.
+fn repeat_at<T: Equal>(items: [T], at: Size, length: Size) -> Repeat {
+  require length <= at <= items.size
+  claim result.length == length and at + length * result.times <= items.size
+  claim every i in at..at + length * result.times { items[i] == items[i - length] }
+
+  if length == 0 { return Repeat { length, times: 0 } }
+
+  var end = at
+  while end < items.size and items[end] == items[end - length] { end += 1 }
+  Repeat { length, times: (end - at) / length }
+}
+
+// Equal frames get the same number here, and each links to the last one like it.
+type CycleSearch { numbers: List<Int>, previous: List<Size?> }
+
+fn CycleSearch.new(frames: [Frame]) -> CycleSearch {
+  var search = CycleSearch { numbers: [], previous: [] }, last_seen = Map<Frame, Size>()
+  for at, frame in frames {
+    previous = last_seen.put(frame, at)
+    search.numbers.push(if previous is some(earlier) { search.numbers[earlier] } else { at })
+    search.previous.push(previous)
+  }
+
+  search
+}
+
+// Returns the length of the cycle that folds the most frames from `at` on, or 0 if nothing repeats
+// there. The shortest wins a tie.
+fn CycleSearch.best_length(self, at: Size) -> Size {
+  var best = Repeat { length: 0, times: 0 }, candidate = @previous[at]
+  while candidate is some(start) and at - start <= @numbers.size - at {
+    length = at - start
+
+    // Trying the cycle's last frame first rejects most candidates that begin with a long run.
+    if @numbers[at - 1] == @numbers[at + length - 1] {
+      run = repeat_at(@numbers, at, length)
+      if run.length * run.times > best.length * best.times { best = run }
+    }
+
+    candidate = @previous[start]
+  }
+
+  best.length
+}
+
+// The frames that a reader would get by writing out every repeat.
+pub spec fn unfolded(pieces: [Piece]) -> [Frame] {
+  last = pieces.last() else return []
+  before = unfolded(pieces[..pieces.size - 1])
+  match last {
+    :frame(frame) => before + [frame]
+    :repeat(run) => continued(before, run.length, run.length * run.times)
+  }
+}
+
+// Adds `count` frames, each a copy of the one that's `length` before it.
+spec fn continued(frames: [Frame], length: Int, count: Int) -> [Frame] {
+  if count <= 0 { return frames }
+  before = continued(frames, length, count - 1)
+  if 0 < length <= before.size { before + [before[before.size - length]] } else { before }
+}
+
+proof fn continues_as_it_repeats(frames: [Frame], at: Int, length: Int, count: Int) {
+  require 0 < length <= at, 0 <= count, at + count <= frames.size
+  require every i in at..at + count { frames[i] == frames[i - length] }
+  claim continued(frames[..at], length, count) == frames[..at + count]
+
+  if count > 0 { continues_as_it_repeats(frames, at, length, count - 1) }
+}

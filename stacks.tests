@@ -1,0 +1,85 @@
+import ./samples { Word, frames_of }
+
+fn letters(text: Str) -> List<Frame> {
+  text.char_list().map(letter => Frame { function: "{letter}" })
+}
+
+// Writes a repeat as its length and its times.
+fn folded(text: Str) -> Text {
+  fold(letters(text))
+    .map(piece => match piece {
+      :frame(frame) => frame.function
+      :repeat(run) => "({run.length}x{run.times})"
+    })
+    .join("")
+}
+
+test folded {
+  ""                => ""
+  "abc"             => "abc"
+  "aa"              => "aa"
+  "aaa"             => "a(1x2)"
+  "xaaaaay"         => "xa(1x4)y"
+  "abababa"         => "ab(2x2)a"
+  "aabaabaab"       => "aab(3x2)"
+  "aaaabaaaabaaaab" => "a(1x3)b(5x2)"
+  "aaaxbbb"         => "a(1x2)xb(1x2)"
+  "abcxabc"         => "abcxabc"
+}
+
+test "calls from different lines aren't one run" {
+  frames = List.filled_by(5, line => Frame { function: "walk", file: "tree.stet", line })
+  expect fold(frames).size == 5
+}
+
+test "a cycle may be long" {
+  frames = List.filled_by(3000, at => Frame { function: "step{at % 1000}" })
+  pieces = fold(frames)
+  expect pieces.size == 1001 and pieces[1000] == :repeat(Repeat { length: 1000, times: 2 })
+}
+
+// Tries every length of cycle at every position.
+fn plain_fold(frames: [Frame]) -> List<Piece> {
+  var pieces = List<Piece>(), at = 0
+  while at < frames.size {
+    var best: Piece = :frame(frames[at]), covered = 1
+    for length in 1..=at {
+      var times = 0
+      while frames[at + times * length..].first_items(length) == frames[at - length..at] {
+        times += 1
+      }
+
+      if length * times > covered {
+        best = :repeat(Repeat { length, times })
+        covered = length * times
+      }
+    }
+
+    pieces.push(best)
+    at += covered
+  }
+
+  pieces
+}
+
+test "the search finds the run that folds the most" (runs: List<(List<Word>, samples.Rise)>) {
+  var frames = List<Frame>()
+  for (cycle, times) in runs.first_items(6) {
+    for _ in 0..=times { frames.append(frames_of(cycle.first_items(6))) }
+  }
+
+  expect fold(frames) == plain_fold(frames)
+}
+
+fn own_frames(frames: Str, enclosing: Str) -> Text {
+  stack = Stack(letters(frames), letters(enclosing))
+  "{stack.frames.map(frame => frame.function).join("")}+{stack.shared_count}"
+}
+
+test own_frames {
+  "abcd", "xcd" => "ab+2"
+  "abcd", ""    => "abcd+0"
+  "cd", "abcd"  => "+2"
+  "abc", "abx"  => "abc+0"
+  "", "abc"     => "+0"
+}
