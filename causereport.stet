@@ -2,6 +2,7 @@
 
 pub module
 
+import ./groups
 import ./records { all_errors }
 import ./tally
 import ./walk
@@ -10,12 +11,14 @@ pub type Failure = records.Failure
 pub type Field = records.Field
 pub type Frame = records.Frame
 pub type RootCause = records.RootCause
+pub type Group = groups.Group
 pub type Counted<T: Owned> = tally.Counted<T>
 
 // What's known about some failures, ready to be printed.
 pub type Report {
   pub readonly failure_count: Size,
   pub readonly root_causes: List<Counted<RootCause>>,  // The commonest comes first.
+  pub readonly groups: List<Group>,                    // In the order of the full report.
 }
 
 pub fn Report.new(failures: [Failure]) -> Report {
@@ -31,9 +34,17 @@ pub fn Report.new(failures: [Failure]) -> Report {
   claim result.root_causes.sum(root => root.count)
     == all_errors(failures).count(error => error.causes.is_empty())
 
+  // The outermost groups hold each failure once, and no error is counted under another's code.
+  claim result.groups.sum(group => if group.depth == 0 { group.count } else { 0 }) == failures.size
+  claim every code: Text {
+    result.groups.sum(group => if group.code == code { group.count } else { 0 })
+      == all_errors(failures).count(error => error.code == code)
+  }
+
   entries = walk.flatten(failures)
   Report {
     failure_count: failures.size,
     root_causes: tally.tally(entries.filter_map(entry => entry.error.root_cause())),
+    groups: groups.merge(entries),
   }
 }

@@ -1,0 +1,99 @@
+import ./records { Failure }
+import ./samples { Sketch, errors_in, forest, refused, too_large, upload }
+import ./walk
+
+// Writes each group as its depth, count, code and number of messages.
+fn outline(failures: [Failure]) -> List<Text> {
+  merge(walk.flatten(failures))
+    .map(group => "{group.depth}: {group.count} {group.code} {group.messages.size}")
+}
+
+test "failures that share a root cause are grouped, however they're worded" {
+  failures =
+    List.filled_by(200, task => upload(task, if task < 3 { too_large() } else { refused() }))
+  expect outline(failures)
+    == ["0: 197 UPLOAD 197", "1: 197 ECONNREFUSED 1", "0: 3 UPLOAD 3", "1: 3 TOO_LARGE 1"]
+}
+
+test "the causes of one error are grouped" {
+  batch = Failure {
+    message: "batch failed",
+    code: "BATCH",
+    causes: List.filled_by(200, task => upload(task, refused())),
+  }
+
+  expect outline([batch]) == ["0: 1 BATCH 1", "1: 200 UPLOAD 200", "2: 200 ECONNREFUSED 1"]
+}
+
+test "different codes are never joined, at any level" {
+  download = Failure { ..upload(1, refused()), code: "DOWNLOAD" }
+  expect outline([upload(1, refused()), download])
+    == ["0: 1 UPLOAD 1", "1: 1 ECONNREFUSED 1", "0: 1 DOWNLOAD 1", "1: 1 ECONNREFUSED 1"]
+  expect outline([refused(), Failure { ..refused(), code: "" }])
+    == ["0: 1 ECONNREFUSED 1", "0: 1  1"]
+}
+
+test "extra wrappers and retries don't keep failures apart" {
+  retried = Failure { message: "gave up", code: "RETRY", causes: [refused(), refused()] }
+  expect outline([upload(1, refused()), upload(2, retried)])
+    == ["0: 2 UPLOAD 2", "1: 1 ECONNREFUSED 1", "1: 1 RETRY 1", "2: 2 ECONNREFUSED 1"]
+}
+
+test "the order of an error's causes doesn't matter" {
+  first = Failure { message: "both", code: "BOTH", causes: [refused(), too_large()] }
+  second = Failure { ..first, causes: [too_large(), refused()] }
+  expect outline([first, second]) == ["0: 2 BOTH 1", "1: 2 ECONNREFUSED 1", "1: 2 TOO_LARGE 1"]
+}
+
+test "a root cause isn't joined with a wrapper that looks the same" {
+  wrapper = Failure { ..refused(), causes: [refused()] }
+  expect merge(walk.flatten([refused(), wrapper])).map(group => group.is_root)
+    == [true, false, true]
+}
+
+fn plain_origin(error: Failure) -> Text {
+  if error.causes.is_empty() { return "{error.code}:{error.message}" }
+
+  origins = Set.of(error.causes.map(cause => plain_origin(cause))).keys().sorted()
+  if origins.size == 1 { origins[0] } else { "({origins.join(" ")})" }
+}
+
+// Groups siblings by comparing each with the groups so far, and then does the same for their
+// causes.
+fn plain_outline(siblings: [Failure], depth: Int) -> List<Text> {
+  var parts = List<List<Failure>>()
+  for error in siblings {
+    found = parts.find_where(part => {
+      part[0].code == error.code
+        and part[0].causes.is_empty() == error.causes.is_empty()
+        and plain_origin(part[0]) == plain_origin(error)
+    })
+
+    if found is some(at) { parts[at].push(error) } else { parts.push([error]) }
+  }
+
+  var lines = List<Text>()
+  for part in parts.sorted_by(part => -part.size) {
+    lines.push(
+      "{depth}: {part.size} {part[0].code} {Set.of(part.map(error => error.message)).size}"
+    )
+    lines.append(plain_outline(part.flat_map(error => error.causes), depth + 1))
+  }
+
+  lines
+}
+
+test "grouping agrees with a plain version" (sketches: List<Sketch>, more: List<Sketch>) {
+  // Repeating some of the trees makes groups that have several members and deep causes.
+  failures = forest(sketches) + forest(more) + forest(sketches[..sketches.size / 2])
+  expect outline(failures) == plain_outline(failures, 0)
+}
+
+test "each root cause has a group of its own" (sketches: List<Sketch>) {
+  failures = forest(sketches)
+  roots = merge(walk.flatten(failures)).filter(group => group.is_root)
+  expect roots.all(group => group.messages.size == 1)
+  for error in errors_in(failures).filter(error => error.causes.is_empty()) {
+    expect roots.any(group => group.code == error.code and group.messages[0].value == error.message)
+  }
+}
