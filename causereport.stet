@@ -2,8 +2,9 @@
 
 pub module
 
-import ./groups
+import ./groups { frames_in }
 import ./records { all_errors }
+import ./stacks
 import ./tally
 import ./walk
 
@@ -12,6 +13,8 @@ pub type Field = records.Field
 pub type Frame = records.Frame
 pub type RootCause = records.RootCause
 pub type Group = groups.Group
+pub type FieldValues = groups.FieldValues
+pub type Stack = stacks.Stack
 pub type Counted<T: Owned> = tally.Counted<T>
 
 // What's known about some failures, ready to be printed.
@@ -40,6 +43,10 @@ pub fn Report.new(failures: [Failure]) -> Report {
     result.groups.sum(group => if group.code == code { group.count } else { 0 })
       == all_errors(failures).count(error => error.code == code)
   }
+
+  // The groups' stacks account for every frame.
+  claim result.groups.sum(group => frames_in(group.stacks))
+    == all_errors(failures).sum(error => error.frames.size)
 
   entries = walk.flatten(failures)
   Report {

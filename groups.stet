@@ -1,7 +1,11 @@
 // Merges matching errors into groups.
 
+part proofs/groups
+
 import ./matching
-import ./tally { Counted, tally }
+import ./records { Frame }
+import ./stacks { Stack }
+import ./tally { Counted, tally, weights_add_up }
 import ./walk { Entry }
 
 // Some errors that match. In a list of groups, each is followed by the groups of its errors'
@@ -12,15 +16,27 @@ pub type Group {
   pub readonly is_root: Bool,  // Whether its errors are root causes.
   pub readonly count: Size,
   pub readonly messages: List<Counted<Text>>,
+  pub readonly fields: List<FieldValues>,
+  pub readonly stacks: List<Counted<Stack>>,
+  pub readonly hints: List<Counted<Text>>,
 }
   claim @count > 0
   claim @messages.sum(message => message.count) == @count
+  claim @stacks.sum(stack => stack.count) == @count
+
+// The values that a field has in a group, each with the number of errors that have it.
+pub data FieldValues { name: Text, values: List<Counted<Text>> }
+
+// The frames that these stacks stand for.
+pub spec fn frames_in(stacks: [Counted<Stack>]) -> Int {
+  stacks.sum(stack => stack.count * (stack.value.frames.size + stack.value.shared_count))
+}
 
 // Identifies a group. The place alone would do, but having the rest here means that no slip in
 // working it out could join two codes or two levels.
 data Slot { place: Size, depth: Size, code: Text }
 
-data Member { entry: Entry, place: Size }
+data Member { entry: Entry, place: Size, enclosing: [Frame] }
 
 fn Member.slot(self) -> Slot {
   Slot { place: @place, depth: @entry.depth, code: @entry.error.code }
@@ -35,53 +51,40 @@ pub fn merge(entries: [Entry]) -> List<Group> {
       == entries.count(entry => entry.error.code == code)
   }
 
+  claim result.sum(group => frames_in(group.stacks))
+    == entries.sum(entry => entry.error.frames.size)
+
   places = matching.places(entries)
-  members = List.filled_by(entries.size, at => Member { entry: entries[at], place: places[at] })
+  members = List.filled_by(entries.size, at => Member {
+    entry: entries[at],
+    place: places[at],
+    enclosing: if entries[at].parent is some(parent) {
+      entries[parent].error.frames[..]
+    } else {
+      []
+    },
+  })
+
   by_slot = members.group_by(member => member.slot())
   var slots = by_slot.entry_list()
   slots.sort_by_int(slot => slot.key.place)
   groups = slots.map(slot => Group.of(slot.key, slot.value))
-
-  prove every slot in slots {
-    every member in slot.value { member.slot() == slot.key }
-  }
-
-  prove groups.sum(group => if group.depth == 0 { group.count } else { 0 })
-      == entries.count(entry => entry.depth == 0) by {
-    adds_up(
-      entries,
-      members,
-      by_slot,
-      slots,
-      groups,
-      entry => if entry.depth == 0 { 1 } else { 0 },
-      group => if group.depth == 0 { group.count } else { 0 },
-    )
-  }
-
-  prove every code: Text {
-    groups.sum(group => if group.code == code { group.count } else { 0 })
-      == entries.count(entry => entry.error.code == code)
-  } by {
-    adds_up(
-      entries,
-      members,
-      by_slot,
-      slots,
-      groups,
-      entry => if entry.error.code == code { 1 } else { 0 },
-      group => if group.code == code { group.count } else { 0 },
-    )
-  }
-
+  proof totals_hold(entries, members, by_slot, slots, groups)
   groups
+}
+
+spec fn Group.stands_for(self, slot: Slot, members: [Member]) -> Bool {
+  @depth == slot.depth
+    and @code == slot.code
+    and @count == members.size
+    and frames_in(@stacks) == members.sum(member => member.entry.error.frames.size)
 }
 
 fn Group.of(slot: Slot, members: [Member]) -> Group {
   // Grouping never joins different codes.
   proved require every member in members { member.entry.error.code == slot.code }
   require not members.is_empty()
-  claim result.depth == slot.depth and result.code == slot.code and result.count == members.size
+  claim result.stands_for(slot, members)
 
   Group {
     depth: slot.depth,
@@ -89,38 +92,26 @@ fn Group.of(slot: Slot, members: [Member]) -> Group {
     is_root: members[0].entry.error.causes.is_empty(),
     count: members.size,
     messages: tally(members.map(member => member.entry.error.message)),
+    fields: fields_of(members),
+    stacks: stacks_of(members),
+    hints: tally(members.flat_map(member => Set.of(member.entry.error.hints).keys())),
   }
 }
 
-// If each group's total is the sum of its members' weights, the totals add up to all the weights.
-proof fn adds_up(
-  entries: [Entry],
-  members: [Member],
-  by_slot: Map<Slot, List<Member>>,
-  slots: [MapEntry<Slot, List<Member>>],
-  groups: [Group],
-  weight: fn(Entry) -> Int,
-  total: fn(Group) -> Int,
-) {
-  require members.size == entries.size, every at, member in members { member.entry == entries[at] }
-  require every member in members { by_slot.has(member.slot()) }
-  require every slot, found in by_slot {
-    identical(found, members.filter(member => member.slot() == slot))
-  }
+// The names are in the order they were first seen.
+fn fields_of(members: [Member]) -> List<FieldValues> {
+  fields = members.flat_map(member => Set.of(member.entry.error.fields).keys())
+  fields
+    .group_by(field => field.name)
+    .map((name, named) => FieldValues { name, values: tally(named.map(field => field.value)) })
+}
 
-  require is_permutation(slots, by_slot.entry_list()), groups.size == slots.size
-  require every at, slot in slots {
-    total(groups[at]) == slot.value.sum(member => weight(member.entry))
-  }
+fn stacks_of(members: [Member]) -> List<Counted<Stack>> {
+  claim result.sum(stack => stack.count) == members.size
+  claim frames_in(result) == members.sum(member => member.entry.error.frames.size)
 
-  claim groups.sum(total) == entries.sum(weight)
-
-  sum_by_groups(members, member => member.slot(), by_slot, member => weight(member.entry))
-  permutation_sum(
-    slots,
-    by_slot.entry_list(),
-    slot => slot.value.sum(member => weight(member.entry)),
-  )
-  prove groups.sum(total) == slots.sum(slot => slot.value.sum(member => weight(member.entry)))
-  prove members.sum(member => weight(member.entry)) == entries.sum(weight)
+  stacks = members.map(member => Stack(member.entry.error.frames, member.enclosing))
+  rows = tally(stacks)
+  proof weights_add_up(stacks, rows, stack => stack.frames.size + stack.shared_count)
+  rows
 }

@@ -1,5 +1,5 @@
-import ./records { Failure }
-import ./samples { Sketch, errors_in, forest, refused, too_large, upload }
+import ./records { Failure, Field }
+import ./samples { Sketch, errors_in, forest, frames_of, refused, too_large, upload }
 import ./walk
 
 // Writes each group as its depth, count, code and number of messages.
@@ -49,6 +49,39 @@ test "a root cause isn't joined with a wrapper that looks the same" {
   wrapper = Failure { ..refused(), causes: [refused()] }
   expect merge(walk.flatten([refused(), wrapper])).map(group => group.is_root)
     == [true, false, true]
+}
+
+fn task(number: Int, host: Str) -> Failure {
+  Failure {
+    ..refused(),
+    fields: [Field { name: "task", value: "{number}" }, Field { name: "host", value: host }],
+  }
+}
+
+fn counts(rows: [Counted<Text>]) -> Text { rows.map(row => "{row.value}*{row.count}").join(" ") }
+
+test "a group keeps every value of each field" {
+  [group] = merge(walk.flatten([task(1, "cache"), task(2, "db"), task(3, "db"), refused()]))
+    else panic("one group")
+  expect group.fields.map(field => "{field.name}: {counts(field.values)}")
+    == ["task: 1*1 2*1 3*1", "host: db*2 cache*1"]
+}
+
+test "a field or a hint that an error repeats counts once" {
+  field = Field { name: "host", value: "db" }
+  repeated = Failure { ..refused(), fields: [field, field], hints: ["retry", "wait", "retry"] }
+  [group] = merge(walk.flatten([repeated, refused()])) else panic("one group")
+  expect counts(group.fields[0].values) == "db*1" and counts(group.hints) == "retry*1 wait*1"
+}
+
+test "each error's frames are compared with those of its own enclosing error" {
+  cause = Failure { ..refused(), frames: frames_of([:a, :b, :c]) }
+  near = Failure { ..upload(1, cause), frames: frames_of([:b, :c]) }
+  far = Failure { ..upload(2, cause), frames: frames_of([:c]) }
+  expect merge(walk.flatten([far, near, near]))[1].stacks == [
+    Counted { value: Stack { frames: frames_of([:a]), shared_count: 2 }, count: 2 },
+    Counted { value: Stack { frames: frames_of([:a, :b]), shared_count: 1 }, count: 1 },
+  ]
 }
 
 fn plain_origin(error: Failure) -> Text {

@@ -1,0 +1,121 @@
+// Why merging errors into groups loses none of them.
+
+part of groups
+
+proof fn totals_hold(
+  entries: [Entry],
+  members: [Member],
+  by_slot: Map<Slot, List<Member>>,
+  slots: [MapEntry<Slot, List<Member>>],
+  groups: [Group],
+) {
+  require is_partition(entries, members, by_slot, slots), groups.size == slots.size
+  require every at, slot in slots { groups[at].stands_for(slot.key, slot.value) }
+  claim groups.sum(group => if group.depth == 0 { group.count } else { 0 })
+    == entries.count(entry => entry.depth == 0)
+  claim every code: Text {
+    groups.sum(group => if group.code == code { group.count } else { 0 })
+      == entries.count(entry => entry.error.code == code)
+  }
+
+  claim groups.sum(group => frames_in(group.stacks))
+    == entries.sum(entry => entry.error.frames.size)
+
+  counts_add_up(entries, members, by_slot, slots, groups, (depth, _) => depth == 0)
+  prove every code: Text {
+    groups.sum(group => if group.code == code { group.count } else { 0 })
+      == entries.count(entry => entry.error.code == code)
+  } by {
+    counts_add_up(entries, members, by_slot, slots, groups, (_, other) => other == code)
+  }
+
+  adds_up(
+    entries,
+    members,
+    by_slot,
+    slots,
+    groups,
+    entry => entry.error.frames.size,
+    group => frames_in(group.stacks),
+  )
+}
+
+// The members are the entries, and `slots` is what grouping them gives, in any order.
+spec fn is_partition(
+  entries: [Entry],
+  members: [Member],
+  by_slot: Map<Slot, List<Member>>,
+  slots: [MapEntry<Slot, List<Member>>],
+) -> Bool {
+  members.size == entries.size
+    and (every at, member in members { member.entry == entries[at] })
+    and (every member in members { by_slot.has(member.slot()) })
+    and (every slot, found in by_slot {
+      identical(found, members.filter(member => member.slot() == slot))
+    })
+    and is_permutation(slots, by_slot.entry_list())
+}
+
+// Choosing groups by their depth and code finds as many errors as choosing the errors does.
+proof fn counts_add_up(
+  entries: [Entry],
+  members: [Member],
+  by_slot: Map<Slot, List<Member>>,
+  slots: [MapEntry<Slot, List<Member>>],
+  groups: [Group],
+  is_chosen: fn(Size, Text) -> Bool,
+) {
+  require is_partition(entries, members, by_slot, slots), groups.size == slots.size
+  require every at, slot in slots { groups[at].stands_for(slot.key, slot.value) }
+  claim groups.sum(group => if is_chosen(group.depth, group.code) { group.count } else { 0 })
+    == entries.count(entry => is_chosen(entry.depth, entry.error.code))
+
+  prove every slot in slots {
+    every member in slot.value { member.slot() == slot.key }
+  }
+
+  prove every slot in slots {
+    slot.value.sum(member => if is_chosen(member.entry.depth, member.entry.error.code) {
+      1
+    } else {
+      0
+    }) == if is_chosen(slot.key.depth, slot.key.code) { slot.value.size } else { 0 }
+  }
+
+  adds_up(
+    entries,
+    members,
+    by_slot,
+    slots,
+    groups,
+    entry => if is_chosen(entry.depth, entry.error.code) { 1 } else { 0 },
+    group => if is_chosen(group.depth, group.code) { group.count } else { 0 },
+  )
+}
+
+// If each group's total is the sum of its members' weights, the totals add up to all the weights.
+proof fn adds_up(
+  entries: [Entry],
+  members: [Member],
+  by_slot: Map<Slot, List<Member>>,
+  slots: [MapEntry<Slot, List<Member>>],
+  groups: [Group],
+  weight: fn(Entry) -> Int,
+  total: fn(Group) -> Int,
+) {
+  require is_partition(entries, members, by_slot, slots), groups.size == slots.size
+  require every at, slot in slots {
+    total(groups[at]) == slot.value.sum(member => weight(member.entry))
+  }
+
+  claim groups.sum(total) == entries.sum(weight)
+
+  sum_by_groups(members, member => member.slot(), by_slot, member => weight(member.entry))
+  permutation_sum(
+    slots,
+    by_slot.entry_list(),
+    slot => slot.value.sum(member => weight(member.entry)),
+  )
+  prove groups.sum(total) == slots.sum(slot => slot.value.sum(member => weight(member.entry)))
+  prove members.sum(member => weight(member.entry)) == entries.sum(weight)
+}
