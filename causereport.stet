@@ -7,6 +7,7 @@ import ./records { all_errors }
 import ./stacks
 import ./tally
 import ./walk
+import ./wording { label }
 
 pub type Failure = records.Failure
 pub type Field = records.Field
@@ -54,4 +55,32 @@ pub fn Report.new(failures: [Failure]) -> Report {
     root_causes: tally.tally(entries.filter_map(entry => entry.error.root_cause())),
     groups: groups.merge(entries),
   }
+}
+
+// One line that says what failed, and the commonest reason.
+pub fn Report.summary(self) -> Text {
+  claim not result.has('\n')
+
+  root = @root_causes.first() else return "no failures"
+  reason = label(root.value.code, root.value.message)
+
+  var line = @failure_count.with_noun("failure")
+  if @failure_count == 1 {
+    outermost = @groups[0]
+    if outermost.is_root { return reason }
+    line = label(outermost.code, outermost.messages[0].value)
+  }
+
+  line.add(", caused by ")
+  if root.count > 1 or @root_causes.size > 1 { line.add("{root.count.with_commas()} x ") }
+  line.add(reason)
+  if @root_causes.size > 1 {
+    line.add(", and {(@root_causes.size - 1).with_noun("other root cause")}")
+  }
+
+  line
+}
+
+Report is Shown {
+  fn text(self) -> Text { @summary() }
 }

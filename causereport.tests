@@ -36,3 +36,33 @@ test "each root cause is listed once, with the number of times it occurs" (sketc
 test "a chain of causes may be deeper than the call stack" {
   expect root_counts([chain(200_000)]) == ["1 ECONNREFUSED connection refused"]
 }
+
+fn summary_of(failures: [Failure]) -> Text { Report(failures).summary() }
+
+test "the summary names the commonest root cause" {
+  failures =
+    List.filled_by(200, task => upload(task, if task < 3 { too_large() } else { refused() }))
+  expect summary_of(failures)
+    == "200 failures, caused by 197 x [ECONNREFUSED] connection refused, and 1 other root cause"
+  expect summary_of(failures[3..])
+    == "197 failures, caused by 197 x [ECONNREFUSED] connection refused"
+}
+
+test "the summary of one failure starts with its own message" {
+  expect summary_of([refused()]) == "[ECONNREFUSED] connection refused"
+  expect summary_of([upload(7, refused())])
+    == "[UPLOAD] can't upload photo 7, caused by [ECONNREFUSED] connection refused"
+
+  batch = Failure {
+    message: "batch failed",
+    causes: [too_large(), refused(), Failure { message: "disk full" }],
+  }
+
+  expect summary_of([batch])
+    == "batch failed, caused by 1 x [TOO_LARGE] file is too large, and 2 other root causes"
+}
+
+test "a report prints as its summary" {
+  expect "{Report([])}" == "no failures"
+  expect "{Report([Failure { message: "one\ntwo" }])}" == `"one\ntwo"`
+}

@@ -1,0 +1,64 @@
+// Writes an error's parts so that each stays on one line, and can't pass for another part.
+
+// An error's code and message, as in `[ENOENT] no such file`. Different errors get different
+// labels.
+pub fn label(code: Str, message: Str) -> Text {
+  claim not result.has('\n')
+
+  // A message mustn't be taken for a code.
+  words = if message.starts_with("[") { quoted(message) } else { printable(message) }
+  if code.is_empty() { words } else { "{code_tag(code)} {words}" }
+}
+
+pub fn code_tag(code: Str) -> Text {
+  claim not result.has('\n')
+
+  "[{printable(code, "]")}]"
+}
+
+// Returns the text as it is, unless it's empty, has spaces around it or a quote at its start, is
+// unsafe to print, or has any of the punctuation that will surround it. Then it's quoted.
+pub fn printable(text: Str, punctuation: Str = "") -> Text {
+  claim not result.has('\n')
+
+  is_plain = not text.is_empty()
+    and text.trim() == text
+    and not text.starts_with("\"")
+    and is_safe_to_print(text)
+    and not text.bytes.any(byte => punctuation.bytes.has(byte))
+
+  if is_plain { text } else { quoted(text) }
+}
+
+fn is_safe_to_print(text: Str) -> Bool {
+  claim if result { not text.has('\n') }
+
+  for c in text.chars {
+    invariant text.has('\n') == _rest.has('\n')
+
+    if c.is_unsafe_to_print() { return false }
+  }
+
+  true
+}
+
+fn quoted(text: Str) -> Text {
+  claim not result.has('\n')
+
+  var out = "\""
+  for c in text.chars {
+    invariant not out.has('\n')
+
+    match c {
+      '"' => out.add("\\\"")
+      '\\' => out.add("\\\\")
+      '\n' => out.add("\\n")
+      '\r' => out.add("\\r")
+      '\t' => out.add("\\t")
+      _ if c.is_unsafe_to_print() => out.add("\\u\{{Int(c).hex(1)}}")
+      else => out.push_char(c)
+    }
+  }
+
+  out + "\""
+}

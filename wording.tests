@@ -1,0 +1,31 @@
+test label {
+  "ENOENT", "no such file"        => "[ENOENT] no such file"
+  "", `can't open "C:\tmp\é"`     => `can't open "C:\tmp\é"`
+  "", ""                          => `""`
+  "", "late "                     => `"late "`
+  "", "[ENOENT] no such file"     => `"[ENOENT] no such file"`
+  "A] B", "c"                     => `["A] B"] c`
+  "", "one\ntwo\t\"2\" \\"        => `"one\ntwo\t\"2\" \\"`
+  "", "\u{1b}[2J\u{202e}\u{2028}" => `"\u{1b}[2J\u{202e}\u{2028}"`
+}
+
+test "a label is safe to print" (code: Text, message: Text) {
+  expect not label(code, message).chars.any(c => c.is_unsafe_to_print())
+}
+
+test "different errors have different labels" {
+  pieces = ["", "n", " ", "[", "]", "\"", "\\", "\n"]
+  var texts = Set<Text>()
+  for a in pieces {
+    for b in pieces {
+      for c in pieces { texts.add("{a}{b}{c}") }
+    }
+  }
+
+  var labels = Set<Text>()
+  for code in texts {
+    for message in texts { labels.add(label(code, message)) }
+  }
+
+  expect labels.size == texts.size * texts.size
+}
