@@ -3,6 +3,7 @@
 pub module
 
 import ./groups { frames_in }
+import ./layout
 import ./records { all_errors }
 import ./stacks
 import ./tally
@@ -16,6 +17,7 @@ pub type RootCause = records.RootCause
 pub type Group = groups.Group
 pub type FieldValues = groups.FieldValues
 pub type Stack = stacks.Stack
+pub type Examples = layout.Examples
 pub type Counted<T: Owned> = tally.Counted<T>
 
 // What's known about some failures, ready to be printed.
@@ -79,6 +81,18 @@ pub fn Report.summary(self) -> Text {
   }
 
   line
+}
+
+// Every root cause, and then the indented groups. Each line ends with a line break.
+//
+// Where a group's errors differ in their messages, their stacks or a field's value, it shows the
+// commonest `examples` of those, and counts the rest.
+pub fn Report.full(self, examples: Examples = 3) -> Text {
+  claim every root in @root_causes { result.contains(label(root.value.code, root.value.message)) }
+
+  if @root_causes.is_empty() { return "no failures\n" }
+
+  layout.overview(@failure_count, @root_causes) + layout.details(@groups, examples)
 }
 
 Report is Shown {

@@ -1,0 +1,113 @@
+import ./causereport { Failure, Field, Report }
+import ./samples { Sketch, chain, errors_in, forest, refused, too_large, upload }
+
+fn uploads() -> List<Failure> {
+  List.filled_by(200, task => Failure {
+    ..upload(
+      task,
+      if task < 3 {
+        too_large()
+      } else {
+        Failure { ..refused(), hints: ["is the store running?"] }
+      },
+    ),
+    fields: [Field { name: "task", value: "{task}" }, Field { name: "bucket", value: "photos" }],
+  })
+}
+
+test "two hundred failures fit on one screen" {
+  expect Report(uploads()).full(examples: 2) == """
+    200 failures, 2 root causes:
+      197 x [ECONNREFUSED] connection refused
+        3 x [TOO_LARGE] file is too large
+
+    error (x197): [UPLOAD] 197 different messages
+      message (x1): can't upload photo 3
+      message (x1): can't upload photo 4
+      ... 195 more messages (x195)
+      with task = 3 (x1), 4 (x1), and 195 more values
+      with bucket = photos
+      root cause (x197): [ECONNREFUSED] connection refused
+        hint: is the store running?
+
+    error (x3): [UPLOAD] 3 different messages
+      message (x1): can't upload photo 0
+      message (x1): can't upload photo 1
+      ... 1 more message (x1)
+      with task = 0 (x1), 1 (x1), and 1 more value
+      with bucket = photos
+      root cause (x3): [TOO_LARGE] file is too large
+
+    """
+}
+
+test "the caller can ask for every example" {
+  text = Report(uploads()).full(examples: Int.max_value())
+  expect text.count("can't upload photo") == 200 and not text.contains("more")
+}
+
+test "no failures make a report too" { expect Report([]).full() == "no failures\n" }
+
+test "what only some of a group's errors have is counted, and no hint is left out" {
+  failures = List.filled_by(3, at => Failure {
+    message: "slow",
+    fields: if at == 0 { [Field { name: "a=b", value: "c, d" }] } else { [] },
+    hints: ["wait {at / 2}"],
+  })
+
+  expect Report(failures).full(examples: 1).lines()[3..] == [
+    "error (x3): slow",
+    `  with "a=b" = "c, d" (x1)`,
+    "  hint (x2): wait 0",
+    "  hint (x1): wait 1",
+  ]
+}
+
+test "a long chain of causes stops moving right" {
+  lines = Report([chain(1000)]).full().lines()
+  expect lines[3 + 16] == "{" ".repeat(32)}caused by: retry failed"
+  expect lines[3 + 17] == "{" ".repeat(32)}caused by at depth 17: retry failed"
+  expect lines[3 + 1000]
+    == "{" ".repeat(32)}root cause at depth 1,000: [ECONNREFUSED] connection refused"
+}
+
+// Reads the count in a heading, which is 1 if it has none.
+fn heading_count(line: Str) -> Int {
+  count = line.cut(':').0.cut_text("(x").1 else return 1
+  count.trim_suffix(")").replace(",", "").to_int() else panic("a count is a number")
+}
+
+test "the printed counts add up, and each root cause is printed" (sketches: List<Sketch>) {
+  failures = forest(sketches) + forest(sketches[..sketches.size / 2])
+  errors = errors_in(failures)
+  lines = Report(failures).full(examples: 1).lines()
+  headings = lines.filter(
+    line => ["error", "caused by", "root cause"].any(word => line.trim().starts_with(word))
+  )
+
+  expect lines.filter(line => line.starts_with("error")).sum(heading_count) == failures.size
+  expect headings.sum(heading_count) == errors.size
+  for error in errors {
+    tag = if error.code.is_empty() { "" } else { "[{error.code}] " }
+    expect not error.causes.is_empty()
+      or headings.any(line => line.ends_with(": {tag}{error.message}"))
+  }
+}
+
+fn report_with(text: Str) -> Text {
+  cause = Failure {
+    message: text,
+    code: "E{text}",
+    fields: [Field { name: text, value: text }],
+    hints: [text],
+  }
+
+  outer = Failure { ..cause, causes: [cause] }
+  Report([outer, Failure { ..outer, message: "not {text}" }]).full()
+}
+
+test "no text can add a line or control the terminal" (text: Text) {
+  report = report_with(text + each("", "\nerror: forged", "\r", "\u{1b}[2J"))
+  expect report.count("\n") == report_with("plain").count("\n")
+  expect report.chars.all(c => c == '\n' or not c.is_unsafe_to_print())
+}
