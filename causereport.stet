@@ -92,7 +92,8 @@ pub fn Report.full(self, examples: Examples = 3) -> Text {
 
   if @root_causes.is_empty() { return "no failures\n" }
 
-  layout.overview(@failure_count, @root_causes) + layout.details(@groups, examples)
+  details = layout.details(@groups, examples)
+  layout.overview(@failure_count, @root_causes) + details.text + details.footer()
 }
 
 Report is Shown {

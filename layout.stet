@@ -1,9 +1,10 @@
 // Lays out the full report.
 
-import ./groups { FieldValues, Group }
+import ./groups { FieldValues, Group, frames_in }
 import ./records { RootCause }
+import ./stack_lines { StackLine, stack_lines }
 import ./tally { Counted }
-import ./wording { code_tag, label, printable }
+import ./wording { code_tag, label, printable, times }
 
 // How many of a group's messages, stacks, or values of one field to show. The rest are counted.
 pub type Examples = Int where it >= 1
@@ -28,17 +29,45 @@ pub fn overview(failure_count: Size, roots: [Counted<RootCause>]) -> Text {
   out
 }
 
-// The rest of the report, which has each group beneath the one that it caused.
-pub fn details(groups: [Group], examples: Examples) -> Text {
-  var out = ""
-  for group in groups {
-    if group.depth == 0 { out.add("\n") }
+// The middle of the report, and the number of frames that it shows and folds.
+pub data Details { text: Text = "", frames_shown: Int = 0, frames_folded: Int = 0 }
 
-    indent = "  ".repeat(min(group.depth, deepest_indent))
-    out.add("{indent}{heading(group)}\n")
-    for line in body(group, examples) { out.add("{indent}  {line}\n") }
+// Puts each group beneath the one that it caused.
+pub fn details(groups: [Group], examples: Examples) -> Details {
+  claim result.frames_shown + result.frames_folded == groups.sum(group => frames_in(group.stacks))
+
+  var out = Details {}
+  for at, group in groups {
+    invariant out.frames_shown + out.frames_folded
+      == groups[..at].sum(done => frames_in(done.stacks))
+
+    stacks = stack_lines(group, examples)
+    out.frames_shown += stacks.count(line => line is :shown(_))
+    out.frames_folded += stacks.sum(line => if line is :folded(_, frames) { frames } else { 0 })
+    out.text.add(group_text(group, stacks, examples))
   }
 
+  out
+}
+
+// The end of the report, which is empty if no error had frames.
+pub fn Details.footer(self) -> Text {
+  total = @frames_shown + @frames_folded
+  if total == 0 { return "" }
+
+  "\n{total.with_noun("frame")}: {@frames_shown.with_commas()} shown, {@frames_folded.with_commas()} folded\n"
+}
+
+fn group_text(group: Group, stacks: [StackLine], examples: Examples) -> Text {
+  lines = message_lines(group, examples)
+    + group.fields.map(field => field_line(field, group.count, examples))
+    + stacks.map(line => line.text())
+    + group.hints.map(hint => "hint{share(hint.count, group.count)}: {printable(hint.value)}")
+
+  indent = "  ".repeat(min(group.depth, deepest_indent))
+  var out: Text = if group.depth == 0 { "\n" } else { "" }
+  out.add("{indent}{heading(group)}\n")
+  for line in lines { out.add("{indent}  {line}\n") }
   out
 }
 
@@ -60,24 +89,16 @@ fn heading(group: Group) -> Text {
   "{out}: {tag}{group.messages.size.with_commas()} different messages"
 }
 
-fn body(group: Group, examples: Examples) -> List<Text> {
-  var lines = List<Text>()
-  if group.messages.size > 1 {
-    for message in group.messages.first_items(examples) {
-      lines.push("message {times(message.count)}: {printable(message.value)}")
-    }
+// A group with only one message has it in its heading.
+fn message_lines(group: Group, examples: Examples) -> List<Text> {
+  if group.messages.size == 1 { return [] }
 
-    if group.messages.size > examples {
-      rest = group.messages[examples..]
-      lines.push(
-        "... {rest.size.with_noun("more message")} {times(rest.sum(message => message.count))}"
-      )
-    }
-  }
-
-  for field in group.fields { lines.push(field_line(field, group.count, examples)) }
-  for hint in group.hints {
-    lines.push("hint{share(hint.count, group.count)}: {printable(hint.value)}")
+  var lines = group.messages.first_items(examples)
+    .map(message => "message {times(message.count)}: {printable(message.value)}")
+  if group.messages.size > examples {
+    rest = group.messages[examples..]
+    errors = rest.sum(message => message.count)
+    lines.push("... {rest.size.with_noun("more message")} {times(errors)}")
   }
 
   lines
@@ -97,5 +118,3 @@ fn field_line(field: FieldValues, group_count: Size, examples: Examples) -> Text
 fn share(count: Size, group_count: Size) -> Text {
   if count == group_count { "" } else { " {times(count)}" }
 }
-
-fn times(count: Int) -> Text { "(x{count.with_commas()})" }

@@ -1,4 +1,4 @@
-import ./causereport { Failure, Field, Report }
+import ./causereport { Failure, Field, Frame, Report }
 import ./samples { Sketch, chain, errors_in, forest, refused, too_large, upload }
 
 fn uploads() -> List<Failure> {
@@ -99,10 +99,11 @@ fn report_with(text: Str) -> Text {
     message: text,
     code: "E{text}",
     fields: [Field { name: text, value: text }],
+    frames: [Frame { function: text, file: text }, Frame { function: text, file: text, line: 1 }],
     hints: [text],
   }
 
-  outer = Failure { ..cause, causes: [cause] }
+  outer = Failure { ..cause, frames: cause.frames[..1], causes: [cause] }
   Report([outer, Failure { ..outer, message: "not {text}" }]).full()
 }
 

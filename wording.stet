@@ -16,6 +16,9 @@ pub fn code_tag(code: Str) -> Text {
   "[{printable(code, "]")}]"
 }
 
+// The number of errors that something occurs in.
+pub fn times(count: Int) -> Text { "(x{count.with_commas()})" }
+
 // Returns the text as it is, unless it's empty, has spaces around it or a quote at its start, is
 // unsafe to print, or has any of the punctuation that will surround it. Then it's quoted.
 pub fn printable(text: Str, punctuation: Str = "") -> Text {

@@ -1,0 +1,99 @@
+// Turns a group's stacks into lines, each of which shows a frame or says how many it folds.
+
+import ./groups { Group, frames_in }
+import ./records { Frame }
+import ./stacks { Repeat, Stack, fold }
+import ./tally { Counted }
+import ./wording { printable, times }
+
+pub type StackLine = heading(Size) | shown(Frame) | folded(Reason, Int)
+
+// Why frames were folded. `duplicates` counts errors, and `other_stacks` counts distinct stacks.
+pub type Reason = recursion(Repeat) | enclosing_error | duplicates(Int) | other_stacks(Size)
+
+pub fn StackLine.frame_count(self) -> Int {
+  match self {
+    :heading(_) => 0
+    :shown(_) => 1
+    :folded(_, frames) => frames
+  }
+}
+
+// Shows the group's commonest stacks, and counts the frames in the rest.
+pub fn stack_lines(group: Group, examples: Int) -> List<StackLine> {
+  // Frames shown plus frames reported as folded equal the frames of all the group's errors.
+  claim result.sum(line => line.frame_count()) == frames_in(group.stacks)
+
+  var lines = List<StackLine>(), stacks_shown = 0, other_stacks = 0, other_frames = 0
+  for at, stack in group.stacks {
+    invariant lines.sum(line => line.frame_count()) + other_frames == frames_in(group.stacks[..at])
+    invariant other_stacks > 0 or other_frames == 0
+
+    // An error without frames has nothing to show, so it doesn't use up an example.
+    if stack.value.size() == 0 { continue }
+
+    if stacks_shown < examples {
+      if stack.count < group.count { lines.push(:heading(stack.count)) }
+      lines.append(lines_of(stack))
+      stacks_shown += 1
+    } else {
+      other_stacks += 1
+      other_frames += stack.count * stack.value.size()
+    }
+  }
+
+  if other_stacks > 0 {
+    lines.push(:folded(:other_stacks(other_stacks), other_frames))
+  }
+
+  lines
+}
+
+fn lines_of(counted: Counted<Stack>) -> List<StackLine> {
+  claim result.sum(line => line.frame_count())
+    == counted.count * (counted.value.frames.size + counted.value.shared_count)
+
+  stack = counted.value
+  var lines: List<StackLine> = fold(stack.frames).map(piece => match piece {
+    :frame(frame) => StackLine.shown(frame)
+    :repeat(run) => StackLine.folded(:recursion(run), run.length * run.times)
+  })
+
+  if stack.shared_count > 0 { lines.push(:folded(:enclosing_error, stack.shared_count)) }
+
+  duplicates = counted.count - 1
+  if duplicates != 0 {
+    lines.push(:folded(:duplicates(duplicates), duplicates * stack.size()))
+  }
+
+  lines
+}
+
+pub fn StackLine.text(self) -> Text {
+  match self {
+    :heading(count) => "stack {times(count)}:"
+    :shown(frame) => "at {printable(frame.function)}{location(frame)}"
+    :folded(reason, frames) => "... {reason.text()} ({frames.with_noun("frame")} folded)"
+  }
+}
+
+fn Reason.text(self) -> Text {
+  match self {
+    :recursion(run) if run.length == 1 =>
+      "the last frame repeats {run.times.with_noun("more time")}"
+    :recursion(run) =>
+      "the last {run.length.with_commas()} frames repeat {run.times.with_noun("more time")}"
+    :enclosing_error => "shared with the enclosing error"
+    :duplicates(errors) => "the same stack in {errors.with_noun("more error")}"
+    :other_stacks(count) => count.with_noun("more stack")
+  }
+}
+
+fn location(frame: Frame) -> Text {
+  match frame.line {
+    some(line) if frame.file.is_empty() => " (line {line})"
+    some(line) => " ({printable(frame.file)}:{line})"
+    none if frame.file.is_empty() => ""
+    none => " ({printable(frame.file)})"
+  }
+}

@@ -1,0 +1,83 @@
+import ./causereport { Failure, Report }
+import ./samples { Sketch, errors_in, forest, refused }
+
+fn calls(names: Str) -> List<Frame> { names.words().map(name => Frame { function: name }) }
+
+// The report without its list of root causes.
+fn details(failures: [Failure], examples: causereport.Examples = 3) -> Text {
+  Report(failures).full(examples).cut_text("\n\n").1 else panic("a blank line follows the list")
+}
+
+test "recursion, shared frames and duplicate stacks are each folded into a count" {
+  cause = Failure {
+    ..refused(),
+    frames: calls("{"retry ".repeat(1001)}{"odd even ".repeat(50)}send main"),
+  }
+
+  failure = Failure { message: "can't send", frames: calls("wrap send main"), causes: [cause] }
+  expect details([failure, failure, failure]) == """
+    error (x3): can't send
+      at wrap
+      at send
+      at main
+      ... the same stack in 2 more errors (6 frames folded)
+      root cause (x3): [ECONNREFUSED] connection refused
+        at retry
+        ... the last frame repeats 1,000 more times (1,000 frames folded)
+        at odd
+        at even
+        ... the last 2 frames repeat 49 more times (98 frames folded)
+        ... shared with the enclosing error (2 frames folded)
+        ... the same stack in 2 more errors (2,206 frames folded)
+
+    3,318 frames: 6 shown, 3,312 folded
+
+    """
+}
+
+test "a group shows its commonest stacks, and counts the frames in the rest" {
+  failures = ["", "", "", "a", "b c", "b c", "d e f", "g"].map(names => Failure {
+    message: "lost",
+    frames: calls(names),
+  })
+
+  expect details(failures, examples: 2) == """
+    error (x8): lost
+      stack (x2):
+      at b
+      at c
+      ... the same stack in 1 more error (2 frames folded)
+      stack (x1):
+      at a
+      ... 2 more stacks (4 frames folded)
+
+    9 frames: 3 shown, 6 folded
+
+    """
+}
+
+test location {
+  Frame { function: "f", file: "a.stet", line: 1200 } => " (a.stet:1200)"
+  Frame { function: "f", file: "a.stet" }             => " (a.stet)"
+  Frame { function: "f", line: 3 }                    => " (line 3)"
+  Frame { function: "f" }                             => ""
+}
+
+test "the printed frames and counts add up to the original number" (sketches: List<Sketch>) {
+  failures = forest(sketches) + forest(sketches[..sketches.size / 2])
+  total = errors_in(failures).sum(error => error.frames.size)
+  report = Report(failures).full(examples: each(1, 3))
+
+  var shown = 0, folded = 0
+  for line in report.lines() {
+    if line.trim().starts_with("at ") { shown += 1 }
+    if line.ends_with(" folded)") {
+      count = (try line.cut_last('(').1).cut(' ').0
+      folded += try count.replace(",", "").to_int()
+    }
+  }
+
+  expect shown + folded == total
+  expect total == 0
+    or report.ends_with(": {shown.with_commas()} shown, {folded.with_commas()} folded\n")
+}
