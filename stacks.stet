@@ -85,37 +85,51 @@ fn repeat_at<T: Equal>(items: [T], at: Size, length: Size) -> Repeat {
   Repeat { length, times: (end - at) / length }
 }
 
-// Equal frames get the same number here, and each links to the last one like it.
+// Every shorter cycle is tried. A longer one is only tried if this many of its frames are known to
+// recur, or an irregular recursion would have a candidate at every few frames of the stack.
+const window = 16
+
+// Equal frames get the same number. Each window of frames links to the last one like it.
 type CycleSearch { numbers: List<Int>, previous: List<Size?> }
 
 fn CycleSearch.new(frames: [Frame]) -> CycleSearch {
-  var search = CycleSearch { numbers: [], previous: [] }, last_seen = Map<Frame, Size>()
-  for at, frame in frames {
-    previous = last_seen.put(frame, at)
-    search.numbers.push(if previous is some(earlier) { search.numbers[earlier] } else { at })
-    search.previous.push(previous)
+  var known = Map<Frame, Int>(), numbers = List<Int>()
+  for at, frame in frames { numbers.push(known.get_or_insert(frame, at)) }
+
+  var previous = List<Size?>.filled(frames.size, none), last_seen = Map<List<Int>, Size>()
+  for at in 0..frames.size - window + 1 {
+    previous[at] = last_seen.put(copy numbers[at..at + window], at)
   }
 
-  search
+  CycleSearch { numbers, previous }
 }
 
 // Returns the length of the cycle that folds the most frames from `at` on, or 0 if nothing repeats
 // there. The shortest wins a tie.
 fn CycleSearch.best_length(self, at: Size) -> Size {
-  var best = Repeat { length: 0, times: 0 }, candidate = @previous[at]
+  var best = Repeat { length: 0, times: 0 }
+  for length in 1..min(window, at + 1) { best = @better(best, at, length) }
+
+  var candidate = @previous[at]
   while candidate is some(start) and at - start <= @numbers.size - at {
-    length = at - start
-
-    // Trying the cycle's last frame first rejects most candidates that begin with a long run.
-    if @numbers[at - 1] == @numbers[at + length - 1] {
-      run = repeat_at(@numbers, at, length)
-      if run.length * run.times > best.length * best.times { best = run }
-    }
-
+    best = @better(best, at, at - start)
     candidate = @previous[start]
   }
 
   best.length
+}
+
+// Returns the run with this length of cycle if it folds more than `best` does, and otherwise
+// `best`.
+fn CycleSearch.better(self, best: Repeat, at: Size, length: Size) -> Repeat {
+  covered = best.length * best.times
+
+  // A better run has to get this far. Looking here first avoids walking a long run again and again.
+  furthest = at + max(covered, length - 1)
+  if furthest >= @numbers.size or @numbers[furthest] != @numbers[furthest - length] { return best }
+
+  run = repeat_at(@numbers, at, length)
+  if run.length * run.times > covered { run } else { best }
 }
 
 // The frames that a reader would get by writing out every repeat.

@@ -1,3 +1,4 @@
+import random
 import ./samples { Word, frames_of }
 
 fn letters(text: Str) -> List<Frame> {
@@ -66,6 +67,16 @@ test "the search finds the run that folds the most" (runs: List<(List<Word>, sam
   var frames = List<Frame>()
   for (cycle, times) in runs.first_items(6) {
     for _ in 0..=times { frames.append(frames_of(cycle.first_items(6))) }
+  }
+
+  expect fold(frames) == plain_fold(frames)
+}
+
+test "the search finds cycles on both sides of its window's size" (seed: u64) {
+  var rng = random.new(seed), frames = List<Frame>()
+  for _ in 0..3 {
+    cycle = List.filled_by(window - 2 + rng.below(8), _ => Frame { function: "{rng.below(2)}" })
+    for _ in 0..=rng.below(3) { frames.extend(cycle) }
   }
 
   expect fold(frames) == plain_fold(frames)
