@@ -27,14 +27,21 @@ pub type Report {
   pub readonly groups: List<Group>,                    // In the order of the full report.
 }
 
+// Groups the failures, which may be one error with many causes or the results of many tasks.
 pub fn Report.new(failures: [Failure]) -> Report {
   claim result.failure_count == failures.size
+
+  // Every root cause is listed, with the number of times that it occurs.
   claim every error in all_errors(failures) {
     if error.causes.is_empty() {
       any root in result.root_causes {
         root.value.code == error.code and root.value.message == error.message
       }
     }
+  }
+
+  claim every root in result.root_causes {
+    root.count == all_errors(failures).count(error => error.is_instance_of(root.value))
   }
 
   claim result.root_causes.sum(root => root.count)
@@ -54,7 +61,7 @@ pub fn Report.new(failures: [Failure]) -> Report {
   entries = walk.flatten(failures)
   Report {
     failure_count: failures.size,
-    root_causes: tally.tally(entries.filter_map(entry => entry.error.root_cause())),
+    root_causes: tally.tally(walk.root_causes(entries)),
     groups: groups.merge(entries),
   }
 }

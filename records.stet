@@ -23,6 +23,10 @@ pub fn Failure.root_cause(self) -> RootCause? {
   if @causes.is_empty() { RootCause { code: @code, message: @message } } else { none }
 }
 
+pub spec fn Failure.is_instance_of(self, cause: RootCause) -> Bool {
+  @causes.is_empty() and @code == cause.code and @message == cause.message
+}
+
 // An error and everything beneath it, with each error before its causes.
 pub spec fn Failure.with_causes(self) -> [Failure] {
   [self] + @causes.flat_map(cause => cause.with_causes())

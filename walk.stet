@@ -1,7 +1,7 @@
 // Lays trees of errors out as a list, so that no later step has to recurse. A chain of causes can
 // then be deeper than the call stack.
 
-import ./records { Failure, all_errors }
+import ./records { Failure, RootCause, all_errors }
 
 // One error in a tree. `parent` is where its enclosing error is in the list.
 pub data Entry { error: read Failure, parent: Size?, depth: Size }
@@ -23,6 +23,17 @@ pub fn flatten(failures: [Failure]) -> List<Entry> {
   }
 
   entries
+}
+
+// Lists each root cause as many times as it occurs.
+pub fn root_causes(entries: [Entry]) -> List<RootCause> {
+  claim result.size == entries.count(entry => entry.error.causes.is_empty())
+  claim every cause: RootCause {
+    result.count(found => found == cause)
+      == entries.count(entry => entry.error.is_instance_of(cause))
+  }
+
+  entries.filter_map(entry => entry.error.root_cause())
 }
 
 fn push_reversed(edit pending: List<Entry>, errors: [Failure], parent: Size?, depth: Size) {
