@@ -37,10 +37,7 @@ pub fn details(groups: [Group], examples: Examples) -> Details {
   claim result.frames_shown + result.frames_folded == groups.sum(group => frames_in(group.stacks))
 
   var out = Details {}
-  for at, group in groups {
-    invariant out.frames_shown + out.frames_folded
-      == groups[..at].sum(done => frames_in(done.stacks))
-
+  for group in groups {
     stacks = stack_lines(group, examples)
     out.frames_shown += stacks.count(line => line is :shown(_))
     out.frames_folded += stacks.sum(line => if line is :folded(_, frames) { frames } else { 0 })

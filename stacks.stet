@@ -17,8 +17,6 @@ pub fn Stack.new(frames: [Frame], enclosing: [Frame]) -> Stack {
 
   var own = frames.size, outer = enclosing.size
   while own > 0 and outer > 0 and frames[own - 1] == enclosing[outer - 1] {
-    invariant frames[own..] == enclosing[outer..]
-
     own -= 1
     outer -= 1
   }

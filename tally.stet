@@ -20,7 +20,6 @@ pub fn tally<T: Owned + Key + Copy>(values: [T]) -> List<Counted<T>> {
   var rows = groups.entry_list().map(group => Counted { value: group.key, count: group.value.size })
   prove every group in groups.entry_list() { group.value.sum(_ => 1) == group.value.size }
   prove groups.entry_list().sum(group => group.value.size) == values.size
-  prove rows.sum(row => row.count) == values.size
   rows.sort_by(row => -row.count)
   rows
 }

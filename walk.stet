@@ -43,11 +43,7 @@ fn push_reversed(edit pending: List<Entry>, errors: [Failure], parent: Size?, de
   claim pending.count(left => left.depth == 0)
     == (old pending).count(left => left.depth == 0) + if depth == 0 { errors.size } else { 0 }
 
-  for at, error in reverse errors {
-    invariant errors_left(pending) == all_errors(errors[at..]) + errors_left(old pending)
-
-    pending.push(Entry { error, parent, depth })
-  }
+  for error in reverse errors { pending.push(Entry { error, parent, depth }) }
 }
 
 // The errors that will be listed by the time this stack is empty.

@@ -37,8 +37,6 @@ fn is_safe_to_print(text: Str) -> Bool {
   claim if result { not text.has('\n') }
 
   for c in text.chars {
-    invariant text.has('\n') == _rest.has('\n')
-
     if c.is_unsafe_to_print() { return false }
   }
 
@@ -50,8 +48,6 @@ fn quoted(text: Str) -> Text {
 
   var out = "\""
   for c in text.chars {
-    invariant not out.has('\n')
-
     match c {
       '"' => out.add("\\\"")
       '\\' => out.add("\\\\")

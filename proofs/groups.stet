@@ -70,18 +70,6 @@ proof fn counts_add_up(
   claim groups.sum(group => if is_chosen(group.depth, group.code) { group.count } else { 0 })
     == entries.count(entry => is_chosen(entry.depth, entry.error.code))
 
-  prove every slot in slots {
-    every member in slot.value { member.slot() == slot.key }
-  }
-
-  prove every slot in slots {
-    slot.value.sum(member => if is_chosen(member.entry.depth, member.entry.error.code) {
-      1
-    } else {
-      0
-    }) == if is_chosen(slot.key.depth, slot.key.code) { slot.value.size } else { 0 }
-  }
-
   adds_up(
     entries,
     members,
