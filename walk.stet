@@ -14,7 +14,7 @@ pub fn flatten(failures: [Failure]) -> List<Entry> {
   var entries = List<Entry>(), pending = List<Entry>()
   push_reversed(edit pending, failures, none, 0)
   while pending.pop() is some(entry) {
-    invariant entries.map(done => done.error) + errors_left(pending) == all_errors(failures)
+    invariant errors_of(entries) + errors_left(pending) == all_errors(failures)
     invariant entries.count(done => done.depth == 0) + pending.count(left => left.depth == 0)
       == failures.size
 
@@ -45,6 +45,9 @@ fn push_reversed(edit pending: List<Entry>, errors: [Failure], parent: Size?, de
 
   for error in reverse errors { pending.push(Entry { error, parent, depth }) }
 }
+
+// Written in the invariant itself, this map crashes the toolchain's sampling of claims.
+spec fn errors_of(entries: [Entry]) -> [Failure] { entries.map(entry => entry.error) }
 
 // The errors that will be listed by the time this stack is empty.
 spec fn errors_left(pending: [Entry]) -> [Failure] {
