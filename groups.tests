@@ -1,5 +1,8 @@
+import ./plain_groups { plain_groups }
 import ./records { Failure, Field }
-import ./samples { Sketch, errors_in, forest, frames_of, refused, too_large, upload }
+import ./samples {
+  Sketch, crowded_forest, errors_in, forest, frames_of, refused, too_large, upload,
+}
 import ./walk
 
 // Writes each group as its depth, count, code and number of messages.
@@ -84,42 +87,19 @@ test "each error's frames are compared with those of its own enclosing error" {
   ]
 }
 
-fn plain_origin(error: Failure) -> Text {
-  if error.causes.is_empty() { return "{error.code}:{error.message}" }
-
-  origins = Set.of(error.causes.map(cause => plain_origin(cause))).keys().sorted()
-  if origins.size == 1 { origins[0] } else { "({origins.join(" ")})" }
-}
-
-// Groups siblings by comparing each with the groups so far, and then does the same for their
-// causes.
-fn plain_outline(siblings: [Failure], depth: Int) -> List<Text> {
-  var parts = List<List<Failure>>()
-  for error in siblings {
-    found = parts.find_where(part => {
-      part[0].code == error.code
-        and part[0].causes.is_empty() == error.causes.is_empty()
-        and plain_origin(part[0]) == plain_origin(error)
-    })
-
-    if found is some(at) { parts[at].push(error) } else { parts.push([error]) }
-  }
-
-  var lines = List<Text>()
-  for part in parts.sorted_by(part => -part.size) {
-    lines.push(
-      "{depth}: {part.size} {part[0].code} {Set.of(part.map(error => error.message)).size}"
-    )
-    lines.append(plain_outline(part.flat_map(error => error.causes), depth + 1))
-  }
-
-  lines
-}
-
 test "grouping agrees with a plain version" (sketches: List<Sketch>, more: List<Sketch>) {
-  // Repeating some of the trees makes groups that have several members and deep causes.
-  failures = forest(sketches) + forest(more) + forest(sketches[..sketches.size / 2])
-  expect outline(failures) == plain_outline(failures, 0)
+  failures = crowded_forest(sketches, more)
+  groups = merge(walk.flatten(failures))
+  expected = plain_groups(failures)
+  expect groups.size == expected.size
+  for at, plain in expected {
+    group = groups[at]
+    expect (group.depth, group.count, group.is_root) == (plain.depth, plain.count, plain.is_root)
+    expect group.code == plain.code and group.messages == plain.messages
+    expect group.fields == plain.fields
+    expect group.stacks == plain.stacks
+    expect group.hints == plain.hints
+  }
 }
 
 test "each root cause has a group of its own" (sketches: List<Sketch>) {

@@ -11,11 +11,24 @@ pub data Sketch {
   has_code: Bool,
   code: Word,
   message: Word,
-  field: Word?,
-  frames: List<Word>,
+  fields: List<(Word, Word)>,
+  frames: List<Call>,
+  hints: List<Word>,
 }
 
 pub type Rise = Int where 0 <= it <= 3
+
+// Each of these differs from the first in just its function, its file or its line.
+pub type Call = first | other_function | other_file | other_line | no_file | no_line
+
+table frame_of(call: Call) -> Frame {
+  :first          => Frame { function: "f", file: "a.stet", line: 1 }
+  :other_function => Frame { function: "g", file: "a.stet", line: 1 }
+  :other_file     => Frame { function: "f", file: "b.stet", line: 1 }
+  :other_line     => Frame { function: "f", file: "a.stet", line: 1200 }
+  :no_file        => Frame { function: "f", line: 1 }
+  :no_line        => Frame { function: "f", file: "a.stet" }
+}
 
 pub fn frames_of(words: [Word]) -> List<Frame> { words.map(word => Frame { function: word.name }) }
 
@@ -27,12 +40,9 @@ pub fn forest(sketches: [Sketch]) -> List<Failure> {
     path.push(Failure {
       message: sketch.message.name,
       code: if sketch.has_code { sketch.code.name.upper_ascii() } else { "" },
-      fields: if sketch.field is some(word) {
-        [Field { name: "key", value: word.name }]
-      } else {
-        []
-      },
-      frames: frames_of(sketch.frames),
+      fields: sketch.fields.map(((name, value)) => Field { name: name.name, value: value.name }),
+      frames: sketch.frames.map(call => frame_of(call)),
+      hints: sketch.hints.map(hint => "try {hint.name}"),
     })
   }
 
@@ -42,6 +52,23 @@ pub fn forest(sketches: [Sketch]) -> List<Failure> {
 
 fn close(edit path: List<Failure>, size: Int) {
   while path.size > size and path.pop() is some(error) { path[path.size - 1].causes.push(error) }
+}
+
+// A forest in which many errors match. Each tree comes again as it is, or with other wording and
+// with frames that its causes share, or both, so that groups have several members and deep causes.
+pub fn crowded_forest(sketches: [Sketch], more: [Sketch]) -> List<Failure> {
+  trees = forest(sketches)
+  trees + forest(more) + trees.map(tree => reworded(tree)) + forest(sketches[..sketches.size / 2])
+}
+
+fn reworded(error: Failure) -> Failure {
+  Failure {
+    ..error,
+    message: if error.causes.is_empty() { error.message } else { "{error.message} again" },
+    frames: error.frames + [frame_of(:first), frame_of(:first)],
+    hints: error.hints.last_items(1).map(hint => "{hint} again"),
+    causes: error.causes.reversed().map(cause => reworded(cause)),
+  }
 }
 
 // Every error in these trees, found the obvious way.

@@ -1,0 +1,95 @@
+// A slow, obvious version of the grouping, written from README.md and NOTES.md. It shares only
+// records with the real one.
+
+import ./groups { FieldValues }
+import ./records { Failure, Frame }
+import ./stacks { Stack }
+import ./tally { Counted }
+
+pub data PlainGroup {
+  depth: Int,
+  code: Text,
+  is_root: Bool,
+  count: Int,
+  messages: List<Counted<Text>>,
+  fields: List<FieldValues>,
+  stacks: List<Counted<Stack>>,
+  hints: List<Counted<Text>>,
+}
+
+// An error, and the frames of the one that encloses it.
+data Sibling { error: Failure, enclosing: List<Frame> }
+
+pub fn plain_groups(failures: [Failure]) -> List<PlainGroup> {
+  groups_of(failures.map(error => Sibling { error, enclosing: [] }), 0)
+}
+
+// Groups siblings by comparing each with the groups so far, and then does the same for their
+// causes.
+fn groups_of(siblings: [Sibling], depth: Int) -> List<PlainGroup> {
+  var parts = List<List<Sibling>>()
+  for sibling in siblings {
+    found = parts.find_where(part => are_alike(part[0].error, sibling.error))
+    if found is some(at) { parts[at].push(sibling) } else { parts.push([sibling]) }
+  }
+
+  var groups = List<PlainGroup>()
+  for part in parts.sorted_by(part => -part.size) {
+    groups.push(group_of(part, depth))
+    causes = part.flat_map(member => {
+      member.error.causes.map(error => Sibling { error, enclosing: member.error.frames })
+    })
+
+    groups.append(groups_of(causes, depth + 1))
+  }
+
+  groups
+}
+
+fn are_alike(a: Failure, b: Failure) -> Bool {
+  a.code == b.code and a.causes.is_empty() == b.causes.is_empty() and origin(a) == origin(b)
+}
+
+fn origin(error: Failure) -> Text {
+  if error.causes.is_empty() { return "{error.code}:{error.message}" }
+
+  origins = distinct(error.causes.map(cause => origin(cause))).sorted()
+  if origins.size == 1 { origins[0] } else { "({origins.join(" ")})" }
+}
+
+fn group_of(members: [Sibling], depth: Int) -> PlainGroup {
+  errors = members.map(member => member.error)
+  fields = errors.flat_map(error => distinct(error.fields))
+  PlainGroup {
+    depth,
+    code: errors[0].code,
+    is_root: errors[0].causes.is_empty(),
+    count: errors.size,
+    messages: counted(errors.map(error => error.message)),
+    fields: distinct(fields.map(field => field.name)).map(name => FieldValues {
+      name,
+      values: counted(fields.filter(field => field.name == name).map(field => field.value)),
+    }),
+    stacks: counted(members.map(member => stack_of(member.error.frames, member.enclosing))),
+    hints: counted(errors.flat_map(error => distinct(error.hints))),
+  }
+}
+
+fn stack_of(frames: [Frame], enclosing: [Frame]) -> Stack {
+  var shared_count = min(frames.size, enclosing.size)
+  while frames.last_items(shared_count) != enclosing.last_items(shared_count) { shared_count -= 1 }
+  Stack { frames: copy frames[..frames.size - shared_count], shared_count }
+}
+
+fn distinct<T: Owned + Equal + Copy>(values: [T]) -> List<T> {
+  var found = List<T>()
+  for value in values { found.push_unique(value) }
+  found
+}
+
+// The commonest comes first, and ties stay in the order they were first seen.
+pub fn counted<T: Owned + Equal + Copy>(values: [T]) -> List<Counted<T>> {
+  distinct(values)
+    .map(value => Counted { value, count: values.count(other => other == value) })
+    .sorted_by(row => -row.count)
+}
