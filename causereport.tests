@@ -1,4 +1,5 @@
-import ./samples { Sketch, chain, errors_in, forest, refused, too_large, upload }
+import ./plain_report { plain_summary }
+import ./samples { Sketch, chain, crowded_forest, errors_in, forest, refused, too_large, upload }
 
 fn root_counts(failures: [Failure]) -> List<Text> {
   Report(failures).root_causes.map(root => "{root.count} {root.value.code} {root.value.message}")
@@ -65,4 +66,10 @@ test "the summary of one failure starts with its own message" {
 test "a report prints as its summary" {
   expect "{Report([])}" == "no failures"
   expect "{Report([Failure { message: "one\ntwo" }])}" == `"one\ntwo"`
+}
+
+test "the summary agrees with a plain version" (sketches: List<Sketch>, more: List<Sketch>) {
+  failures = crowded_forest(sketches, more)
+  expect summary_of(failures) == plain_summary(failures)
+  for failure in failures { expect summary_of([failure]) == plain_summary([failure]) }
 }

@@ -1,5 +1,6 @@
 import ./causereport { Failure, Field, Frame, Report }
-import ./samples { Sketch, chain, errors_in, forest, refused, too_large, upload }
+import ./plain_report { plain_full }
+import ./samples { Sketch, chain, crowded_forest, errors_in, forest, refused, too_large, upload }
 
 fn uploads() -> List<Failure> {
   List.filled_by(200, task => Failure {
@@ -39,6 +40,27 @@ test "two hundred failures fit on one screen" {
       root cause (x3): [TOO_LARGE] file is too large
 
     """
+}
+
+test "the text agrees with a plain version" (sketches: List<Sketch>, more: List<Sketch>) {
+  failures = crowded_forest(sketches, more)
+  report = Report(failures)
+  for examples in [1, 2, 3, Int.max_value()] {
+    expect report.full(examples).split('\n').map(line => copy line)
+      == plain_full(failures, examples) + [""]
+  }
+}
+
+test "a message's count is of errors, and so is the count in brackets for the rest" {
+  var failures = List<Failure>()
+  for task, count in [2, 1500, 4, 1200, 3] { failures.grow_by(count, upload(task, refused())) }
+
+  expect Report(failures).full(examples: 2).lines()[3..7] == [
+    "error (x2,709): [UPLOAD] 5 different messages",
+    "  message (x1,500): can't upload photo 1",
+    "  message (x1,200): can't upload photo 3",
+    "  ... 3 more messages (x9)",
+  ]
 }
 
 test "the caller can ask for every example" {

@@ -56,6 +56,15 @@ test "a group shows its commonest stacks, and counts the frames in the rest" {
     """
 }
 
+test "the stacks that aren't shown count once each, and their frames once for each error" {
+  failures = ["a", "a", "a", "a", "b c", "b c", "b c", "d", "d"].map(names => Failure {
+    message: "lost",
+    frames: calls(names),
+  })
+
+  expect details(failures, examples: 1).lines().has("  ... 2 more stacks (8 frames folded)")
+}
+
 test location {
   Frame { function: "f", file: "a.stet", line: 1200 } => " (a.stet:1200)"
   Frame { function: "f", file: "a.stet" }             => " (a.stet)"

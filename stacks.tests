@@ -1,4 +1,5 @@
 import random
+import ./plain_report { plain_fold }
 import ./samples { Word, frames_of }
 
 fn letters(text: Str) -> List<Frame> {
@@ -37,30 +38,6 @@ test "a cycle may be long" {
   frames = List.filled_by(3000, at => Frame { function: "step{at % 1000}" })
   pieces = fold(frames)
   expect pieces.size == 1001 and pieces[1000] == :repeat(Repeat { length: 1000, times: 2 })
-}
-
-// Tries every length of cycle at every position.
-fn plain_fold(frames: [Frame]) -> List<Piece> {
-  var pieces = List<Piece>(), at = 0
-  while at < frames.size {
-    var best: Piece = :frame(frames[at]), covered = 1
-    for length in 1..=at {
-      var times = 0
-      while frames[at + times * length..].first_items(length) == frames[at - length..at] {
-        times += 1
-      }
-
-      if length * times > covered {
-        best = :repeat(Repeat { length, times })
-        covered = length * times
-      }
-    }
-
-    pieces.push(best)
-    at += covered
-  }
-
-  pieces
 }
 
 test "the search finds the run that folds the most" (runs: List<(List<Word>, samples.Rise)>) {

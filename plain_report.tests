@@ -1,0 +1,178 @@
+// A slow, obvious version of the report's text, for errors whose words need no quotes.
+
+import ./plain_groups { PlainGroup, counted, plain_groups }
+import ./records { Failure, Frame }
+import ./samples { errors_in }
+import ./stacks { Piece, Repeat, Stack }
+import ./tally { Counted }
+
+pub fn plain_summary(failures: [Failure]) -> Text {
+  roots = root_causes(failures)
+  if roots.is_empty() { return "no failures" }
+
+  subject = if failures is [only] { name_of(only) } else { failures.size.with_noun("failure") }
+  match roots {
+    _ if errors_in(failures).size == 1 => subject
+    [root] if root.count == 1 => "{subject}, caused by {root.value}"
+    [root] => "{subject}, caused by {root.count.with_commas()} x {root.value}"
+    else => {
+      others = (roots.size - 1).with_noun("other root cause")
+      "{subject}, caused by {roots[0].count.with_commas()} x {roots[0].value}, and {others}"
+    }
+  }
+}
+
+pub fn plain_full(failures: [Failure], examples: Int) -> List<Text> {
+  roots = root_causes(failures)
+  if roots.is_empty() { return ["no failures"] }
+
+  var lines: List<Text> = [
+    "{failures.size.with_noun("failure")}, {roots.size.with_noun("root cause")}:",
+  ]
+  width = roots[0].count.with_commas().size
+  for root in roots {
+    lines.push("  {root.count.with_commas().pad_start(width)} x {root.value}")
+  }
+
+  for group in plain_groups(failures) {
+    indent = "  ".repeat(min(group.depth, 16))
+    if group.depth == 0 { lines.push("") }
+    lines.push("{indent}{heading(group)}")
+    for line in body(group, examples) { lines.push("{indent}  {line}") }
+  }
+
+  total = errors_in(failures).sum(error => error.frames.size)
+  shown = lines.count(line => line.trim().starts_with("at "))
+  if total > 0 {
+    lines.push("")
+    lines.push(
+      "{total.with_noun("frame")}: {shown.with_commas()} shown, {(total - shown).with_commas()} folded"
+    )
+  }
+
+  lines
+}
+
+fn root_causes(failures: [Failure]) -> List<Counted<Text>> {
+  counted(errors_in(failures).filter(error => error.causes.is_empty()).map(name_of))
+}
+
+fn name_of(error: Failure) -> Text { "{tag(error.code)}{error.message}" }
+
+fn tag(code: Str) -> Text {
+  if code.is_empty() { "" } else { "[{code}] " }
+}
+
+// A count is left out if it's the usual one.
+fn count_unless(usual: Int, count: Int) -> Text {
+  if count == usual { "" } else { " (x{count.with_commas()})" }
+}
+
+fn heading(group: PlainGroup) -> Text {
+  kind = if group.depth == 0 { "error" } else if group.is_root { "root cause" } else { "caused by" }
+  depth = if group.depth > 16 { " at depth {group.depth.with_commas()}" } else { "" }
+  words = match group.messages {
+    [only] => only.value
+    else => "{group.messages.size.with_commas()} different messages"
+  }
+
+  "{kind}{depth}{count_unless(1, group.count)}: {tag(group.code)}{words}"
+}
+
+fn body(group: PlainGroup, examples: Int) -> List<Text> {
+  var lines = List<Text>()
+  if group.messages.size > 1 {
+    shown = group.messages.first_items(examples)
+    for message in shown {
+      lines.push("message (x{message.count.with_commas()}): {message.value}")
+    }
+
+    more = group.messages.size - shown.size
+    errors = group.count - shown.sum(message => message.count)
+    if more > 0 {
+      lines.push("... {more.with_noun("more message")} (x{errors.with_commas()})")
+    }
+  }
+
+  for field in group.fields {
+    shown = field.values.first_items(examples)
+    more = field.values.size - shown.size
+    values = shown.map(value => "{value.value}{count_unless(group.count, value.count)}").join(", ")
+    rest = if more > 0 { ", and {more.with_noun("more value")}" } else { "" }
+    lines.push("with {field.name} = {values}{rest}")
+  }
+
+  stacks = group.stacks.filter(stack => size_of(stack.value) > 0)
+  for stack in stacks.first_items(examples) {
+    if stack.count != group.count { lines.push("stack (x{stack.count.with_commas()}):") }
+    lines.append(lines_of(stack.value, stack.count))
+  }
+
+  if stacks.size > examples {
+    frames = stacks[examples..].sum(stack => stack.count * size_of(stack.value))
+    lines.push(folded((stacks.size - examples).with_noun("more stack"), frames))
+  }
+
+  lines + group.hints.map(hint => "hint{count_unless(group.count, hint.count)}: {hint.value}")
+}
+
+fn size_of(stack: Stack) -> Int { stack.frames.size + stack.shared_count }
+
+fn lines_of(stack: Stack, errors: Int) -> List<Text> {
+  var lines = plain_fold(stack.frames).map(piece => match piece {
+    :frame(frame) => frame_line(frame)
+    :repeat(run) => {
+      cycle = if run.length == 1 { "frame repeats" } else { "{run.length} frames repeat" }
+      folded("the last {cycle} {run.times.with_noun("more time")}", run.length * run.times)
+    }
+  })
+
+  if stack.shared_count > 0 {
+    lines.push(folded("shared with the enclosing error", stack.shared_count))
+  }
+
+  if errors > 1 {
+    others = errors - 1
+    lines.push(
+      folded("the same stack in {others.with_noun("more error")}", others * size_of(stack))
+    )
+  }
+
+  lines
+}
+
+fn folded(reason: Str, frames: Int) -> Text { "... {reason} ({frames.with_noun("frame")} folded)" }
+
+fn frame_line(frame: Frame) -> Text {
+  place: Text = if frame.line is some(line) {
+    if frame.file.is_empty() { "line {line}" } else { "{frame.file}:{line}" }
+  } else {
+    frame.file
+  }
+
+  if place.is_empty() { "at {frame.function}" } else { "at {frame.function} ({place})" }
+}
+
+// Tries every length of cycle at every position.
+pub fn plain_fold(frames: [Frame]) -> List<Piece> {
+  var pieces = List<Piece>(), at = 0
+  while at < frames.size {
+    var best: Piece = :frame(frames[at]), covered = 1
+    for length in 1..=at {
+      var times = 0
+      while frames[at + times * length..].first_items(length) == frames[at - length..at] {
+        times += 1
+      }
+
+      if length * times > covered {
+        best = :repeat(Repeat { length, times })
+        covered = length * times
+      }
+    }
+
+    pieces.push(best)
+    at += covered
+  }
+
+  pieces
+}
