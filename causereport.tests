@@ -1,5 +1,7 @@
 import ./plain_report { plain_summary }
-import ./samples { Sketch, chain, crowded_forest, errors_in, forest, refused, too_large, upload }
+import ./samples {
+  Sketch, chain, crowded_forest, errors_in, forest, refused, too_large, unsafe_texts, upload,
+}
 
 fn root_counts(failures: [Failure]) -> List<Text> {
   Report(failures).root_causes.map(root => "{root.count} {root.value.code} {root.value.message}")
@@ -72,4 +74,31 @@ test "the summary agrees with a plain version" (sketches: List<Sketch>, more: Li
   failures = crowded_forest(sketches, more)
   expect summary_of(failures) == plain_summary(failures)
   for failure in failures { expect summary_of([failure]) == plain_summary([failure]) }
+}
+
+// The summaries of one failure and of two, with one root cause and with two.
+fn summaries_with(code: Str, message: Str) -> List<Text> {
+  root = Failure { message, code }
+  outer = Failure { ..root, causes: [root] }
+  branching = Failure { ..root, causes: [root, refused()] }
+  [
+    summary_of([root]),
+    summary_of([outer]),
+    summary_of([branching]),
+    summary_of([outer, outer]),
+    summary_of([outer, branching]),
+  ]
+}
+
+test "the summary quotes unsafe text wherever it comes, and loses none of it" {
+  (text, shown) = each(unsafe_texts)
+  expect summaries_with(text, text)
+    == summaries_with("WORD", "WORD").map(line => line.replace("WORD", shown))
+}
+
+test "no text can break the summary's line or control the terminal" (code: Text, message: Text) {
+  (text, _) = each(unsafe_texts)
+  for line in summaries_with(code + text, text + message) + summaries_with(code, message) {
+    expect not line.chars.any(c => c.is_unsafe_to_print())
+  }
 }

@@ -1,6 +1,8 @@
 import ./causereport { Failure, Field, Frame, Report }
 import ./plain_report { plain_full }
-import ./samples { Sketch, chain, crowded_forest, errors_in, forest, refused, too_large, upload }
+import ./samples {
+  Sketch, chain, crowded_forest, errors_in, forest, refused, too_large, unsafe_texts, upload,
+}
 
 fn uploads() -> List<Failure> {
   List.filled_by(200, task => Failure {
@@ -133,4 +135,23 @@ test "no text can add a line or control the terminal" (text: Text) {
   report = report_with(text + each("", "\nerror: forged", "\r", "\u{1b}[2J"))
   expect report.count("\n") == report_with("plain").count("\n")
   expect report.chars.all(c => c == '\n' or not c.is_unsafe_to_print())
+}
+
+// Has the text in a heading with one message, in one with several, and on every other kind of line.
+fn report_full_of(text: Str) -> Text {
+  cause = Failure {
+    message: text,
+    code: text,
+    fields: [Field { name: text, value: text }],
+    frames: [Frame { function: text, file: text }, Frame { function: text, file: text, line: 1 }],
+    hints: [text],
+  }
+
+  outer = Failure { ..cause, frames: [], causes: [cause] }
+  Report([outer, Failure { message: "other", code: text, causes: [cause] }]).full()
+}
+
+test "the report quotes unsafe text wherever it comes, and loses none of it" {
+  (text, shown) = each(unsafe_texts)
+  expect report_full_of(text) == report_full_of("WORD").replace("WORD", shown)
 }

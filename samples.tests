@@ -98,3 +98,14 @@ pub fn chain(wrappers: Int) -> Failure {
   for _ in 0..wrappers { error = Failure { message: "retry failed", causes: [error] } }
   error
 }
+
+// Texts that have to be quoted, each with the way that it's shown.
+pub const unsafe_texts: List<(Text, Text)> = [
+  ("one\nerror: forged", `"one\nerror: forged"`),
+  ("one\r\ntwo\n", `"one\r\ntwo\n"`),
+  ("a\tb \\ \"c\"", `"a\tb \\ \"c\""`),
+  ("\u{1b}c\u{0}\u{b}\u{7f}", `"\u{1b}c\u{0}\u{b}\u{7f}"`),
+  ("é\u{85}\u{2028}\u{2029}\u{202e}", `"é\u{85}\u{2028}\u{2029}\u{202e}"`),
+  (" spaced", `" spaced"`),
+  ("\"quoted\"", `"\"quoted\""`),
+]
