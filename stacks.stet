@@ -1,5 +1,7 @@
 // Shortens a stack trace, without losing track of any frame.
 
+must not panic
+
 import ./records { Frame }
 
 // An error's frames, apart from the outermost `shared_count`, which its enclosing error has too.
@@ -45,6 +47,7 @@ pub spec fn Piece.frame_count(self) -> Int {
 pub fn fold(frames: [Frame]) -> List<Piece> {
   claim unfolded(result) == frames
   claim result.sum(piece => piece.frame_count()) == frames.size
+  claim terminates
 
   search = CycleSearch(frames)
   var pieces = List<Piece>(), at = 0
@@ -89,13 +92,24 @@ const window = 16
 
 // Equal frames get the same number. Each window of frames links to the last one like it.
 type CycleSearch { numbers: List<Int>, previous: List<Size?> }
+  claim @previous.size == @numbers.size
+  claim every at, link in @previous {
+    if link is some(start) { start < at }
+  }
 
 fn CycleSearch.new(frames: [Frame]) -> CycleSearch {
+  claim result.numbers.size == frames.size
+
   var known = Map<Frame, Int>(), numbers = List<Int>()
   for at, frame in frames { numbers.push(known.get_or_insert(frame, at)) }
 
   var previous = List<Size?>.filled(frames.size, none), last_seen = Map<List<Int>, Size>()
   for at in 0..frames.size - window + 1 {
+    invariant every _, start in last_seen { start < at }
+    invariant every later, link in previous {
+      if link is some(start) { start < later }
+    }
+
     previous[at] = last_seen.put(copy numbers[at..at + window], at)
   }
 
@@ -105,11 +119,17 @@ fn CycleSearch.new(frames: [Frame]) -> CycleSearch {
 // Returns the length of the cycle that folds the most frames from `at` on, or 0 if nothing repeats
 // there. The shortest wins a tie.
 fn CycleSearch.best_length(self, at: Size) -> Size {
+  require at < @numbers.size
+  claim result <= at
+
   var best = Repeat { length: 0, times: 0 }
   for length in 1..min(window, at + 1) { best = @better(best, at, length) }
 
   var candidate = @previous[at]
   while candidate is some(start) and at - start <= @numbers.size - at {
+    invariant if candidate is some(next) { next < at }
+    decreases if candidate is some(next) { next + 1 } else { 0 }
+
     best = @better(best, at, at - start)
     candidate = @previous[start]
   }
@@ -120,6 +140,9 @@ fn CycleSearch.best_length(self, at: Size) -> Size {
 // Returns the run with this length of cycle if it folds more than `best` does, and otherwise
 // `best`.
 fn CycleSearch.better(self, best: Repeat, at: Size, length: Size) -> Repeat {
+  require 0 < length <= at <= @numbers.size, best.length * best.times <= @numbers.size
+  claim result.length <= max(best.length, length) and result.length * result.times <= @numbers.size
+
   covered = best.length * best.times
 
   // A better run has to get this far. Looking here first avoids walking a long run again and again.

@@ -1,6 +1,8 @@
 // Lays trees of errors out as a list, so that no later step has to recurse. A chain of causes can
 // then be deeper than the call stack.
 
+must not panic
+
 import ./records { Failure, RootCause, all_errors }
 
 // One error in a tree. `parent` is where its enclosing error is in the list.
@@ -10,6 +12,7 @@ pub data Entry { error: read Failure, parent: Size?, depth: Size }
 pub fn flatten(failures: [Failure]) -> List<Entry> {
   claim result.map(entry => entry.error) == all_errors(failures)
   claim result.count(entry => entry.depth == 0) == failures.size
+  claim terminates
 
   var entries = List<Entry>(), pending = List<Entry>()
   push_reversed(edit pending, failures, none, 0)
@@ -17,6 +20,8 @@ pub fn flatten(failures: [Failure]) -> List<Entry> {
     invariant errors_of(entries) + errors_left(pending) == all_errors(failures)
     invariant entries.count(done => done.depth == 0) + pending.count(left => left.depth == 0)
       == failures.size
+    invariant every left in pending { left.depth <= entries.size }
+    decreases errors_left(pending).size
 
     push_reversed(edit pending, entry.error.causes, entries.size, entry.depth + 1)
     entries.push(entry)
@@ -42,6 +47,8 @@ fn push_reversed(edit pending: List<Entry>, errors: [Failure], parent: Size?, de
   claim errors_left(pending) == all_errors(errors) + errors_left(old pending)
   claim pending.count(left => left.depth == 0)
     == (old pending).count(left => left.depth == 0) + if depth == 0 { errors.size } else { 0 }
+  claim pending.size == (old pending).size + errors.size and (old pending).is_prefix_of(pending)
+  claim every added in pending[(old pending).size..] { added.depth == depth }
 
   for error in reverse errors { pending.push(Entry { error, parent, depth }) }
 }
