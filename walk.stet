@@ -8,10 +8,32 @@ import ./records { Failure, RootCause, all_errors }
 // One error in a tree. `parent` is where its enclosing error is in the list.
 pub data Entry { error: read Failure, parent: Size?, depth: Size }
 
+// The errors that are listed as directly beneath this position, or for none, as outermost.
+pub spec fn listed_under(entries: [Entry], parent: Int?) -> [Failure] {
+  last = entries.last() else return []
+  listed_under(entries[..entries.size - 1], parent)
+    + if last.parent == parent { [last.error] } else { [] }
+}
+
+// Each entry comes after its parent and is one level deeper, and has just its causes beneath it.
+pub spec fn is_forest(entries: [Entry]) -> Bool {
+  (every at, entry in entries { entry.follows(entries, at) })
+    and every at, entry in entries { listed_under(entries, at) == entry.error.causes }
+}
+
+pub spec fn Entry.follows(self, entries: [Entry], at: Int) -> Bool {
+  if @parent is some(parent) {
+    parent < at <= entries.size and @depth == entries[parent].depth + 1
+  } else {
+    @depth == 0
+  }
+}
+
 // Lists every error, with each one before its causes.
 pub fn flatten(failures: [Failure]) -> List<Entry> {
   claim result.map(entry => entry.error) == all_errors(failures)
   claim result.count(entry => entry.depth == 0) == failures.size
+  claim is_forest(result) and listed_under(result, none) == failures
   claim terminates
 
   var entries = List<Entry>(), pending = List<Entry>()
@@ -21,6 +43,17 @@ pub fn flatten(failures: [Failure]) -> List<Entry> {
     invariant entries.count(done => done.depth == 0) + pending.count(left => left.depth == 0)
       == failures.size
     invariant every left in pending { left.depth <= entries.size }
+    invariant every at, done in entries { done.follows(entries, at) }
+    invariant every left in pending { left.follows(entries, entries.size) }
+    invariant every parent: Size? {
+      listed_under(entries, parent) + left_under(pending, parent)
+        == if parent is some(at) {
+          if at < entries.size { entries[at].error.causes[..] } else { [] }
+        } else {
+          failures
+        }
+    }
+
     decreases errors_left(pending).size
 
     push_reversed(edit pending, entry.error.causes, entries.size, entry.depth + 1)
@@ -48,7 +81,14 @@ fn push_reversed(edit pending: List<Entry>, errors: [Failure], parent: Size?, de
   claim pending.count(left => left.depth == 0)
     == (old pending).count(left => left.depth == 0) + if depth == 0 { errors.size } else { 0 }
   claim pending.size == (old pending).size + errors.size and (old pending).is_prefix_of(pending)
-  claim every added in pending[(old pending).size..] { added.depth == depth }
+  claim every added in pending[(old pending).size..] {
+    added.depth == depth and added.parent == parent
+  }
+
+  claim every other: Size? {
+    left_under(pending, other)
+      == (if other == parent { errors } else { [] }) + left_under(old pending, other)
+  }
 
   for error in reverse errors { pending.push(Entry { error, parent, depth }) }
 }
@@ -60,4 +100,11 @@ spec fn errors_of(entries: [Entry]) -> [Failure] { entries.map(entry => entry.er
 spec fn errors_left(pending: [Entry]) -> [Failure] {
   top = pending.last() else return []
   top.error.with_causes() + errors_left(pending[..pending.size - 1])
+}
+
+// The errors on this stack that will be listed directly beneath this position.
+spec fn left_under(pending: [Entry], parent: Int?) -> [Failure] {
+  top = pending.last() else return []
+  (if top.parent == parent { [top.error] } else { [] })
+    + left_under(pending[..pending.size - 1], parent)
 }
