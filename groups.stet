@@ -6,7 +6,7 @@ import ./matching
 import ./records { Frame }
 import ./stacks { Stack }
 import ./tally { Counted, tally, weights_add_up }
-import ./walk { Entry }
+import ./walk { Entry, is_forest }
 
 // Some errors that match. In a list of groups, each is followed by the groups of its errors'
 // causes, whose depth is one more.
@@ -44,6 +44,7 @@ fn Member.slot(self) -> Slot {
 
 // Returns the groups in the order of the report.
 pub fn merge(entries: [Entry]) -> List<Group> {
+  proved require is_forest(entries)
   claim result.sum(group => if group.depth == 0 { group.count } else { 0 })
     == entries.count(entry => entry.depth == 0)
   claim every code: Text {

@@ -4,8 +4,10 @@
 // causes, and the errors that enclose them match too. Their own messages may differ, since a
 // wrapper usually names its task.
 
+part proofs/matching
+
 import ./records { RootCause }
-import ./walk { Entry }
+import ./walk { Entry, is_forest, listed_under }
 
 // Where an error comes from. That's a single root cause if everything beneath it leads to the same
 // one, however many wrappers are in between. Otherwise it's the numbers of its causes' origins.
@@ -16,6 +18,8 @@ data Likeness { parent: Size?, code: Text, is_root: Bool, origin: Size }
 
 // Returns the position of each entry's group in the report.
 pub fn places(entries: [Entry]) -> List<Size> {
+  proved require is_forest(entries)
+
   origins = origins_of(entries)
   var known = Map<Likeness, Size>(), groups = List<Size>()
   for at, entry in entries {
@@ -36,14 +40,50 @@ pub fn places(entries: [Entry]) -> List<Size> {
 
 // Returns a number for each entry, which is the same for those with the same origin.
 fn origins_of(entries: [Entry]) -> List<Size> {
+  proved require is_forest(entries)
+  claim tells_root_causes_apart(entries, result)
+
   var known = Map<Origin, Size>(), origins = List<Size>.filled(entries.size, 0)
   var beneath = List.filled(entries.size, List<Size>())
 
   // An error's causes come after it, so going backward finds their origins first.
   for at, entry in reverse entries {
+    invariant origins.size == entries.size and beneath.size == entries.size and is_numbering(known)
+    invariant every done in at..entries.size {
+      names_origin(known, origins[done], entries[done].error)
+    }
+
+    invariant every left in 0..at {
+      every origin in beneath[left] {
+        any done in at..entries.size { entries[done].parent == left and origins[done] == origin }
+      }
+    }
+
+    invariant every done in at..entries.size {
+      if entries[done].parent is some(parent) and parent < at { beneath[parent].has(origins[done]) }
+    }
+
     var distinct = replace(edit beneath[at], [])
     distinct.sort()
     distinct.dedup()
+    proof causes_are_listed(entries, at)
+    prove every origin in distinct {
+      any inner in entry.error.causes { names_origin(known, origin, inner) }
+    }
+
+    prove every inner in entry.error.causes {
+      any origin in distinct { names_origin(known, origin, inner) }
+    }
+
+    prove every cause: RootCause {
+      entry.error.causes.is_empty()
+        or entry.error.leads_only_to(cause)
+          == (distinct.size == 1 and known.get(:single(cause)) == distinct[0])
+    } by {
+      if not entry.error.causes.is_empty() {
+        one_origin_beneath(known, entry.error, distinct, cause)
+      }
+    }
 
     origins[at] = if entry.error.root_cause() is some(cause) {
       number_of(edit known, :single(cause))
@@ -52,6 +92,8 @@ fn origins_of(entries: [Entry]) -> List<Size> {
     } else {
       number_of(edit known, :several(distinct))
     }
+
+    prove names_origin(known, origins[at], entry.error)
 
     if entry.parent is some(parent) { beneath[parent].push(origins[at]) }
   }
@@ -83,6 +125,13 @@ fn positions_of(parents: [Size?], sizes: [Int]) -> List<Size> {
 
 // Numbers distinct values from 0, in the order they're first seen.
 fn number_of<T: Key + Copy + Owned>(edit known: Map<T, Size>, value: T) -> Size {
+  proved require is_numbering(known)
+  claim is_numbering(known) and result < known.size and known.get(value) == result
+  claim known.keys() == (old known).keys() + if (old known).has(value) { [] } else { [value] }
+  claim every other: T { other == value or known.get(other) == (old known).get(other) }
+  claim every other: T { other == value or known.get(other) != result }
+  claim result == ((old known).get(value) else (old known).size)
+
   next = known.size
   known.get_or_insert(value, next)
 }

@@ -27,6 +27,12 @@ pub spec fn Failure.is_instance_of(self, cause: RootCause) -> Bool {
   @causes.is_empty() and @code == cause.code and @message == cause.message
 }
 
+// Whether this is the only root cause at or beneath the error, however often it occurs.
+pub spec fn Failure.leads_only_to(self, cause: RootCause) -> Bool {
+  if @causes.is_empty() { return @is_instance_of(cause) }
+  every inner in @causes { inner.leads_only_to(cause) }
+}
+
 // An error and everything beneath it, with each error before its causes.
 pub spec fn Failure.with_causes(self) -> [Failure] {
   [self] + @causes.flat_map(cause => cause.with_causes())
