@@ -4,6 +4,8 @@
 // causes, and the errors that enclose them match too. Their own messages may differ, since a
 // wrapper usually names its task.
 
+must not panic
+
 part proofs/matching
 
 import ./records { RootCause }
@@ -16,13 +18,71 @@ type Origin = single(RootCause) | several(List<Size>)
 // What the errors in a group have in common. `parent` is the number of the enclosing group.
 data Likeness { parent: Size?, code: Text, is_root: Bool, origin: Size }
 
+// If an error has one root cause, then its place is shared by all the errors that are alike and
+// have that root cause, and by no others. Errors that aren't alike never share a place.
+pub spec fn are_matched(entries: [Entry], places: [Size]) -> Bool {
+  places.size == entries.size and every a in 0..entries.size {
+    every b in 0..entries.size {
+      (if places[a] == places[b] { are_alike(entries[a], entries[b], places) })
+        and every cause: RootCause {
+          if entries[a].error.leads_only_to(cause) and are_alike(entries[a], entries[b], places) {
+            (places[a] == places[b]) == entries[b].error.leads_only_to(cause)
+          }
+        }
+    }
+  }
+}
+
+// They have one code, both or neither are root causes, and their enclosing errors share a place.
+pub spec fn are_alike(a: Entry, b: Entry, places: [Size]) -> Bool {
+  a.error.code == b.error.code
+    and a.error.causes.is_empty() == b.error.causes.is_empty()
+    and enclosing_place(a, places) == enclosing_place(b, places)
+}
+
+pub spec fn enclosing_place(entry: Entry, places: [Size]) -> Size? { places.get(try entry.parent) }
+
+// An error's place comes after that of its enclosing error, and nothing in between is shallower
+// than it is. Only errors of one depth share a place.
+pub spec fn are_nested(entries: [Entry], places: [Size]) -> Bool {
+  places.size == entries.size and every a in 0..entries.size {
+    (if enclosing_place(entries[a], places) is some(outer) { outer < places[a] })
+      and every b in 0..entries.size {
+        (if places[a] == places[b] { entries[a].depth == entries[b].depth })
+          and if enclosing_place(entries[a], places) is some(outer)
+              and outer < places[b] < places[a] {
+                entries[b].depth >= entries[a].depth
+              }
+      }
+  }
+}
+
 // Returns the position of each entry's group in the report.
 pub fn places(entries: [Entry]) -> List<Size> {
   proved require is_forest(entries)
+  claim result.size == entries.size
+  claim are_matched(entries, result)
+  claim are_nested(entries, result)
+  claim every place in result {
+    every earlier in 0..place { result.has(earlier) }
+  }
+
+  claim terminates
 
   origins = origins_of(entries)
   var known = Map<Likeness, Size>(), groups = List<Size>()
   for at, entry in entries {
+    invariant groups.size == at and is_numbering(known)
+    invariant every done in 0..at {
+      groups[done] < known.size
+        and known.keys()[groups[done]].describes(entries[done], origins[done], groups)
+    }
+
+    invariant every group in 0..known.size { groups.has(group) }
+    invariant every group, likeness in known.keys() {
+      if likeness.parent is some(parent) { parent < group }
+    }
+
     groups.push(number_of(edit known, Likeness {
       parent: entry.parent.map(parent => groups[parent]),
       code: entry.error.code,
@@ -32,9 +92,15 @@ pub fn places(entries: [Entry]) -> List<Size> {
   }
 
   var sizes = List.filled(known.size, 0)
-  for group in groups { sizes[group] += 1 }
+  for at, group in groups {
+    invariant sizes.size == known.size and every size in sizes { 0 <= size <= at }
 
-  positions = positions_of(known.keys().map(likeness => likeness.parent), sizes)
+    sizes[group] += 1
+  }
+
+  parents = known.keys().map(likeness => likeness.parent)
+  positions = positions_of(parents, sizes)
+  proof levels_are_depths(entries, groups, parents, entries.size)
   groups.map(group => positions[group])
 }
 
@@ -48,42 +114,16 @@ fn origins_of(entries: [Entry]) -> List<Size> {
 
   // An error's causes come after it, so going backward finds their origins first.
   for at, entry in reverse entries {
-    invariant origins.size == entries.size and beneath.size == entries.size and is_numbering(known)
     invariant every done in at..entries.size {
       names_origin(known, origins[done], entries[done].error)
     }
 
-    invariant every left in 0..at {
-      every origin in beneath[left] {
-        any done in at..entries.size { entries[done].parent == left and origins[done] == origin }
-      }
-    }
-
-    invariant every done in at..entries.size {
-      if entries[done].parent is some(parent) and parent < at { beneath[parent].has(origins[done]) }
-    }
+    invariant holds_origins_from(beneath, entries, origins, at)
 
     var distinct = replace(edit beneath[at], [])
     distinct.sort()
     distinct.dedup()
-    proof causes_are_listed(entries, at)
-    prove every origin in distinct {
-      any inner in entry.error.causes { names_origin(known, origin, inner) }
-    }
-
-    prove every inner in entry.error.causes {
-      any origin in distinct { names_origin(known, origin, inner) }
-    }
-
-    prove every cause: RootCause {
-      entry.error.causes.is_empty()
-        or entry.error.leads_only_to(cause)
-          == (distinct.size == 1 and known.get(:single(cause)) == distinct[0])
-    } by {
-      if not entry.error.causes.is_empty() {
-        one_origin_beneath(known, entry.error, distinct, cause)
-      }
-    }
+    proof origins_beneath(known, entries, origins, at, distinct)
 
     origins[at] = if entry.error.root_cause() is some(cause) {
       number_of(edit known, :single(cause))
@@ -92,8 +132,6 @@ fn origins_of(entries: [Entry]) -> List<Size> {
     } else {
       number_of(edit known, :several(distinct))
     }
-
-    prove names_origin(known, origins[at], entry.error)
 
     if entry.parent is some(parent) { beneath[parent].push(origins[at]) }
   }
@@ -104,22 +142,62 @@ fn origins_of(entries: [Entry]) -> List<Size> {
 // Puts each group just before the groups of its causes. Among siblings the largest comes first, and
 // ties stay in the order they were first seen.
 fn positions_of(parents: [Size?], sizes: [Int]) -> List<Size> {
+  proved require sizes.size == parents.size and every size in sizes { size >= 0 }
+  proved require parents_come_first(parents)
+  claim result.size == parents.size
+  claim every group, position in result {
+    position < result.size and is_beneath_its_parent(parents, result, group)
+  }
+
+  claim every a, position in result {
+    every b in 0..a { result[b] != position }
+  }
+
+  claim every position in 0..result.size { result.has(position) }
+
   var pending = List<Size>(), children = List.filled(parents.size, List<Size>())
 
   // These lists are used as stacks, so they're filled in the opposite order.
   largest_first =
     List<Size>.filled_by(parents.size, group => group).sorted_by(group => -sizes[group])
-  for group in reverse largest_first {
+  prove every group in 0..parents.size { largest_first.count_of(group) == 1 }
+  for at, group in reverse largest_first {
+    invariant holds_children(pending, parents, none, largest_first[at..])
+    invariant every parent, list in children {
+      holds_children(list, parents, parent, largest_first[at..])
+    }
+
     if parents[group] is some(parent) { children[parent].push(group) } else { pending.push(group) }
   }
 
   var positions = List<Size>.filled(parents.size, 0), next = 0
+  spec var order = List<Size>(), is_placed = List.filled(parents.size, false)
   while pending.pop() is some(group) {
+    invariant next == order.size and are_placed(parents, is_placed, positions, order)
+    invariant holds_ready_groups(pending, parents, is_placed)
+    invariant every left in pending { could_go_at(parents, positions, order, left, next) }
+    invariant every at, done in order { could_go_at(parents, positions, order, done, at) }
+    decreases parents.size - next
+
+    prove not is_placed[group] and is_ready(parents, is_placed, group)
+    prove every left in pending {
+      is_ready(parents, is_placed, left) and level(parents, left) <= level(parents, group)
+    }
+
+    prove every child in children[group] {
+      child < parents.size
+        and parents[child] == group
+        and level(parents, child) == level(parents, group) + 1
+    }
+
     positions[group] = next
     next += 1
     pending.extend(children[group])
+    spec order = order + [group]
+    spec is_placed = is_placed.with_item_at(group, true)
   }
 
+  proof all_are_placed(parents, is_placed, parents.size)
   positions
 }
 

@@ -106,9 +106,6 @@ fn CycleSearch.new(frames: [Frame]) -> CycleSearch {
   var previous = List<Size?>.filled(frames.size, none), last_seen = Map<List<Int>, Size>()
   for at in 0..frames.size - window + 1 {
     invariant every _, start in last_seen { start < at }
-    invariant every later, link in previous {
-      if link is some(start) { start < later }
-    }
 
     previous[at] = last_seen.put(copy numbers[at..at + window], at)
   }
@@ -127,7 +124,6 @@ fn CycleSearch.best_length(self, at: Size) -> Size {
 
   var candidate = @previous[at]
   while candidate is some(start) and at - start <= @numbers.size - at {
-    invariant if candidate is some(next) { next < at }
     decreases if candidate is some(next) { next + 1 } else { 0 }
 
     best = @better(best, at, at - start)
