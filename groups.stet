@@ -1,5 +1,7 @@
 // Merges matching errors into groups.
 
+must not panic
+
 part proofs/groups
 
 import ./matching
@@ -32,6 +34,21 @@ pub spec fn frames_in(stacks: [Counted<Stack>]) -> Int {
   stacks.sum(stack => stack.count * (stack.value.frames.size + stack.value.shared_count))
 }
 
+// Each error is in the group at its place, and a group counts just the errors that are placed
+// there.
+pub spec fn are_filled(groups: [Group], entries: [Entry], places: [Size]) -> Bool {
+  places.size == entries.size
+    and (every at, place in places { place < groups.size and is_in(entries[at], groups[place]) })
+    and every place, group in groups { group.count == places.count_of(place) }
+}
+
+pub spec fn is_in(entry: Entry, group: Group) -> Bool {
+  group.depth == entry.depth
+    and group.code == entry.error.code
+    and group.is_root == entry.error.causes.is_empty()
+    and any message in group.messages { message.value == entry.error.message }
+}
+
 // Identifies a group. The place alone would do, but having the rest here means that no slip in
 // working it out could join two codes or two levels.
 data Slot { place: Size, depth: Size, code: Text }
@@ -45,6 +62,7 @@ fn Member.slot(self) -> Slot {
 // Returns the groups in the order of the report.
 pub fn merge(entries: [Entry]) -> List<Group> {
   proved require is_forest(entries)
+  claim are_filled(result, entries, matching.places(entries))
   claim result.sum(group => if group.depth == 0 { group.count } else { 0 })
     == entries.count(entry => entry.depth == 0)
   claim every code: Text {
@@ -71,6 +89,8 @@ pub fn merge(entries: [Entry]) -> List<Group> {
   slots.sort_by_int(slot => slot.key.place)
   groups = slots.map(slot => Group.of(slot.key, slot.value))
   proof totals_hold(entries, members, by_slot, slots, groups)
+  proof slots_are_places(entries, places, members, by_slot, slots)
+  proof groups_are_filled(entries, places, members, by_slot, slots, groups)
   groups
 }
 
@@ -78,6 +98,10 @@ spec fn Group.stands_for(self, slot: Slot, members: [Member]) -> Bool {
   @depth == slot.depth
     and @code == slot.code
     and @count == members.size
+    and (any member in members { @is_root == member.entry.error.causes.is_empty() })
+    and (every member in members {
+      any message in @messages { message.value == member.entry.error.message }
+    })
     and frames_in(@stacks) == members.sum(member => member.entry.error.frames.size)
 }
 

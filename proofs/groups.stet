@@ -107,3 +107,82 @@ proof fn adds_up(
   prove groups.sum(total) == slots.sum(slot => slot.value.sum(member => weight(member.entry)))
   prove members.sum(member => weight(member.entry)) == entries.sum(weight)
 }
+
+// No place is skipped and none has two slots, so sorting puts each slot at its place.
+proof fn slots_are_places(
+  entries: [Entry],
+  places: [Size],
+  members: [Member],
+  by_slot: Map<Slot, List<Member>>,
+  slots: [MapEntry<Slot, List<Member>>],
+) {
+  require is_partition(entries, members, by_slot, slots), places.size == entries.size
+  require every at, member in members { member.place == places[at] }
+  require every _, found in by_slot { found.size > 0 }
+  require matching.are_matched(entries, places), matching.are_nested(entries, places)
+  require every place in places {
+    every earlier in 0..place { places.has(earlier) }
+  }
+
+  require every at in 1..slots.size { slots[at - 1].key.place <= slots[at].key.place }
+  claim every at, slot in slots { slot.key.place == at }
+  claim every member in members {
+    member.place < slots.size and slots[member.place].key == member.slot()
+  }
+
+  keys = slots.map(slot => slot.key.place)
+  prove every slot in slots {
+    any member in members { member.slot() == slot.key }
+  }
+
+  prove every at in 1..slots.size { slots[at - 1].key != slots[at].key }
+  prove every at in 1..slots.size { keys[at - 1] < keys[at] }
+  prove every key in keys { places.has(key) }
+  prove every place in places { keys.has(place) }
+  counts_from_zero(keys, keys.size)
+}
+
+proof fn counts_from_zero(keys: [Size], count: Int) {
+  require 0 <= count <= keys.size
+  require every at in 1..keys.size { keys[at - 1] < keys[at] }
+  require every key in keys {
+    every earlier in 0..key { keys.has(earlier) }
+  }
+
+  claim every at in 0..count { keys[at] == at }
+
+  if count > 0 { counts_from_zero(keys, count - 1) }
+}
+
+proof fn groups_are_filled(
+  entries: [Entry],
+  places: [Size],
+  members: [Member],
+  by_slot: Map<Slot, List<Member>>,
+  slots: [MapEntry<Slot, List<Member>>],
+  groups: [Group],
+) {
+  require is_partition(entries, members, by_slot, slots), places.size == entries.size
+  require every at, member in members { member.place == places[at] }
+  require matching.are_matched(entries, places), groups.size == slots.size
+  require every at, slot in slots {
+    slot.key.place == at and groups[at].stands_for(slot.key, slot.value)
+  }
+
+  require every member in members {
+    member.place < slots.size and slots[member.place].key == member.slot()
+  }
+
+  claim are_filled(groups, entries, places)
+
+  prove every slot in slots {
+    identical(slot.value, members.filter(member => member.slot() == slot.key))
+  }
+
+  prove every member in members { slots[member.place].value.has(member) }
+  prove every at, slot in slots {
+    every member in slot.value { members.has(member) and member.place == at }
+  }
+
+  prove every place, slot in slots { slot.value.size == places.count_of(place) }
+}

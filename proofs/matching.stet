@@ -90,19 +90,7 @@ proof fn origins_beneath(
         == (distinct.size == 1 and known.get(:single(cause)) == distinct[0])
   }
 
-  error = entries[at].error
   causes_are_listed(entries, at)
-  prove every origin in distinct {
-    any inner in error.causes { names_origin(known, origin, inner) }
-  }
-
-  prove every inner in error.causes {
-    any origin in distinct { names_origin(known, origin, inner) }
-  }
-
-  if not error.causes.is_empty() {
-    prove any origin in distinct { names_origin(known, origin, error.causes[0]) }
-  }
 }
 
 spec fn Likeness.describes(self, entry: Entry, origin: Size, groups: [Size]) -> Bool {
