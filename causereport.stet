@@ -4,6 +4,7 @@ pub module
 
 import ./groups { frames_in }
 import ./layout
+import ./matching
 import ./records { all_errors }
 import ./stacks
 import ./tally
@@ -57,6 +58,13 @@ pub fn Report.new(failures: [Failure]) -> Report {
   // The groups' stacks account for every frame.
   claim result.groups.sum(group => frames_in(group.stacks))
     == all_errors(failures).sum(error => error.frames.size)
+
+  // proved.stet says what this means for the groups.
+  claim groups.are_filled(
+    result.groups,
+    walk.flatten(failures),
+    matching.places(walk.flatten(failures)),
+  )
 
   entries = walk.flatten(failures)
   Report {

@@ -9,7 +9,7 @@ must not panic
 part proofs/matching
 
 import ./records { RootCause }
-import ./walk { Entry, is_forest, listed_under }
+import ./walk { Entry, causes_are_listed, is_forest }
 
 // Where an error comes from. That's a single root cause if everything beneath it leads to the same
 // one, however many wrappers are in between. Otherwise it's the numbers of its causes' origins.

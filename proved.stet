@@ -1,8 +1,13 @@
 // The package's promises, from the errors that a caller supplies to what's printed.
 
-import ./causereport { Examples, Failure, Report }
+part proofs/proved
+
+import ./causereport { Examples, Failure, Group, Report, RootCause }
+import ./groups { are_filled }
 import ./layout
+import ./matching { are_matched }
 import ./records { all_errors }
+import ./walk { Entry, is_forest, listed_under }
 import ./wording { label }
 
 pub fn full_report(failures: [Failure], examples: Examples) -> Text {
@@ -20,4 +25,69 @@ pub fn report_details(failures: [Failure], examples: Examples) -> layout.Details
     == all_errors(failures).sum(error => error.frames.size)
 
   layout.details(Report(failures).groups, examples)
+}
+
+pub fn report_groups(failures: [Failure]) -> List<Group> {
+  // These list the errors in the caller's trees, and say which group each one is in.
+  spec entries = walk.flatten(failures)
+  spec places = matching.places(entries)
+
+  claim is_forest(entries) and listed_under(entries, none) == failures
+  claim are_filled(result, entries, places)
+
+  // At every depth, the errors with one code and one root cause have a group to themselves.
+  claim are_matched(entries, places)
+
+  // An error's group is beneath the group of the error that it caused.
+  claim every at, entry in entries {
+    if entry.parent is some(parent) { is_beneath(result, places[at], places[parent]) }
+  }
+
+  // The same for the failures themselves, without the help of the code's own numbering.
+  claim every failure in failures {
+    every cause: RootCause {
+      if failure.leads_only_to(cause) {
+        any group in result { is_group_of(group, failures, failure, cause) }
+      }
+    }
+  }
+
+  found = Report(failures).groups
+  proof groups_are_nested(found, entries, places)
+  proof outermost_are_grouped(found, entries, places, failures)
+  found
+}
+
+// The group is outermost, counts just the failures that are parallel to this one, and has all their
+// messages.
+pub spec fn is_group_of(
+  group: Group,
+  failures: [Failure],
+  failure: Failure,
+  cause: RootCause,
+) -> Bool {
+  group.depth == 0
+    and group.code == failure.code
+    and group.count == failures.count(other => is_parallel(other, failure, cause))
+    and every other in failures {
+      if is_parallel(other, failure, cause) {
+        any message in group.messages { message.value == other.message }
+      }
+    }
+}
+
+// Whether `other` has the failure's code and this root cause. If one is itself that root cause, the
+// other has to be too.
+pub spec fn is_parallel(other: Failure, failure: Failure, cause: RootCause) -> Bool {
+  other.code == failure.code
+    and other.causes.is_empty() == failure.causes.is_empty()
+    and other.leads_only_to(cause)
+}
+
+// Whether a reader who looks up from the inner group, for the nearest one that's indented less,
+// finds the outer one.
+pub spec fn is_beneath(all: [Group], inner: Int, outer: Int) -> Bool {
+  0 <= outer < inner < all.size
+    and all[inner].depth == all[outer].depth + 1
+    and every between in outer + 1..inner { all[between].depth > all[outer].depth }
 }

@@ -108,3 +108,17 @@ spec fn left_under(pending: [Entry], parent: Int?) -> [Failure] {
   (if top.parent == parent { [top.error] } else { [] })
     + left_under(pending[..pending.size - 1], parent)
 }
+
+pub proof fn causes_are_listed(entries: [Entry], parent: Int?) {
+  claim every entry in entries {
+    if entry.parent == parent { listed_under(entries, parent).has(entry.error) }
+  }
+
+  claim every error in listed_under(entries, parent) {
+    any entry in entries { entry.parent == parent and entry.error == error }
+  }
+
+  decreases entries.size
+
+  if entries.size > 0 { causes_are_listed(entries[..entries.size - 1], parent) }
+}

@@ -26,20 +26,6 @@ spec fn tells_root_causes_apart(entries: [Entry], origins: [Size]) -> Bool {
   }
 }
 
-proof fn causes_are_listed(entries: [Entry], parent: Int) {
-  claim every entry in entries {
-    if entry.parent == parent { listed_under(entries, parent).has(entry.error) }
-  }
-
-  claim every error in listed_under(entries, parent) {
-    any entry in entries { entry.parent == parent and entry.error == error }
-  }
-
-  decreases entries.size
-
-  if entries.size > 0 { causes_are_listed(entries[..entries.size - 1], parent) }
-}
-
 // For each entry before `at`, `beneath` has the origins of those of its causes that are from `at`
 // on.
 spec fn holds_origins_from(
