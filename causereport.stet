@@ -2,7 +2,11 @@
 
 pub module
 
-import ./groups { frames_in }
+// Reporting an error never crashes a program, or keeps it waiting forever.
+must not panic
+must terminate
+
+import ./groups { frames_in, most_frames }
 import ./layout
 import ./matching
 import ./records { all_errors }
@@ -27,6 +31,8 @@ pub type Report {
   pub readonly root_causes: List<Counted<RootCause>>,  // The commonest comes first.
   pub readonly groups: List<Group>,                    // In the order of the full report.
 }
+  claim @root_causes.is_empty() or not @groups.is_empty()
+  claim @groups.sum(group => frames_in(group.stacks)) <= most_frames
 
 // Groups the failures, which may be one error with many causes or the results of many tasks.
 pub fn Report.new(failures: [Failure]) -> Report {
@@ -67,6 +73,7 @@ pub fn Report.new(failures: [Failure]) -> Report {
   )
 
   entries = walk.flatten(failures)
+  proof sum_bounds(entries, entry => entry.error.frames.size, 0, Size.max_items())
   Report {
     failure_count: failures.size,
     root_causes: tally.tally(walk.root_causes(entries)),

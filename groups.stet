@@ -1,7 +1,5 @@
 // Merges matching errors into groups.
 
-must not panic
-
 part proofs/groups
 
 import ./matching
@@ -25,9 +23,14 @@ pub type Group {
   claim @count > 0
   claim @messages.sum(message => message.count) == @count
   claim @stacks.sum(stack => stack.count) == @count
+  claim every stack in @stacks { stack.count > 0 }
 
 // The values that a field has in a group, each with the number of errors that have it.
 pub data FieldValues { name: Text, values: List<Counted<Text>> }
+
+// There can't be more frames than this, since errors and their frames are both in lists. No real
+// report would outgrow an Int, but counting in an i128 lets that be proved.
+pub const most_frames: i128 = 1 << 112
 
 // The frames that these stacks stand for.
 pub spec fn frames_in(stacks: [Counted<Stack>]) -> Int {
@@ -133,6 +136,7 @@ fn fields_of(members: [Member]) -> List<FieldValues> {
 
 fn stacks_of(members: [Member]) -> List<Counted<Stack>> {
   claim result.sum(stack => stack.count) == members.size
+  claim every stack in result { stack.count > 0 }
   claim frames_in(result) == members.sum(member => member.entry.error.frames.size)
 
   stacks = members.map(member => Stack(member.entry.error.frames, member.enclosing))

@@ -1,10 +1,10 @@
 // Lays out the full report.
 
-import ./groups { FieldValues, Group, frames_in }
+import ./groups { FieldValues, Group, frames_in, most_frames }
 import ./records { RootCause }
 import ./stack_lines { StackLine, stack_lines }
 import ./tally { Counted }
-import ./wording { code_tag, label, printable, times }
+import ./wording { code_tag, frames_text, label, printable, times, wide_with_commas }
 
 // How many of a group's messages, stacks, or values of one field to show. The rest are counted.
 pub type Examples = Int where it >= 1
@@ -30,15 +30,28 @@ pub fn overview(failure_count: Size, roots: [Counted<RootCause>]) -> Text {
 }
 
 // The middle of the report, and the number of frames that it shows and folds.
-pub data Details { text: Text = "", frames_shown: Int = 0, frames_folded: Int = 0 }
+pub data Details { text: Text = "", frames_shown: i128 = 0, frames_folded: i128 = 0 }
 
 // Puts each group beneath the one that it caused.
 pub fn details(groups: [Group], examples: Examples) -> Details {
+  proved require groups.sum(group => frames_in(group.stacks)) <= most_frames
+  claim result.frames_shown >= 0 and result.frames_folded >= 0
   claim result.frames_shown + result.frames_folded == groups.sum(group => frames_in(group.stacks))
 
   var out = Details {}
-  for group in groups {
+  for at, group in groups {
+    invariant out.frames_shown >= 0 and out.frames_folded >= 0
+    invariant out.frames_shown + out.frames_folded
+      == groups[..at].sum(done => frames_in(done.stacks))
+
     stacks = stack_lines(group, examples)
+    prove frames_in(group.stacks) <= most_frames
+    prove every line in stacks {
+      if line is :folded(_, frames) { frames >= 0 }
+    }
+
+    prove stacks.sum(line => if line is :folded(_, frames) { frames } else { 0 })
+      <= frames_in(group.stacks)
     out.frames_shown += stacks.count(line => line is :shown(_))
     out.frames_folded += stacks.sum(line => if line is :folded(_, frames) { frames } else { 0 })
     out.text.add(group_text(group, stacks, examples))
@@ -49,10 +62,14 @@ pub fn details(groups: [Group], examples: Examples) -> Details {
 
 // The end of the report, which is empty if no error had frames.
 pub fn Details.footer(self) -> Text {
+  proved require @frames_shown >= 0,
+    @frames_folded >= 0,
+    @frames_shown + @frames_folded <= most_frames
+
   total = @frames_shown + @frames_folded
   if total == 0 { return "" }
 
-  "\n{total.with_noun("frame")}: {@frames_shown.with_commas()} shown, {@frames_folded.with_commas()} folded\n"
+  "\n{frames_text(total)}: {wide_with_commas(@frames_shown)} shown, {wide_with_commas(@frames_folded)} folded\n"
 }
 
 fn group_text(group: Group, stacks: [StackLine], examples: Examples) -> Text {
@@ -88,12 +105,15 @@ fn heading(group: Group) -> Text {
 
 // A group with only one message has it in its heading.
 fn message_lines(group: Group, examples: Examples) -> List<Text> {
+  claim never panics
+
   if group.messages.size == 1 { return [] }
 
   var lines = group.messages.first_items(examples)
     .map(message => "message {times(message.count)}: {printable(message.value)}")
   if group.messages.size > examples {
     rest = group.messages[examples..]
+
     errors = rest.sum(message => message.count)
     lines.push("... {rest.size.with_noun("more message")} {times(errors)}")
   }

@@ -4,8 +4,6 @@
 // causes, and the errors that enclose them match too. Their own messages may differ, since a
 // wrapper usually names its task.
 
-must not panic
-
 part proofs/matching
 
 import ./records { RootCause }
@@ -66,8 +64,6 @@ pub fn places(entries: [Entry]) -> List<Size> {
   claim every place in result {
     every earlier in 0..place { result.has(earlier) }
   }
-
-  claim terminates
 
   origins = origins_of(entries)
   var known = Map<Likeness, Size>(), groups = List<Size>()

@@ -1,17 +1,17 @@
 // Turns a group's stacks into lines, each of which shows a frame or says how many it folds.
 
-import ./groups { Group, frames_in }
+import ./groups { Group, frames_in, most_frames }
 import ./records { Frame }
 import ./stacks { Repeat, Stack, fold }
 import ./tally { Counted }
-import ./wording { printable, times }
+import ./wording { frames_text, printable, times }
 
-pub type StackLine = heading(Size) | shown(Frame) | folded(Reason, Int)
+pub type StackLine = heading(Size) | shown(Frame) | folded(Reason, i128)
 
 // Why frames were folded. `duplicates` counts errors, and `other_stacks` counts distinct stacks.
 pub type Reason = recursion(Repeat) | enclosing_error | duplicates(Int) | other_stacks(Size)
 
-pub fn StackLine.frame_count(self) -> Int {
+pub spec fn StackLine.frame_count(self) -> Int {
   match self {
     :heading(_) => 0
     :shown(_) => 1
@@ -21,13 +21,17 @@ pub fn StackLine.frame_count(self) -> Int {
 
 // Shows the group's commonest stacks, and counts the frames in the rest.
 pub fn stack_lines(group: Group, examples: Int) -> List<StackLine> {
+  proved require frames_in(group.stacks) <= most_frames
+  claim every line in result { line.frame_count() >= 0 }
+
   // Frames shown plus frames reported as folded equal the frames of all the group's errors.
   claim result.sum(line => line.frame_count()) == frames_in(group.stacks)
 
-  var lines = List<StackLine>(), stacks_shown = 0, other_stacks = 0, other_frames = 0
+  var lines = List<StackLine>(), stacks_shown = 0, other_stacks = 0, other_frames: i128 = 0
   for at, stack in group.stacks {
     invariant lines.sum(line => line.frame_count()) + other_frames == frames_in(group.stacks[..at])
     invariant other_stacks > 0 or other_frames == 0
+    invariant other_frames >= 0 and every line in lines { line.frame_count() >= 0 }
 
     // An error without frames has nothing to show, so it doesn't use up an example.
     if stack.value.size() == 0 { continue }
@@ -38,7 +42,9 @@ pub fn stack_lines(group: Group, examples: Int) -> List<StackLine> {
       stacks_shown += 1
     } else {
       other_stacks += 1
-      other_frames += stack.count * stack.value.size()
+      prove frames_in(group.stacks[..at + 1]) <= frames_in(group.stacks)
+      prove 0 <= lines.sum(line => line.frame_count())
+      other_frames += i128(stack.count) * stack.value.size()
     }
   }
 
@@ -50,20 +56,22 @@ pub fn stack_lines(group: Group, examples: Int) -> List<StackLine> {
 }
 
 fn lines_of(counted: Counted<Stack>) -> List<StackLine> {
+  proved require counted.count > 0
+  claim every line in result { line.frame_count() >= 0 }
   claim result.sum(line => line.frame_count())
     == counted.count * (counted.value.frames.size + counted.value.shared_count)
 
   stack = counted.value
   var lines: List<StackLine> = fold(stack.frames).map(piece => match piece {
     :frame(frame) => StackLine.shown(frame)
-    :repeat(run) => StackLine.folded(:recursion(run), run.length * run.times)
+    :repeat(run) => StackLine.folded(:recursion(run), i128(run.length) * run.times)
   })
 
   if stack.shared_count > 0 { lines.push(:folded(:enclosing_error, stack.shared_count)) }
 
   duplicates = counted.count - 1
   if duplicates != 0 {
-    lines.push(:folded(:duplicates(duplicates), duplicates * stack.size()))
+    lines.push(:folded(:duplicates(duplicates), i128(duplicates) * stack.size()))
   }
 
   lines
@@ -73,7 +81,7 @@ pub fn StackLine.text(self) -> Text {
   match self {
     :heading(count) => "stack {times(count)}:"
     :shown(frame) => "at {printable(frame.function)}{location(frame)}"
-    :folded(reason, frames) => "... {reason.text()} ({frames.with_noun("frame")} folded)"
+    :folded(reason, frames) => "... {reason.text()} ({frames_text(frames)} folded)"
   }
 }
 

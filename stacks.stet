@@ -1,7 +1,5 @@
 // Shortens a stack trace, without losing track of any frame.
 
-must not panic
-
 import ./records { Frame }
 
 // An error's frames, apart from the outermost `shared_count`, which its enclosing error has too.
@@ -47,7 +45,6 @@ pub spec fn Piece.frame_count(self) -> Int {
 pub fn fold(frames: [Frame]) -> List<Piece> {
   claim unfolded(result) == frames
   claim result.sum(piece => piece.frame_count()) == frames.size
-  claim terminates
 
   search = CycleSearch(frames)
   var pieces = List<Piece>(), at = 0

@@ -1,8 +1,6 @@
 // Lays trees of errors out as a list, so that no later step has to recurse. A chain of causes can
 // then be deeper than the call stack.
 
-must not panic
-
 import ./records { Failure, RootCause, all_errors }
 
 // One error in a tree. `parent` is where its enclosing error is in the list.
@@ -34,7 +32,6 @@ pub fn flatten(failures: [Failure]) -> List<Entry> {
   claim result.map(entry => entry.error) == all_errors(failures)
   claim result.count(entry => entry.depth == 0) == failures.size
   claim is_forest(result) and listed_under(result, none) == failures
-  claim terminates
 
   var entries = List<Entry>(), pending = List<Entry>()
   push_reversed(edit pending, failures, none, 0)

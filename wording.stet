@@ -19,6 +19,15 @@ pub fn code_tag(code: Str) -> Text {
 // The number of errors that something occurs in.
 pub fn times(count: Int) -> Text { "(x{count.with_commas()})" }
 
+pub fn frames_text(count: i128) -> Text {
+  if count == 1 { "1 frame" } else { "{wide_with_commas(count)} frames" }
+}
+
+// A number that's too large for an Int goes without its commas.
+pub fn wide_with_commas(count: i128) -> Text {
+  if Int.of(count) is some(small) { small.with_commas() } else { "{count}" }
+}
+
 // Returns the text as it is, unless it's empty, has spaces around it or a quote at its start, is
 // unsafe to print, or has any of the punctuation that will surround it. Then it's quoted.
 pub fn printable(text: Str, punctuation: Str = "") -> Text {

@@ -29,3 +29,10 @@ test "different errors have different labels" {
 
   expect labels.size == texts.size * texts.size
 }
+
+test frames_text {
+  0                         => "0 frames"
+  1                         => "1 frame"
+  1200                      => "1,200 frames"
+  i128(Int.max_value()) + 1 => "9223372036854775808 frames"
+}

@@ -7,8 +7,6 @@ proof fn groups_are_nested(all: [Group], entries: [Entry], places: [Size]) {
   claim every at, entry in entries {
     if entry.parent is some(parent) { is_beneath(all, places[at], places[parent]) }
   }
-
-  prove every place in 0..all.size { places.has(place) } by { count_of_positive(places, place) }
 }
 
 proof fn outermost_are_grouped(
