@@ -105,8 +105,6 @@ fn heading(group: Group) -> Text {
 
 // A group with only one message has it in its heading.
 fn message_lines(group: Group, examples: Examples) -> List<Text> {
-  claim never panics
-
   if group.messages.size == 1 { return [] }
 
   var lines = group.messages.first_items(examples)
@@ -114,7 +112,17 @@ fn message_lines(group: Group, examples: Examples) -> List<Text> {
   if group.messages.size > examples {
     rest = group.messages[examples..]
 
-    errors = rest.sum(message => message.count)
+    // With `sum`, a program that imports this one can't prove that the total fits.
+    var errors = 0
+    for at, message in rest {
+      invariant errors + rest[at..].sum(left => left.count)
+        == rest.sum(left => left.count)
+        <= group.count
+      invariant errors >= 0
+
+      errors += message.count
+    }
+
     lines.push("... {rest.size.with_noun("more message")} {times(errors)}")
   }
 

@@ -166,15 +166,19 @@ fn positions_of(parents: [Size?], sizes: [Int]) -> List<Size> {
     if parents[group] is some(parent) { children[parent].push(group) } else { pending.push(group) }
   }
 
-  var positions = List<Size>.filled(parents.size, 0), next = 0
+  var positions = List<Size>.filled(parents.size, 0)
   spec var order = List<Size>(), is_placed = List.filled(parents.size, false)
-  while pending.pop() is some(group) {
+  for next in 0..parents.size {
     invariant next == order.size and are_placed(parents, is_placed, positions, order)
     invariant holds_ready_groups(pending, parents, is_placed)
     invariant every left in pending { could_go_at(parents, positions, order, left, next) }
     invariant every at, done in order { could_go_at(parents, positions, order, done, at) }
-    decreases parents.size - next
 
+    if pending.is_empty() {
+      proof all_are_placed(parents, is_placed, parents.size)
+    }
+
+    group = pending.pop() else never
     prove not is_placed[group] and is_ready(parents, is_placed, group)
     prove every left in pending {
       is_ready(parents, is_placed, left) and level(parents, left) <= level(parents, group)
@@ -187,13 +191,12 @@ fn positions_of(parents: [Size?], sizes: [Int]) -> List<Size> {
     }
 
     positions[group] = next
-    next += 1
     pending.extend(children[group])
     spec order = order + [group]
     spec is_placed = is_placed.with_item_at(group, true)
   }
 
-  proof all_are_placed(parents, is_placed, parents.size)
+  prove every group in 0..parents.size { is_placed[group] }
   positions
 }
 

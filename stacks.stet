@@ -87,12 +87,15 @@ fn repeat_at<T: Equal>(items: [T], at: Size, length: Size) -> Repeat {
 // recur, or an irregular recursion would have a candidate at every few frames of the stack.
 const window = 16
 
-// Equal frames get the same number. Each window of frames links to the last one like it.
-type CycleSearch { numbers: List<Int>, previous: List<Size?> }
-  claim @previous.size == @numbers.size
-  claim every at, link in @previous {
-    if link is some(start) { start < at }
+// Equal frames get the same number. Each window of frames says how far back the last one like it
+// is.
+type CycleSearch { numbers: List<Int>, gaps: List<Gap?> }
+  claim @gaps.size == @numbers.size
+  claim every at, link in @gaps {
+    if link is some(gap) { gap <= at }
   }
+
+type Gap = Size where it > 0
 
 fn CycleSearch.new(frames: [Frame]) -> CycleSearch {
   claim result.numbers.size == frames.size
@@ -100,14 +103,14 @@ fn CycleSearch.new(frames: [Frame]) -> CycleSearch {
   var known = Map<Frame, Int>(), numbers = List<Int>()
   for at, frame in frames { numbers.push(known.get_or_insert(frame, at)) }
 
-  var previous = List<Size?>.filled(frames.size, none), last_seen = Map<List<Int>, Size>()
+  var gaps = List<Gap?>.filled(frames.size, none), last_seen = Map<List<Int>, Size>()
   for at in 0..frames.size - window + 1 {
     invariant every _, start in last_seen { start < at }
 
-    previous[at] = last_seen.put(copy numbers[at..at + window], at)
+    if last_seen.put(copy numbers[at..at + window], at) is some(start) { gaps[at] = at - start }
   }
 
-  CycleSearch { numbers, previous }
+  CycleSearch { numbers, gaps }
 }
 
 // Returns the length of the cycle that folds the most frames from `at` on, or 0 if nothing repeats
@@ -119,12 +122,12 @@ fn CycleSearch.best_length(self, at: Size) -> Size {
   var best = Repeat { length: 0, times: 0 }
   for length in 1..min(window, at + 1) { best = @better(best, at, length) }
 
-  var candidate = @previous[at]
-  while candidate is some(start) and at - start <= @numbers.size - at {
-    decreases if candidate is some(next) { next + 1 } else { 0 }
+  var start: Size = at
+  while @gaps[start] is some(gap) and at - start + gap <= @numbers.size - at {
+    decreases start
 
+    start -= gap
     best = @better(best, at, at - start)
-    candidate = @previous[start]
   }
 
   best.length

@@ -51,7 +51,10 @@ pub fn flatten(failures: [Failure]) -> List<Entry> {
         }
     }
 
-    decreases errors_left(pending).size
+    // Each pass lists one error, so there are no more passes than errors. The measure is a looser
+    // bound, which the brief check that `stet add` makes can follow.
+    invariant entries.size <= all_errors(failures).size
+    decreases Size.max_items() - entries.size
 
     push_reversed(edit pending, entry.error.causes, entries.size, entry.depth + 1)
     entries.push(entry)

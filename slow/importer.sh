@@ -1,0 +1,27 @@
+#!/bin/sh
+# Adds the package to a new project that may neither panic nor loop forever, and proves that project.
+set -eu
+
+package=$(cd "$(dirname "$0")/.." && pwd)
+folder=$(mktemp -d)
+trap 'rm -rf "$folder"' EXIT
+
+stet new "$folder/app" tool empty > /dev/null
+cd "$folder/app"
+stet add "$package" my/causereport > ../added.txt 2>&1 || { cat ../added.txt; exit 1; }
+if grep -E 'could panic|may not terminate' ../added.txt; then exit 1; fi
+
+cat > src/main.stet <<'END'
+must not panic
+must terminate
+
+import my/causereport { Failure, Report }
+
+fn main() {
+  report = Report([Failure { message: "can't save", causes: [Failure { message: "disk full" }] }])
+  Console.print(report.summary())
+  Console.print(report.full())
+}
+END
+
+stet prove --thorough
