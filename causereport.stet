@@ -9,6 +9,7 @@ must terminate
 import ./groups { frames_in, most_frames }
 import ./layout
 import ./matching
+import ./reading { is_safe }
 import ./records { all_errors }
 import ./stacks
 import ./tally
@@ -83,7 +84,7 @@ pub fn Report.new(failures: [Failure]) -> Report {
 
 // One line that says what failed, and the commonest reason.
 pub fn Report.summary(self) -> Text {
-  claim not result.has('\n')
+  claim not result.has('\n') and is_safe(result)
 
   root = @root_causes.first() else return "no failures"
   reason = label(root.value.code, root.value.message)

@@ -1,9 +1,11 @@
 // Writes an error's parts so that each stays on one line, and can't pass for another part.
 
+import ./reading { is_safe }
+
 // An error's code and message, as in `[ENOENT] no such file`. Different errors get different
 // labels.
 pub fn label(code: Str, message: Str) -> Text {
-  claim not result.has('\n')
+  claim not result.has('\n') and is_safe(result)
 
   // A message mustn't be taken for a code.
   words = if message.starts_with("[") { quoted(message) } else { printable(message) }
@@ -11,7 +13,7 @@ pub fn label(code: Str, message: Str) -> Text {
 }
 
 pub fn code_tag(code: Str) -> Text {
-  claim not result.has('\n')
+  claim not result.has('\n') and is_safe(result)
 
   "[{printable(code, "]")}]"
 }
@@ -31,7 +33,7 @@ pub fn wide_with_commas(count: i128) -> Text {
 // Returns the text as it is, unless it's empty, has spaces around it or a quote at its start, is
 // unsafe to print, or has any of the punctuation that will surround it. Then it's quoted.
 pub fn printable(text: Str, punctuation: Str = "") -> Text {
-  claim not result.has('\n')
+  claim not result.has('\n') and is_safe(result)
 
   is_plain = not text.is_empty()
     and text.trim() == text
@@ -43,7 +45,7 @@ pub fn printable(text: Str, punctuation: Str = "") -> Text {
 }
 
 fn is_safe_to_print(text: Str) -> Bool {
-  claim if result { not text.has('\n') }
+  claim if result { not text.has('\n') and is_safe(text) }
 
   for c in text.chars {
     if c.is_unsafe_to_print() { return false }
@@ -53,10 +55,12 @@ fn is_safe_to_print(text: Str) -> Bool {
 }
 
 fn quoted(text: Str) -> Text {
-  claim not result.has('\n')
+  claim not result.has('\n') and is_safe(result)
 
   var out = "\""
   for c in text.chars {
+    invariant is_safe(out)
+
     match c {
       '"' => out.add("\\\"")
       '\\' => out.add("\\\\")
