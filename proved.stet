@@ -6,6 +6,7 @@ import ./causereport { Examples, Failure, Group, Report, RootCause }
 import ./groups { are_filled }
 import ./layout
 import ./matching { are_matched }
+import ./reading
 import ./records { all_errors }
 import ./walk { Entry, is_forest, listed_under }
 import ./wording { label }
@@ -17,6 +18,15 @@ pub fn full_report(failures: [Failure], examples: Examples) -> Text {
   }
 
   Report(failures).full(examples)
+}
+
+// Different root causes never look the same, in the summary or in the report.
+pub proof fn labels_differ(a: RootCause, b: RootCause) {
+  claim if label(a.code, a.message) == label(b.code, b.message) { a == b }
+
+  if label(a.code, a.message) == label(b.code, b.message) {
+    reading.label_has_one_reading(label(a.code, a.message), a, b)
+  }
 }
 
 pub fn report_details(failures: [Failure], examples: Examples) -> layout.Details {

@@ -3,6 +3,8 @@
 
 part proofs/reading
 
+import ./records { RootCause }
+
 // The text has nothing that could break its line, control a terminal or change its direction.
 pub spec fn is_safe(text: [u8]) -> Bool {
   opaque
@@ -17,4 +19,51 @@ pub spec fn is_control(c: Int) -> Bool {
     or c == 0x61c
     or c == 0x200e
     or c == 0x200f
+}
+
+// The label is the code in brackets, if there is one, and then the message.
+pub spec fn is_label(shown: [u8], code: [u8], message: [u8]) -> Bool {
+  if code.is_empty() { return spells(shown, message) and not shown.starts_with("[") }
+
+  any end in 1..shown.size - 1 { is_tagged(shown, end, code, message) }
+}
+
+// The code's closing bracket is at `end`. A code with such a bracket of its own is in quotes.
+pub spec fn is_tagged(shown: [u8], end: Int, code: [u8], message: [u8]) -> Bool {
+  1 <= end < shown.size - 1
+    and shown == "[" + shown[1..end] + "] " + shown[end + 2..]
+    and spells(shown[1..end], code)
+    and (shown[1..end].starts_with("\"") or not code.has(']'))
+    and spells(shown[end + 2..], message)
+}
+
+// What's shown is either the text itself, or all its characters in quotes.
+pub spec fn spells(shown: [u8], text: [u8]) -> Bool {
+  if shown.starts_with("\"") { shown == in_quotes(text) } else { shown == text }
+}
+
+pub spec fn in_quotes(text: [u8]) -> [u8] { "\"" + escaped(utf8_chars(text)) + "\"" }
+
+pub spec fn escaped(chars: [Int]) -> [u8] { chars.flat_map(c => escape(c)) }
+
+pub spec fn escape(c: Int) -> [u8] {
+  if not 0 <= c < 0x11_0000 { return [] }
+  if c == '"' { return "\\\"" }
+  if c == '\\' { return "\\\\" }
+  if c == '\n' { return "\\n" }
+  if c == '\r' { return "\\r" }
+  if c == '\t' { return "\\t" }
+  if is_control(c) or is_raw_byte(c) { "\\u\{" + hexadecimal(c) + "}" } else { utf8_of(c) }
+}
+
+// These stand for the bytes of a file's name that aren't valid UTF-8.
+pub spec fn is_raw_byte(c: Int) -> Bool { 0x10_fe80 <= c <= 0x10_feff }
+
+pub spec fn hexadecimal(n: Int) -> [u8] {
+  decreases max(n, 0)
+  claim not result.has('}')
+  claim n < 0 or value_of_digits(result, 16) == n
+
+  if n < 0 { return [] }
+  (if n < 16 { [] } else { hexadecimal(n / 16) }) + ["0123456789abcdef"[n % 16]]
 }

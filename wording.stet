@@ -1,15 +1,21 @@
 // Writes an error's parts so that each stays on one line, and can't pass for another part.
 
-import ./reading { is_safe }
+import ./reading { escaped, hexadecimal, in_quotes, is_label, is_safe, is_tagged, spells }
 
 // An error's code and message, as in `[ENOENT] no such file`. Different errors get different
 // labels.
 pub fn label(code: Str, message: Str) -> Text {
   claim not result.has('\n') and is_safe(result)
+  claim is_label(result, code, message)
 
   // A message mustn't be taken for a code.
   words = if message.starts_with("[") { quoted(message) } else { printable(message) }
-  if code.is_empty() { words } else { "{code_tag(code)} {words}" }
+  if code.is_empty() { return words }
+
+  tag = code_tag(code)
+  shown = "{tag} {words}"
+  prove is_tagged(shown, tag.size - 1, code, message)
+  shown
 }
 
 pub fn code_tag(code: Str) -> Text {
@@ -34,6 +40,8 @@ pub fn wide_with_commas(count: i128) -> Text {
 // unsafe to print, or has any of the punctuation that will surround it. Then it's quoted.
 pub fn printable(text: Str, punctuation: Str = "") -> Text {
   claim not result.has('\n') and is_safe(result)
+  claim spells(result, text)
+  claim result.starts_with("\"") or every byte in punctuation.bytes { not result.has(byte) }
 
   is_plain = not text.is_empty()
     and text.trim() == text
@@ -56,21 +64,30 @@ fn is_safe_to_print(text: Str) -> Bool {
 
 fn quoted(text: Str) -> Text {
   claim not result.has('\n') and is_safe(result)
+  claim result == in_quotes(text)
 
   var out = "\""
   for c in text.chars {
     invariant is_safe(out)
+    invariant out.bytes + escaped(utf8_chars(_rest)) == "\"" + escaped(utf8_chars(text))
 
+    prove c.is_unsafe_to_print() == (reading.is_control(Int(c)) or reading.is_raw_byte(Int(c)))
     match c {
       '"' => out.add("\\\"")
       '\\' => out.add("\\\\")
       '\n' => out.add("\\n")
       '\r' => out.add("\\r")
       '\t' => out.add("\\t")
-      _ if c.is_unsafe_to_print() => out.add("\\u\{{Int(c).hex(1)}}")
+      _ if c.is_unsafe_to_print() => out.add("\\u\{{code_point(c)}}")
       else => out.push_char(c)
     }
   }
 
   out + "\""
+}
+
+fn code_point(c: Char) -> Text {
+  claim result == hexadecimal(Int(c))
+
+  Int(c).hex(1)
 }
