@@ -9,7 +9,7 @@ must terminate
 import ./groups { frames_in, most_frames }
 import ./layout
 import ./matching
-import ./reading { is_safe }
+import ./reading { is_page, is_safe, lines_in, lists }
 import ./records { all_errors }
 import ./stacks
 import ./tally
@@ -112,11 +112,24 @@ pub fn Report.summary(self) -> Text {
 // commonest `examples` of those, and counts the rest.
 pub fn Report.full(self, examples: Examples = 3) -> Text {
   claim every root in @root_causes { result.contains(label(root.value.code, root.value.message)) }
+  claim is_page(result)
 
-  if @root_causes.is_empty() { return "no failures\n" }
+  // Each root cause has a line to itself, with its count, just below the first.
+  claim every at, root in @root_causes {
+    lines_in(result).get(1 + at) is some(line) and lists(line.words, root.count, root.value)
+  }
+
+  if @root_causes.is_empty() {
+    proof reading.one_line_page(0, "no failures")
+    return "no failures\n"
+  }
 
   details = layout.details(@groups, examples)
-  layout.overview(@failure_count, @root_causes) + details.text + details.footer()
+  overview = layout.overview(@failure_count, @root_causes)
+  footer = details.footer()
+  proof reading.pages_join(overview, details.text)
+  proof reading.pages_join(overview + details.text, footer)
+  overview + details.text + footer
 }
 
 Report is Shown {

@@ -1,6 +1,7 @@
 // Lays out the full report.
 
 import ./groups { FieldValues, Group, frames_in, most_frames }
+import ./reading { Line, are_words, is_page, is_safe, lines_in, lists }
 import ./records { RootCause }
 import ./stack_lines { StackLine, stack_lines }
 import ./tally { Counted }
@@ -15,18 +16,53 @@ const deepest_indent = 16
 // The top of the report, which lists every root cause.
 pub fn overview(failure_count: Size, roots: [Counted<RootCause>]) -> Text {
   claim every root in roots { result.contains(label(root.value.code, root.value.message)) }
+  claim is_page(result) and lines_in(result).size == 1 + roots.size
+  claim every at, root in roots {
+    lists(lines_in(result)[1 + at].words, root.count, root.value)
+  }
 
-  var out = "{failure_count.with_noun("failure")}, {roots.size.with_noun("root cause")}:\n"
+  var out = ""
+  proof reading.empty_page()
+  add_line(
+    edit out,
+    0,
+    "{failure_count.with_noun("failure")}, {roots.size.with_noun("root cause")}:",
+  )
   for at, root in roots {
     invariant every done in roots[..at] { out.contains(label(done.value.code, done.value.message)) }
+    invariant is_page(out) and lines_in(out).size == 1 + at
+    invariant every done in 0..at {
+      lists(lines_in(out)[1 + done].words, roots[done].count, roots[done].value)
+    }
 
     width = roots[0].count.with_commas().size
-    out.add("  {root.count.with_commas().pad_start(width)} x ")
-    out.add(label(root.value.code, root.value.message))
-    out.add("\n")
+    count = root.count.with_commas()
+    add_line(
+      edit out,
+      2 + max(width - count.size, 0),
+      "{count} x {label(root.value.code, root.value.message)}",
+    )
   }
 
   out
+}
+
+// Every line of the report is written here, so no error's text can end one or start another.
+fn add_line(edit page: Text, indent: Int, words: Str) {
+  proved require is_page(page), indent >= 0, are_words(words)
+  claim page == old page + repeated_byte(' ', indent) + words + "\n"
+  claim is_page(page) and lines_in(page) == lines_in(old page) + [Line { indent, words }]
+
+  proof reading.one_line_page(indent, words)
+  proof reading.pages_join(page, repeated_byte(' ', indent) + words + "\n")
+  for spaces in 0..indent {
+    invariant page == old page + repeated_byte(' ', spaces)
+
+    page.push(' ')
+  }
+
+  page.add(words)
+  page.push('\n')
 }
 
 // The middle of the report, and the number of frames that it shows and folds.
@@ -35,11 +71,14 @@ pub data Details { text: Text = "", frames_shown: i128 = 0, frames_folded: i128 
 // Puts each group beneath the one that it caused.
 pub fn details(groups: [Group], examples: Examples) -> Details {
   proved require groups.sum(group => frames_in(group.stacks)) <= most_frames
+  claim is_page(result.text)
   claim result.frames_shown >= 0 and result.frames_folded >= 0
   claim result.frames_shown + result.frames_folded == groups.sum(group => frames_in(group.stacks))
 
   var out = Details {}
+  proof reading.empty_page()
   for at, group in groups {
+    invariant is_page(out.text)
     invariant out.frames_shown >= 0 and out.frames_folded >= 0
     invariant out.frames_shown + out.frames_folded
       == groups[..at].sum(done => frames_in(done.stacks))
@@ -54,7 +93,9 @@ pub fn details(groups: [Group], examples: Examples) -> Details {
       <= frames_in(group.stacks)
     out.frames_shown += stacks.count(line => line is :shown(_))
     out.frames_folded += stacks.sum(line => if line is :folded(_, frames) { frames } else { 0 })
-    out.text.add(group_text(group, stacks, examples))
+    text = group_text(group, stacks, examples)
+    proof reading.pages_join(out.text, text)
+    out.text.add(text)
   }
 
   out
@@ -65,27 +106,41 @@ pub fn Details.footer(self) -> Text {
   proved require @frames_shown >= 0,
     @frames_folded >= 0,
     @frames_shown + @frames_folded <= most_frames
+  claim is_page(result)
 
+  var out = ""
+  proof reading.empty_page()
   total = @frames_shown + @frames_folded
-  if total == 0 { return "" }
+  if total == 0 { return out }
 
-  "\n{frames_text(total)}: {wide_with_commas(@frames_shown)} shown, {wide_with_commas(@frames_folded)} folded\n"
+  shown = wide_with_commas(@frames_shown)
+  folded = wide_with_commas(@frames_folded)
+  add_line(edit out, 0, "")
+  add_line(edit out, 0, "{frames_text(total)}: {shown} shown, {folded} folded")
+  out
 }
 
 fn group_text(group: Group, stacks: [StackLine], examples: Examples) -> Text {
-  lines = message_lines(group, examples)
-    + group.fields.map(field => field_line(field, group.count, examples))
-    + stacks.map(line => line.text())
-    + group.hints.map(hint => "hint{share(hint.count, group.count)}: {printable(hint.value)}")
+  claim is_page(result)
 
-  indent = "  ".repeat(min(group.depth, deepest_indent))
-  var out: Text = if group.depth == 0 { "\n" } else { "" }
-  out.add("{indent}{heading(group)}\n")
-  for line in lines { out.add("{indent}  {line}\n") }
+  indent = 2 * min(group.depth, deepest_indent)
+  var out = ""
+  proof reading.empty_page()
+  if group.depth == 0 { add_line(edit out, 0, "") }
+  add_line(edit out, indent, heading(group))
+  for line in message_lines(group, examples) { add_line(edit out, indent + 2, line) }
+  for field in group.fields {
+    add_line(edit out, indent + 2, field_line(field, group.count, examples))
+  }
+
+  for line in stacks { add_line(edit out, indent + 2, line.text()) }
+  for hint in group.hints { add_line(edit out, indent + 2, hint_line(hint, group.count)) }
   out
 }
 
 fn heading(group: Group) -> Text {
+  claim are_words(result)
+
   var out: Text = if group.depth == 0 {
     "error"
   } else if group.is_root {
@@ -105,6 +160,8 @@ fn heading(group: Group) -> Text {
 
 // A group with only one message has it in its heading.
 fn message_lines(group: Group, examples: Examples) -> List<Text> {
+  claim every line in result { are_words(line) }
+
   if group.messages.size == 1 { return [] }
 
   var lines = group.messages.first_items(examples)
@@ -130,16 +187,32 @@ fn message_lines(group: Group, examples: Examples) -> List<Text> {
 }
 
 fn field_line(field: FieldValues, group_count: Size, examples: Examples) -> Text {
-  var values = field.values.first_items(examples)
-    .map(value => "{printable(value.value, ",(")}{share(value.count, group_count)}")
-  if field.values.size > examples {
-    values.push("and {(field.values.size - examples).with_noun("more value")}")
+  claim are_words(result)
+
+  var out = "with {printable(field.name, "=")} = "
+  for at, value in field.values.first_items(examples) {
+    invariant is_safe(out) and out.starts_with("with ")
+
+    if at > 0 { out.add(", ") }
+    out.add("{printable(value.value, ",(")}{share(value.count, group_count)}")
   }
 
-  "with {printable(field.name, "=")} = {values.join(", ")}"
+  if field.values.size > examples {
+    out.add(", and {(field.values.size - examples).with_noun("more value")}")
+  }
+
+  out
+}
+
+fn hint_line(hint: Counted<Text>, group_count: Size) -> Text {
+  claim are_words(result)
+
+  "hint{share(hint.count, group_count)}: {printable(hint.value)}"
 }
 
 // Says how many of a group's errors have something, unless they all do.
 fn share(count: Size, group_count: Size) -> Text {
+  claim is_safe(result)
+
   if count == group_count { "" } else { " {times(count)}" }
 }

@@ -6,7 +6,7 @@ import ./causereport { Examples, Failure, Group, Report, RootCause }
 import ./groups { are_filled }
 import ./layout
 import ./matching { are_matched }
-import ./reading
+import ./reading { lines_in, lists }
 import ./records { all_errors }
 import ./walk { Entry, is_forest, listed_under }
 import ./wording { label }
@@ -15,6 +15,15 @@ pub fn full_report(failures: [Failure], examples: Examples) -> Text {
   // Every root cause appears in the full report, with its code and its message.
   claim every error in all_errors(failures) {
     if error.causes.is_empty() { result.contains(label(error.code, error.message)) }
+  }
+
+  // It has a whole line to itself, which says how often it occurs.
+  claim every error in all_errors(failures) {
+    if error.root_cause() is some(cause) {
+      any line in lines_in(result) {
+        lists(line.words, all_errors(failures).count(other => other.is_instance_of(cause)), cause)
+      }
+    }
   }
 
   Report(failures).full(examples)

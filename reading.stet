@@ -67,3 +67,31 @@ pub spec fn hexadecimal(n: Int) -> [u8] {
   if n < 0 { return [] }
   (if n < 16 { [] } else { hexadecimal(n / 16) }) + ["0123456789abcdef"[n % 16]]
 }
+
+// A line of the full report, as the spaces at its start and the rest.
+pub spec data Line { indent: Int, words: List<u8> }
+
+// Every line of the text ends with a line feed, and is otherwise safe to print.
+pub spec fn is_page(text: [u8]) -> Bool {
+  opaque
+  (text.is_empty() or text[text.size - 1] == '\n')
+    and every line in text.parts('\n') { is_safe(line) }
+}
+
+pub spec fn lines_in(page: [u8]) -> [Line] {
+  opaque
+  parts = page.parts('\n')
+  parts[..parts.size - 1].map(line => {
+    indent = line.skip(0, ascii_set(" "))
+    Line { indent, words: line[indent..] }
+  })
+}
+
+// The words are `{count} x {label}`, and nothing more.
+pub spec fn lists(words: [u8], count: Int, cause: RootCause) -> Bool {
+  start = decimal_with_commas(count) + " x "
+  words.starts_with(start) and is_label(words[start.size..], cause.code, cause.message)
+}
+
+// These can follow the indent, and will be read as just one line.
+pub spec fn are_words(words: [u8]) -> Bool { is_safe(words) and not words.starts_with(" ") }

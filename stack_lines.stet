@@ -1,6 +1,7 @@
 // Turns a group's stacks into lines, each of which shows a frame or says how many it folds.
 
 import ./groups { Group, frames_in, most_frames }
+import ./reading { are_words, is_safe }
 import ./records { Frame }
 import ./stacks { Repeat, Stack, fold }
 import ./tally { Counted }
@@ -78,6 +79,8 @@ fn lines_of(counted: Counted<Stack>) -> List<StackLine> {
 }
 
 pub fn StackLine.text(self) -> Text {
+  claim are_words(result)
+
   match self {
     :heading(count) => "stack {times(count)}:"
     :shown(frame) => "at {printable(frame.function)}{location(frame)}"
@@ -86,6 +89,8 @@ pub fn StackLine.text(self) -> Text {
 }
 
 fn Reason.text(self) -> Text {
+  claim is_safe(result)
+
   match self {
     :recursion(run) if run.length == 1 =>
       "the last frame repeats {run.times.with_noun("more time")}"
@@ -98,6 +103,8 @@ fn Reason.text(self) -> Text {
 }
 
 fn location(frame: Frame) -> Text {
+  claim is_safe(result)
+
   match frame.line {
     some(line) if frame.file.is_empty() => " (line {line})"
     some(line) => " ({printable(frame.file)}:{line})"

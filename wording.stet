@@ -25,14 +25,22 @@ pub fn code_tag(code: Str) -> Text {
 }
 
 // The number of errors that something occurs in.
-pub fn times(count: Int) -> Text { "(x{count.with_commas()})" }
+pub fn times(count: Int) -> Text {
+  claim is_safe(result)
+
+  "(x{count.with_commas()})"
+}
 
 pub fn frames_text(count: i128) -> Text {
+  claim is_safe(result)
+
   if count == 1 { "1 frame" } else { "{wide_with_commas(count)} frames" }
 }
 
 // A number that's too large for an Int goes without its commas.
 pub fn wide_with_commas(count: i128) -> Text {
+  claim is_safe(result)
+
   if Int.of(count) is some(small) { small.with_commas() } else { "{count}" }
 }
 

@@ -154,3 +154,31 @@ proof fn escapes_differ(a: Int, after_a: [u8], b: Int, after_b: [u8]) {
 
   prove a == b
 }
+
+pub proof fn empty_page() { claim is_page("") and lines_in("").is_empty() }
+
+pub proof fn pages_join(a: [u8], b: [u8]) {
+  require is_page(a), is_page(b)
+  claim is_page(a + b) and lines_in(a + b) == lines_in(a) + lines_in(b)
+
+  if not a.is_empty() {
+    body = a[..a.size - 1]
+    parts_join(body, '\n', b)
+    parts_join(body, '\n', [])
+    prove a == body + ['\n'] and a + b == body + ['\n'] + b
+    prove a.parts('\n') == body.parts('\n') + [[]]
+    prove (a + b).parts('\n') == body.parts('\n') + b.parts('\n')
+  }
+}
+
+pub proof fn one_line_page(indent: Int, words: [u8]) {
+  require indent >= 0, are_words(words)
+  claim is_page(repeated_byte(' ', indent) + words + "\n")
+  claim lines_in(repeated_byte(' ', indent) + words + "\n") == [Line { indent, words }]
+
+  line = repeated_byte(' ', indent) + words
+  ascii_is_safe(repeated_byte(' ', indent))
+  safe_text_is_one_line(line)
+  parts_join(line, '\n', [])
+  prove line.skip(0, ascii_set(" ")) == indent
+}
