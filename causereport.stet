@@ -119,16 +119,12 @@ pub fn Report.full(self, examples: Examples = 3) -> Text {
     lines_in(result).get(1 + at) is some(line) and lists(line.words, root.count, root.value)
   }
 
-  if @root_causes.is_empty() {
-    proof reading.one_line_page(0, "no failures")
-    return "no failures\n"
-  }
+  if @root_causes.is_empty() { return "no failures\n" }
 
   details = layout.details(@groups, examples)
   overview = layout.overview(@failure_count, @root_causes)
   footer = details.footer()
   proof reading.pages_join(overview, details.text)
-  proof reading.pages_join(overview + details.text, footer)
   overview + details.text + footer
 }
 

@@ -1,7 +1,10 @@
 // Lays out the full report.
 
 import ./groups { FieldValues, Group, frames_in, most_frames }
-import ./reading { Line, are_words, is_page, is_safe, lines_in, lists }
+import ./reading {
+  Heading, Line, are_words, count_reads_back, frames_folded, frames_shown, headings, is_page,
+  is_safe, lines_in, lists, meaning, messages_counted, messages_on, numeral,
+}
 import ./records { RootCause }
 import ./stack_lines { StackLine, stack_lines }
 import ./tally { Counted }
@@ -22,7 +25,6 @@ pub fn overview(failure_count: Size, roots: [Counted<RootCause>]) -> Text {
   }
 
   var out = ""
-  proof reading.empty_page()
   add_line(
     edit out,
     0,
@@ -109,7 +111,6 @@ pub fn Details.footer(self) -> Text {
   claim is_page(result)
 
   var out = ""
-  proof reading.empty_page()
   total = @frames_shown + @frames_folded
   if total == 0 { return out }
 
@@ -120,12 +121,17 @@ pub fn Details.footer(self) -> Text {
   out
 }
 
+// The errors that a group's lines about messages have to account for.
+pub spec fn listed_count(group: Group) -> Int {
+  if group.messages.size == 1 { 0 } else { group.count }
+}
+
 fn group_text(group: Group, stacks: [StackLine], examples: Examples) -> Text {
+  proved require every line in stacks { line.frame_count() >= 0 }
   claim is_page(result)
 
   indent = 2 * min(group.depth, deepest_indent)
   var out = ""
-  proof reading.empty_page()
   if group.depth == 0 { add_line(edit out, 0, "") }
   add_line(edit out, indent, heading(group))
   for line in message_lines(group, examples) { add_line(edit out, indent + 2, line) }
@@ -139,9 +145,9 @@ fn group_text(group: Group, stacks: [StackLine], examples: Examples) -> Text {
 }
 
 fn heading(group: Group) -> Text {
-  claim are_words(result)
+  claim are_words(result) and meaning(result) == :heading(group.count)
 
-  var out: Text = if group.depth == 0 {
+  var title: Text = if group.depth == 0 {
     "error"
   } else if group.is_root {
     "root cause"
@@ -149,50 +155,76 @@ fn heading(group: Group) -> Text {
     "caused by"
   }
 
-  if group.depth > deepest_indent { out.add(" at depth {group.depth.with_commas()}") }
-  if group.count > 1 { out.add(" {times(group.count)}") }
+  if group.depth > deepest_indent { title.add(" at depth {group.depth.with_commas()}") }
 
-  if group.messages is [only] { return "{out}: {label(group.code, only.value)}" }
+  spec kind = title
+  prove is_safe(kind) and reading.is_kind(kind)
+  if group.count > 1 { title.add(" {times(group.count)}") }
+
+  subject = subject_of(group)
+  proof reading.heading_reads_back(kind, group.count, title, subject)
+  "{title}: {subject}"
+}
+
+fn subject_of(group: Group) -> Text {
+  claim is_safe(result)
+
+  if group.messages is [only] { return label(group.code, only.value) }
 
   tag = if group.code.is_empty() { "" } else { "{code_tag(group.code)} " }
-  "{out}: {tag}{group.messages.size.with_commas()} different messages"
+  "{tag}{group.messages.size.with_commas()} different messages"
 }
 
 // A group with only one message has it in its heading.
 fn message_lines(group: Group, examples: Examples) -> List<Text> {
-  claim every line in result { are_words(line) }
+  claim every line in result { are_words(line) and meaning(line) is :messages(_) }
+  claim result.sum(line => messages_on(line)) == listed_count(group)
 
   if group.messages.size == 1 { return [] }
 
-  var lines = group.messages.first_items(examples)
-    .map(message => "message {times(message.count)}: {printable(message.value)}")
-  if group.messages.size > examples {
-    rest = group.messages[examples..]
-
-    // With `sum`, a program that imports this one can't prove that the total fits.
-    var errors = 0
-    for at, message in rest {
-      invariant errors + rest[at..].sum(left => left.count)
-        == rest.sum(left => left.count)
-        <= group.count
-      invariant errors >= 0
-
-      errors += message.count
-    }
-
-    lines.push("... {rest.size.with_noun("more message")} {times(errors)}")
-  }
-
+  shown = group.messages.first_items(examples)
+  rest = group.messages[shown.size..]
+  var lines = shown.map(message => message_line(message))
+  prove lines.sum(line => messages_on(line)) == shown.sum(message => message.count)
+  if not rest.is_empty() { lines.push(more_messages_line(rest)) }
   lines
 }
 
+fn message_line(message: Counted<Text>) -> Text {
+  claim are_words(result) and meaning(result) == :messages(message.count)
+
+  text = printable(message.value)
+  proof count_reads_back("message ", "x", message.count, "", ": " + text)
+  words = "message {times(message.count)}: {text}"
+  words
+}
+
+fn more_messages_line(rest: [Counted<Text>]) -> Text {
+  proved require rest.sum(message => message.count) <= Int.max_value()
+  claim are_words(result) and meaning(result) == :messages(rest.sum(message => message.count))
+
+  // With `sum`, a program that imports this one can't prove that the total fits.
+  var errors = 0
+  for at, message in rest {
+    invariant errors >= 0
+      and errors + rest[at..].sum(left => left.count) == rest.sum(left => left.count)
+
+    errors += message.count
+  }
+
+  more = rest.size.with_noun("more message")
+  proof count_reads_back("... " + more + " ", "x", errors, "", "")
+  words = "... {more} {times(errors)}"
+  prove words[words.size - 2] == numeral(errors)[numeral(errors).size - 1]
+  prove words.starts_with("... ") and not words.ends_with(" folded)")
+  words
+}
+
 fn field_line(field: FieldValues, group_count: Size, examples: Examples) -> Text {
-  claim are_words(result)
+  claim are_words(result) and meaning(result) is :no_count
 
   var out = "with {printable(field.name, "=")} = "
   for at, value in field.values.first_items(examples) {
-    invariant is_safe(out) and out.starts_with("with ")
-
     if at > 0 { out.add(", ") }
     out.add("{printable(value.value, ",(")}{share(value.count, group_count)}")
   }
@@ -205,7 +237,7 @@ fn field_line(field: FieldValues, group_count: Size, examples: Examples) -> Text
 }
 
 fn hint_line(hint: Counted<Text>, group_count: Size) -> Text {
-  claim are_words(result)
+  claim are_words(result) and meaning(result) is :no_count
 
   "hint{share(hint.count, group_count)}: {printable(hint.value)}"
 }

@@ -95,3 +95,71 @@ pub spec fn lists(words: [u8], count: Int, cause: RootCause) -> Bool {
 
 // These can follow the indent, and will be read as just one line.
 pub spec fn are_words(words: [u8]) -> Bool { is_safe(words) and not words.starts_with(" ") }
+
+// What a line counts.
+pub spec type Meaning = heading(Int) | messages(Int) | frame | folded(Int) | no_count
+
+pub spec fn meaning(words: [u8]) -> Meaning {
+  opaque
+  if words.starts_with("at ") { return :frame }
+  if words.starts_with("message ") { return :messages(bracketed(words)) }
+  if words.starts_with("... ") {
+    return if words.ends_with(" folded)") {
+      :folded(bracketed(words))
+    } else {
+      :messages(bracketed(words))
+    }
+  }
+
+  if words.starts_with("error")
+      or words.starts_with("caused by")
+      or words.starts_with("root cause") {
+    title = words.cut(':').0
+    return :heading(if title.has('(') { bracketed(title) } else { 1 })
+  }
+
+  :no_count
+}
+
+// The number in the first pair of brackets, as in `(x1,200)` or `(1,200 frames folded)`.
+pub spec fn bracketed(words: [u8]) -> Int {
+  value_of_digits(digits_in((words.cut('(').1 else []).cut(')').0), 10)
+}
+
+pub spec fn digits_in(text: [u8]) -> [u8] { text.filter(byte => '0' <= byte <= '9') }
+
+pub spec fn frames_shown(lines: [Line]) -> Int {
+  lines.count(line => meaning(line.words) is :frame)
+}
+
+pub spec fn frames_folded(lines: [Line]) -> Int {
+  lines.sum(line => if meaning(line.words) is :folded(count) { count } else { 0 })
+}
+
+// The errors that the lines about messages account for.
+pub spec fn messages_counted(lines: [Line]) -> Int { lines.sum(line => messages_on(line.words)) }
+
+pub spec fn messages_on(words: [u8]) -> Int {
+  if meaning(words) is :messages(count) { count } else { 0 }
+}
+
+pub spec data Heading { indent: Int, count: Int }
+
+pub spec fn headings(lines: [Line]) -> [Heading] {
+  lines.flat_map(line => {
+    if meaning(line.words) is :heading(count) {
+      [Heading { indent: line.indent, count }]
+    } else {
+      []
+    }
+  })
+}
+
+// How a number of frames is written.
+pub spec fn numeral(count: Int) -> [u8] {
+  if Int.min_value() <= count <= Int.max_value() {
+    decimal_with_commas(count)
+  } else {
+    signed_decimal(count)
+  }
+}

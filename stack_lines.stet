@@ -1,7 +1,7 @@
 // Turns a group's stacks into lines, each of which shows a frame or says how many it folds.
 
 import ./groups { Group, frames_in, most_frames }
-import ./reading { are_words, is_safe }
+import ./reading { Meaning, are_words, count_reads_back, is_safe, meaning }
 import ./records { Frame }
 import ./stacks { Repeat, Stack, fold }
 import ./tally { Counted }
@@ -79,17 +79,34 @@ fn lines_of(counted: Counted<Stack>) -> List<StackLine> {
 }
 
 pub fn StackLine.text(self) -> Text {
+  proved require @frame_count() >= 0
   claim are_words(result)
+  claim meaning(result) == match self {
+    :heading(_) => Meaning.no_count
+    :shown(_) => Meaning.frame
+    :folded(_, frames) => Meaning.folded(frames)
+  }
 
   match self {
     :heading(count) => "stack {times(count)}:"
     :shown(frame) => "at {printable(frame.function)}{location(frame)}"
-    :folded(reason, frames) => "... {reason.text()} ({frames_text(frames)} folded)"
+    :folded(reason, frames) => folded_text(reason.text(), frames)
   }
 }
 
+fn folded_text(reason: Str, frames: i128) -> Text {
+  proved require is_safe(reason), not reason.has('('), frames >= 0
+  claim are_words(result) and meaning(result) == :folded(frames)
+
+  spec suffix: [u8] = if frames == 1 { " frame folded" } else { " frames folded" }
+  proof count_reads_back("... " + reason + " ", "", frames, suffix, "")
+  words = "... {reason} ({frames_text(frames)} folded)"
+  prove words == "... " + reason + " " + "(" + "" + reading.numeral(frames) + suffix + ")" + ""
+  words
+}
+
 fn Reason.text(self) -> Text {
-  claim is_safe(result)
+  claim is_safe(result) and not result.has('(')
 
   match self {
     :recursion(run) if run.length == 1 =>

@@ -1,6 +1,6 @@
 // Writes an error's parts so that each stays on one line, and can't pass for another part.
 
-import ./reading { escaped, hexadecimal, in_quotes, is_label, is_safe, is_tagged, spells }
+import ./reading { escaped, hexadecimal, in_quotes, is_label, is_safe, is_tagged, numeral, spells }
 
 // An error's code and message, as in `[ENOENT] no such file`. Different errors get different
 // labels.
@@ -26,20 +26,20 @@ pub fn code_tag(code: Str) -> Text {
 
 // The number of errors that something occurs in.
 pub fn times(count: Int) -> Text {
-  claim is_safe(result)
+  claim is_safe(result) and result == "(x" + numeral(count) + ")"
 
   "(x{count.with_commas()})"
 }
 
 pub fn frames_text(count: i128) -> Text {
-  claim is_safe(result)
+  claim is_safe(result) and result == numeral(count) + if count == 1 { " frame" } else { " frames" }
 
   if count == 1 { "1 frame" } else { "{wide_with_commas(count)} frames" }
 }
 
 // A number that's too large for an Int goes without its commas.
 pub fn wide_with_commas(count: i128) -> Text {
-  claim is_safe(result)
+  claim is_safe(result) and result == numeral(count)
 
   if Int.of(count) is some(small) { small.with_commas() } else { "{count}" }
 }

@@ -5,11 +5,6 @@ part of reading
 pub proof fn safe_texts_join(a: [u8], b: [u8]) {
   about is_safe(a + b)
   claim if is_safe(a) and is_safe(b) { is_safe(a + b) }
-
-  if is_safe(a) and is_safe(b) {
-    utf8_join(a, b)
-    utf8_chars_join(a, b)
-  }
 }
 
 pub proof fn ascii_is_safe(text: [u8]) {
@@ -18,20 +13,11 @@ pub proof fn ascii_is_safe(text: [u8]) {
 
   decreases text.size
 
-  if text.size > 0 and every byte in text { ' ' <= byte <= '~' } {
-    utf8_ascii(text)
-    ascii_is_safe(text[1..])
-  }
+  if text.size > 0 and every byte in text { ' ' <= byte <= '~' } { ascii_is_safe(text[1..]) }
 }
 
 pub proof fn safe_text_is_one_line(text: [u8]) {
   claim if is_safe(text) { not text.has('\n') }
-
-  if is_safe(text) and text.find('\n') is some(at) {
-    utf8_chars_around(text, at, c => c != '\n')
-    utf8_chars_join(text[..at], text[at..])
-    prove utf8_chars(text[at..])[0] == '\n'
-  }
 }
 
 pub proof fn label_has_one_reading(shown: [u8], a: RootCause, b: RootCause) {
@@ -77,18 +63,9 @@ proof fn tags_end_alike(
   require spells(other_tag, other_code), other_tag.starts_with("\"") or not other_tag.has(']')
   claim tag == other_tag
 
-  prove (tag + "]" + rest)[0] == (other_tag + "]" + other_rest)[0]
-
   if tag.starts_with("\"") {
-    prove other_tag.starts_with("\"")
-    prove (tag + "]" + rest)[1..] == escaped(utf8_chars(code)) + "\"" + ("]" + rest)
-    prove (other_tag + "]" + other_rest)[1..]
-      == escaped(utf8_chars(other_code)) + "\"" + ("]" + other_rest)
     are_code_points(code)
-    are_code_points(other_code)
     quotes_end_alike(utf8_chars(code), "]" + rest, utf8_chars(other_code), "]" + other_rest)
-  } else {
-    joined_parts_match(tag, rest, ']', other_tag, other_rest)
   }
 }
 
@@ -97,10 +74,7 @@ proof fn one_spelling(shown: [u8], a: Str, b: Str) {
   claim a == b
 
   if shown.starts_with("\"") {
-    prove shown[1..] == escaped(utf8_chars(a)) + "\""
-    prove shown[1..] == escaped(utf8_chars(b)) + "\""
     are_code_points(a)
-    are_code_points(b)
     quotes_end_alike(utf8_chars(a), [], utf8_chars(b), [])
     utf8_back(a, b)
   }
@@ -118,11 +92,8 @@ proof fn quotes_end_alike(a: [Int], after_a: [u8], b: [Int], after_b: [u8]) {
   claim a == b
   decreases a.size
 
-  whole = escaped(a) + "\"" + after_a
   if a.size > 0 { prove escaped(a) == escape(a[0]) + escaped(a[1..]) }
   if b.size > 0 { prove escaped(b) == escape(b[0]) + escaped(b[1..]) }
-  prove (whole[0] == '"') == a.is_empty()
-  prove (whole[0] == '"') == b.is_empty()
   if a.size > 0 {
     escapes_differ(a[0], escaped(a[1..]) + "\"" + after_a, b[0], escaped(b[1..]) + "\"" + after_b)
     quotes_end_alike(a[1..], after_a, b[1..], after_b)
@@ -133,17 +104,11 @@ proof fn escapes_differ(a: Int, after_a: [u8], b: Int, after_b: [u8]) {
   require 0 <= a < 0x11_0000, 0 <= b < 0x11_0000, escape(a) + after_a == escape(b) + after_b
   claim a == b and after_a == after_b
 
-  whole = escape(a) + after_a
-  prove every at in 0..min(escape(a).size, escape(b).size) {
-    escape(a)[at] == whole[at] == escape(b)[at]
-  }
-
   prove escape(a)[0] == escape(b)[0]
+
   if escape(a)[0] == '\\' {
     prove escape(a)[1] == escape(b)[1]
     if escape(a)[1] == 'u' {
-      prove whole[3..] == hexadecimal(a) + "}" + after_a
-      prove whole[3..] == hexadecimal(b) + "}" + after_b
       joined_parts_match(hexadecimal(a), after_a, '}', hexadecimal(b), after_b)
     }
   } else {
@@ -163,11 +128,7 @@ pub proof fn pages_join(a: [u8], b: [u8]) {
 
   if not a.is_empty() {
     body = a[..a.size - 1]
-    parts_join(body, '\n', b)
-    parts_join(body, '\n', [])
     prove a == body + ['\n'] and a + b == body + ['\n'] + b
-    prove a.parts('\n') == body.parts('\n') + [[]]
-    prove (a + b).parts('\n') == body.parts('\n') + b.parts('\n')
   }
 }
 
@@ -177,8 +138,43 @@ pub proof fn one_line_page(indent: Int, words: [u8]) {
   claim lines_in(repeated_byte(' ', indent) + words + "\n") == [Line { indent, words }]
 
   line = repeated_byte(' ', indent) + words
-  ascii_is_safe(repeated_byte(' ', indent))
   safe_text_is_one_line(line)
-  parts_join(line, '\n', [])
   prove line.skip(0, ascii_set(" ")) == indent
+}
+
+// A number in brackets reads back, whatever words are in there with it.
+pub proof fn count_reads_back(before: [u8], prefix: [u8], count: Int, suffix: [u8], after: [u8]) {
+  require count >= 0, not before.has('(')
+  require every byte in prefix { byte != ')' and not '0' <= byte <= '9' }
+  require every byte in suffix { byte != ')' and not '0' <= byte <= '9' }
+  claim bracketed(before + "(" + prefix + numeral(count) + suffix + ")" + after) == count
+
+  inside = prefix + numeral(count) + suffix
+  decimal_without_commas(count)
+  decimal_back(count)
+  prove digits_in(numeral(count)) == decimal(count)
+  prove digits_in(prefix).is_empty() and digits_in(suffix).is_empty()
+  prove digits_in(inside) == decimal(count)
+  cut_join(before, '(', inside + ")" + after)
+  cut_join(inside, ')', after)
+}
+
+// How a heading starts, up to its count.
+pub spec fn is_kind(kind: [u8]) -> Bool {
+  (kind.starts_with("error") or kind.starts_with("caused by") or kind.starts_with("root cause"))
+    and not kind.has(':')
+    and not kind.has('(')
+}
+
+pub proof fn heading_reads_back(kind: [u8], count: Int, title: [u8], subject: [u8]) {
+  require is_kind(kind), count >= 1
+  require title == if count == 1 { kind } else { kind + " " + "(" + "x" + numeral(count) + ")" }
+  claim meaning(title + ": " + subject) == :heading(count)
+
+  words = title + ": " + subject
+  count_reads_back(kind + " ", "x", count, "", "")
+  prove words.cut(':').0 == title
+  prove words.starts_with("error")
+    or words.starts_with("caused by")
+    or words.starts_with("root cause")
 }
