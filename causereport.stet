@@ -9,7 +9,7 @@ must terminate
 import ./groups { frames_in, most_frames }
 import ./layout
 import ./matching
-import ./reading { is_page, is_safe, lines_in, lists }
+import ./reading { counts_in, ends_with_totals, is_page, is_safe, lines_in, lists }
 import ./records { all_errors }
 import ./stacks
 import ./tally
@@ -32,7 +32,7 @@ pub type Report {
   pub readonly root_causes: List<Counted<RootCause>>,  // The commonest comes first.
   pub readonly groups: List<Group>,                    // In the order of the full report.
 }
-  claim @root_causes.is_empty() or not @groups.is_empty()
+  claim @root_causes.is_empty() == @groups.is_empty()
   claim @groups.sum(group => frames_in(group.stacks)) <= most_frames
 
 // Groups the failures, which may be one error with many causes or the results of many tasks.
@@ -57,6 +57,7 @@ pub fn Report.new(failures: [Failure]) -> Report {
 
   // The outermost groups hold each failure once, and no error is counted under another's code.
   claim result.groups.sum(group => if group.depth == 0 { group.count } else { 0 }) == failures.size
+  claim result.groups.sum(group => group.count) == all_errors(failures).size
   claim every code: Text {
     result.groups.sum(group => if group.code == code { group.count } else { 0 })
       == all_errors(failures).count(error => error.code == code)
@@ -75,6 +76,9 @@ pub fn Report.new(failures: [Failure]) -> Report {
 
   entries = walk.flatten(failures)
   proof sum_bounds(entries, entry => entry.error.frames.size, 0, Size.max_items())
+  proof walk.last_is_a_root_cause(entries)
+  prove entries.count(entry => entry.error.causes.is_empty())
+    == all_errors(failures).count(error => error.causes.is_empty())
   Report {
     failure_count: failures.size,
     root_causes: tally.tally(walk.root_causes(entries)),
@@ -119,12 +123,22 @@ pub fn Report.full(self, examples: Examples = 3) -> Text {
     lines_in(result).get(1 + at) is some(line) and lists(line.words, root.count, root.value)
   }
 
-  if @root_causes.is_empty() { return "no failures\n" }
+  // The headings are the groups', in order, and the lines about messages leave no error out.
+  spec counts = counts_in(result)
+  claim counts.headings == @groups.map(group => layout.heading_for(group))
+  claim counts.messages == @groups.sum(group => layout.listed_count(group))
+
+  // Every frame is on a line, shown or folded, and the last line has those two totals.
+  claim counts.shown + counts.folded == @groups.sum(group => frames_in(group.stacks))
+  claim counts.shown + counts.folded == 0 or ends_with_totals(result, counts.shown, counts.folded)
+
+  if @root_causes.is_empty() { return layout.empty_report() }
 
   details = layout.details(@groups, examples)
   overview = layout.overview(@failure_count, @root_causes)
   footer = details.footer()
   proof reading.pages_join(overview, details.text)
+  proof reading.pages_join(overview + details.text, footer)
   overview + details.text + footer
 }
 

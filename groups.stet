@@ -68,6 +68,7 @@ pub fn merge(entries: [Entry]) -> List<Group> {
   claim are_filled(result, entries, matching.places(entries))
   claim result.sum(group => if group.depth == 0 { group.count } else { 0 })
     == entries.count(entry => entry.depth == 0)
+  claim result.sum(group => group.count) == entries.size
   claim every code: Text {
     result.sum(group => if group.code == code { group.count } else { 0 })
       == entries.count(entry => entry.error.code == code)

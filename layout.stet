@@ -2,8 +2,8 @@
 
 import ./groups { FieldValues, Group, frames_in, most_frames }
 import ./reading {
-  Heading, Line, are_words, count_reads_back, frames_folded, frames_shown, headings, is_page,
-  is_safe, lines_in, lists, meaning, messages_counted, messages_on, numeral,
+  Counts, Heading, Line, are_words, count_reads_back, counts_in, counts_on, is_page, is_safe,
+  lines_in, lists, meaning, messages_on, no_counts, numeral,
 }
 import ./records { RootCause }
 import ./stack_lines { StackLine, stack_lines }
@@ -16,10 +16,21 @@ pub type Examples = Int where it >= 1
 // Deeper groups give their depth as a number, or a long chain of causes would be mostly spaces.
 const deepest_indent = 16
 
+pub fn empty_report() -> Text {
+  claim is_page(result) and counts_in(result) == no_counts()
+
+  var out = ""
+  proof reading.empty_page()
+  add_line(edit out, 0, "no failures")
+  out
+}
+
 // The top of the report, which lists every root cause.
 pub fn overview(failure_count: Size, roots: [Counted<RootCause>]) -> Text {
   claim every root in roots { result.contains(label(root.value.code, root.value.message)) }
-  claim is_page(result) and lines_in(result).size == 1 + roots.size
+  claim is_page(result)
+    and lines_in(result).size == 1 + roots.size
+    and counts_in(result) == no_counts()
   claim every at, root in roots {
     lists(lines_in(result)[1 + at].words, root.count, root.value)
   }
@@ -32,7 +43,7 @@ pub fn overview(failure_count: Size, roots: [Counted<RootCause>]) -> Text {
   )
   for at, root in roots {
     invariant every done in roots[..at] { out.contains(label(done.value.code, done.value.message)) }
-    invariant is_page(out) and lines_in(out).size == 1 + at
+    invariant is_page(out) and lines_in(out).size == 1 + at and counts_in(out) == no_counts()
     invariant every done in 0..at {
       lists(lines_in(out)[1 + done].words, roots[done].count, roots[done].value)
     }
@@ -54,6 +65,7 @@ fn add_line(edit page: Text, indent: Int, words: Str) {
   proved require is_page(page), indent >= 0, are_words(words)
   claim page == old page + repeated_byte(' ', indent) + words + "\n"
   claim is_page(page) and lines_in(page) == lines_in(old page) + [Line { indent, words }]
+  claim counts_in(page) == counts_in(old page).plus(counts_on(Line { indent, words }))
 
   proof reading.one_line_page(indent, words)
   proof reading.pages_join(page, repeated_byte(' ', indent) + words + "\n")
@@ -70,17 +82,32 @@ fn add_line(edit page: Text, indent: Int, words: Str) {
 // The middle of the report, and the number of frames that it shows and folds.
 pub data Details { text: Text = "", frames_shown: i128 = 0, frames_folded: i128 = 0 }
 
+// The text has a heading for each group, and its lines add up to the two totals.
+pub spec fn Details.accounts_for(self, groups: [Group]) -> Bool {
+  is_page(@text)
+    and counts_in(@text) == Counts {
+      headings: groups.map(group => heading_for(group)),
+      messages: groups.sum(group => listed_count(group)),
+      shown: @frames_shown,
+      folded: @frames_folded,
+    }
+}
+
+pub spec fn heading_for(group: Group) -> Heading {
+  Heading { indent: 2 * min(group.depth, deepest_indent), count: group.count }
+}
+
 // Puts each group beneath the one that it caused.
 pub fn details(groups: [Group], examples: Examples) -> Details {
   proved require groups.sum(group => frames_in(group.stacks)) <= most_frames
-  claim is_page(result.text)
+  claim result.accounts_for(groups)
   claim result.frames_shown >= 0 and result.frames_folded >= 0
   claim result.frames_shown + result.frames_folded == groups.sum(group => frames_in(group.stacks))
 
   var out = Details {}
   proof reading.empty_page()
   for at, group in groups {
-    invariant is_page(out.text)
+    invariant out.accounts_for(groups[..at])
     invariant out.frames_shown >= 0 and out.frames_folded >= 0
     invariant out.frames_shown + out.frames_folded
       == groups[..at].sum(done => frames_in(done.stacks))
@@ -108,7 +135,10 @@ pub fn Details.footer(self) -> Text {
   proved require @frames_shown >= 0,
     @frames_folded >= 0,
     @frames_shown + @frames_folded <= most_frames
-  claim is_page(result)
+  claim is_page(result) and counts_in(result) == no_counts()
+  claim if @frames_shown + @frames_folded > 0 {
+    reading.ends_with_totals(result, @frames_shown, @frames_folded)
+  }
 
   var out = ""
   total = @frames_shown + @frames_folded
@@ -129,18 +159,51 @@ pub spec fn listed_count(group: Group) -> Int {
 fn group_text(group: Group, stacks: [StackLine], examples: Examples) -> Text {
   proved require every line in stacks { line.frame_count() >= 0 }
   claim is_page(result)
+  claim counts_in(result) == Counts {
+    headings: [heading_for(group)],
+    messages: listed_count(group),
+    shown: stacks.count(line => line is :shown(_)),
+    folded: stacks.sum(line => if line is :folded(_, frames) { frames } else { 0 }),
+  }
 
   indent = 2 * min(group.depth, deepest_indent)
   var out = ""
   if group.depth == 0 { add_line(edit out, 0, "") }
   add_line(edit out, indent, heading(group))
-  for line in message_lines(group, examples) { add_line(edit out, indent + 2, line) }
+
+  spec headed = counts_in(out)
+  messages = message_lines(group, examples)
+  for at, line in messages {
+    invariant counts_in(out)
+      == Counts { ..headed, messages: messages[..at].sum(done => messages_on(done)) }
+
+    add_line(edit out, indent + 2, line)
+  }
+
+  spec listed = counts_in(out)
   for field in group.fields {
+    invariant counts_in(out) == listed
+
     add_line(edit out, indent + 2, field_line(field, group.count, examples))
   }
 
-  for line in stacks { add_line(edit out, indent + 2, line.text()) }
-  for hint in group.hints { add_line(edit out, indent + 2, hint_line(hint, group.count)) }
+  for at, line in stacks {
+    invariant counts_in(out) == Counts {
+      ..listed,
+      shown: stacks[..at].count(done => done is :shown(_)),
+      folded: stacks[..at].sum(done => if done is :folded(_, frames) { frames } else { 0 }),
+    }
+
+    add_line(edit out, indent + 2, line.text())
+  }
+
+  spec counted = counts_in(out)
+  for hint in group.hints {
+    invariant counts_in(out) == counted
+
+    add_line(edit out, indent + 2, hint_line(hint, group.count))
+  }
+
   out
 }
 

@@ -6,7 +6,7 @@ import ./causereport { Examples, Failure, Group, Report, RootCause }
 import ./groups { are_filled }
 import ./layout
 import ./matching { are_matched }
-import ./reading { lines_in, lists }
+import ./reading { counts_in, lines_in, lists }
 import ./records { all_errors }
 import ./walk { Entry, is_forest, listed_under }
 import ./wording { label }
@@ -26,7 +26,19 @@ pub fn full_report(failures: [Failure], examples: Examples) -> Text {
     }
   }
 
-  Report(failures).full(examples)
+  // The counts in the headings add up to the errors, and those at the margin to the failures.
+  spec counts = counts_in(result)
+  claim counts.headings.sum(heading => if heading.indent == 0 { heading.count } else { 0 })
+    == failures.size
+  claim counts.headings.sum(heading => heading.count) == all_errors(failures).size
+
+  // The frames that are printed, plus those that the text says are folded, are the frames supplied.
+  claim counts.shown + counts.folded == all_errors(failures).sum(error => error.frames.size)
+
+  report = Report(failures)
+  prove report.groups.map(group => layout.heading_for(group)).sum(heading => heading.count)
+    == report.groups.sum(group => group.count)
+  report.full(examples)
 }
 
 // Different root causes never look the same, in the summary or in the report.

@@ -128,31 +128,50 @@ pub spec fn bracketed(words: [u8]) -> Int {
 
 pub spec fn digits_in(text: [u8]) -> [u8] { text.filter(byte => '0' <= byte <= '9') }
 
-pub spec fn frames_shown(lines: [Line]) -> Int {
-  lines.count(line => meaning(line.words) is :frame)
+// What a reader gets by going through a page and adding up its counts. `messages` is the number of
+// errors that the lines about messages stand for.
+pub spec data Counts { headings: List<Heading>, messages: Int, shown: Int, folded: Int }
+
+pub spec data Heading { indent: Int, count: Int }
+
+pub spec fn counts_in(page: [u8]) -> Counts {
+  opaque
+  lines = lines_in(page)
+  Counts {
+    headings: lines.flat_map(line => heading_on(line)),
+    messages: lines.sum(line => messages_on(line.words)),
+    shown: lines.sum(line => shown_on(line.words)),
+    folded: lines.sum(line => folded_on(line.words)),
+  }
 }
 
-pub spec fn frames_folded(lines: [Line]) -> Int {
-  lines.sum(line => if meaning(line.words) is :folded(count) { count } else { 0 })
+pub spec fn heading_on(line: Line) -> [Heading] {
+  if meaning(line.words) is :heading(count) { [Heading { indent: line.indent, count }] } else { [] }
 }
-
-// The errors that the lines about messages account for.
-pub spec fn messages_counted(lines: [Line]) -> Int { lines.sum(line => messages_on(line.words)) }
 
 pub spec fn messages_on(words: [u8]) -> Int {
   if meaning(words) is :messages(count) { count } else { 0 }
 }
 
-pub spec data Heading { indent: Int, count: Int }
+pub spec fn shown_on(words: [u8]) -> Int {
+  if meaning(words) is :frame { 1 } else { 0 }
+}
 
-pub spec fn headings(lines: [Line]) -> [Heading] {
-  lines.flat_map(line => {
-    if meaning(line.words) is :heading(count) {
-      [Heading { indent: line.indent, count }]
-    } else {
-      []
-    }
-  })
+pub spec fn folded_on(words: [u8]) -> Int {
+  if meaning(words) is :folded(count) { count } else { 0 }
+}
+
+pub spec fn ends_with_totals(page: [u8], shown: Int, folded: Int) -> Bool {
+  noun: [u8] = if shown + folded == 1 { " frame: " } else { " frames: " }
+  page.ends_with(
+    "\n"
+      + numeral(shown + folded)
+      + noun
+      + numeral(shown)
+      + " shown, "
+      + numeral(folded)
+      + " folded\n"
+  )
 }
 
 // How a number of frames is written.

@@ -122,3 +122,11 @@ pub proof fn causes_are_listed(entries: [Entry], parent: Int?) {
 
   if entries.size > 0 { causes_are_listed(entries[..entries.size - 1], parent) }
 }
+
+pub proof fn last_is_a_root_cause(entries: [Entry]) {
+  require is_forest(entries)
+  claim if entries.last() is some(last) { last.error.causes.is_empty() }
+
+  causes_are_listed(entries, entries.size - 1)
+  prove every entry in entries { entry.parent != entries.size - 1 }
+}

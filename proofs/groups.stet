@@ -13,6 +13,7 @@ proof fn totals_hold(
   require every at, slot in slots { groups[at].stands_for(slot.key, slot.value) }
   claim groups.sum(group => if group.depth == 0 { group.count } else { 0 })
     == entries.count(entry => entry.depth == 0)
+  claim groups.sum(group => group.count) == entries.size
   claim every code: Text {
     groups.sum(group => if group.code == code { group.count } else { 0 })
       == entries.count(entry => entry.error.code == code)
@@ -22,6 +23,7 @@ proof fn totals_hold(
     == entries.sum(entry => entry.error.frames.size)
 
   counts_add_up(entries, members, by_slot, slots, groups, (depth, _) => depth == 0)
+  counts_add_up(entries, members, by_slot, slots, groups, (_, _) => true)
   prove every code: Text {
     groups.sum(group => if group.code == code { group.count } else { 0 })
       == entries.count(entry => entry.error.code == code)

@@ -120,11 +120,34 @@ proof fn escapes_differ(a: Int, after_a: [u8], b: Int, after_b: [u8]) {
   prove a == b
 }
 
-pub proof fn empty_page() { claim is_page("") and lines_in("").is_empty() }
+pub spec fn no_counts() -> Counts { Counts { headings: [], messages: 0, shown: 0, folded: 0 } }
+
+pub spec fn counts_on(line: Line) -> Counts {
+  Counts {
+    headings: heading_on(line),
+    messages: messages_on(line.words),
+    shown: shown_on(line.words),
+    folded: folded_on(line.words),
+  }
+}
+
+pub spec fn Counts.plus(self, other: Counts) -> Counts {
+  Counts {
+    headings: @headings + other.headings,
+    messages: @messages + other.messages,
+    shown: @shown + other.shown,
+    folded: @folded + other.folded,
+  }
+}
+
+pub proof fn empty_page() {
+  claim is_page("") and lines_in("").is_empty() and counts_in("") == no_counts()
+}
 
 pub proof fn pages_join(a: [u8], b: [u8]) {
   require is_page(a), is_page(b)
   claim is_page(a + b) and lines_in(a + b) == lines_in(a) + lines_in(b)
+  claim counts_in(a + b) == counts_in(a).plus(counts_in(b))
 
   if not a.is_empty() {
     body = a[..a.size - 1]
@@ -136,6 +159,7 @@ pub proof fn one_line_page(indent: Int, words: [u8]) {
   require indent >= 0, are_words(words)
   claim is_page(repeated_byte(' ', indent) + words + "\n")
   claim lines_in(repeated_byte(' ', indent) + words + "\n") == [Line { indent, words }]
+  claim counts_in(repeated_byte(' ', indent) + words + "\n") == counts_on(Line { indent, words })
 
   line = repeated_byte(' ', indent) + words
   safe_text_is_one_line(line)
@@ -177,4 +201,10 @@ pub proof fn heading_reads_back(kind: [u8], count: Int, title: [u8], subject: [u
   prove words.starts_with("error")
     or words.starts_with("caused by")
     or words.starts_with("root cause")
+}
+
+// The lines at the top and the bottom of the report start with a number, so they aren't added in.
+pub proof fn numbers_are_not_counts(words: [u8]) {
+  about meaning(words)
+  claim if words.is_empty() or words[0] <= '9' and words[0] != '.' { meaning(words) is :no_count }
 }
