@@ -52,6 +52,7 @@ pub fn Report.new(failures: [Failure]) -> Report {
     root.count == all_errors(failures).count(error => error.is_instance_of(root.value))
   }
 
+  claim every root in result.root_causes { root.count <= result.root_causes[0].count }
   claim result.root_causes.sum(root => root.count)
     == all_errors(failures).count(error => error.causes.is_empty())
 
@@ -89,6 +90,14 @@ pub fn Report.new(failures: [Failure]) -> Report {
 // One line that says what failed, and the commonest reason.
 pub fn Report.summary(self) -> Text {
   claim not result.has('\n') and is_safe(result)
+  claim if @root_causes.first() is some(first) {
+    result.contains(label(first.value.code, first.value.message))
+  }
+
+  // One failure's summary starts with that failure's own words, quoted if they have to be.
+  claim if @failure_count == 1 and @groups.first() is some(group) and not group.is_root {
+    result.starts_with(label(group.code, group.messages[0].value) + ", caused by ")
+  }
 
   root = @root_causes.first() else return "no failures"
   reason = label(root.value.code, root.value.message)

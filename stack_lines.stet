@@ -20,6 +20,10 @@ pub spec fn StackLine.frame_count(self) -> Int {
   }
 }
 
+pub spec fn StackLine.stacks_left_out(self) -> Int {
+  if self is :folded(:other_stacks(count), _) { count } else { 0 }
+}
+
 // Shows the group's commonest stacks, and counts the frames in the rest.
 pub fn stack_lines(group: Group, examples: Int) -> List<StackLine> {
   proved require frames_in(group.stacks) <= most_frames
@@ -28,10 +32,18 @@ pub fn stack_lines(group: Group, examples: Int) -> List<StackLine> {
   // Frames shown plus frames reported as folded equal the frames of all the group's errors.
   claim result.sum(line => line.frame_count()) == frames_in(group.stacks)
 
+  // The stacks that aren't shown are counted once each, however many errors have them.
+  claim result.sum(line => line.stacks_left_out())
+    == max(group.stacks.count(stack => stack.value.size() > 0) - max(examples, 0), 0)
+
   var lines = List<StackLine>(), stacks_shown = 0, other_stacks = 0, other_frames: i128 = 0
   for at, stack in group.stacks {
     invariant lines.sum(line => line.frame_count()) + other_frames == frames_in(group.stacks[..at])
     invariant other_stacks > 0 or other_frames == 0
+    invariant lines.sum(line => line.stacks_left_out()) == 0
+    invariant stacks_shown + other_stacks == group.stacks[..at].count(done => done.value.size() > 0)
+    invariant 0 <= stacks_shown <= max(examples, 0)
+      and (other_stacks == 0 or stacks_shown >= examples)
     invariant other_frames >= 0 and every line in lines { line.frame_count() >= 0 }
 
     // An error without frames has nothing to show, so it doesn't use up an example.
@@ -58,7 +70,7 @@ pub fn stack_lines(group: Group, examples: Int) -> List<StackLine> {
 
 fn lines_of(counted: Counted<Stack>) -> List<StackLine> {
   proved require counted.count > 0
-  claim every line in result { line.frame_count() >= 0 }
+  claim every line in result { line.frame_count() >= 0 and line.stacks_left_out() == 0 }
   claim result.sum(line => line.frame_count())
     == counted.count * (counted.value.frames.size + counted.value.shared_count)
 

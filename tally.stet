@@ -14,6 +14,9 @@ pub fn tally<T: Owned + Key + Copy>(values: [T]) -> List<Counted<T>> {
   }
 
   claim result.sum(row => row.count) == values.size
+  claim every at, row in result {
+    every earlier in 0..at { result[earlier].count >= row.count }
+  }
 
   groups = values.group_by(value => value)
   proof sum_by_groups(values, value => value, groups, _ => 1)
