@@ -87,6 +87,24 @@ test "what only some of a group's errors have is counted, and no hint is left ou
   ]
 }
 
+test "a field's value can't pass for a count" {
+  failure = Failure { message: "slow", fields: [Field { name: "host", value: "db (x7)" }] }
+  expect Report([failure]).full().lines()[4] == `  with host = "db (x7)"`
+}
+
+test "counts in the thousands have commas, and the root causes still line up" {
+  report = Report(List.filled_by(1200, task => upload(task, refused())) + [too_large()])
+  expect report.summary()
+    == "1,201 failures, caused by 1,200 x [ECONNREFUSED] connection refused, and 1 other root cause"
+  expect report.full().lines()[..5] == [
+    "1,201 failures, 2 root causes:",
+    "  1,200 x [ECONNREFUSED] connection refused",
+    "      1 x [TOO_LARGE] file is too large",
+    "",
+    "error (x1,200): [UPLOAD] 1,200 different messages",
+  ]
+}
+
 test "a long chain of causes stops moving right" {
   lines = Report([chain(1000)]).full().lines()
   expect lines[3 + 16] == "{" ".repeat(32)}caused by: retry failed"

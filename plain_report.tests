@@ -122,7 +122,12 @@ fn lines_of(stack: Stack, errors: Int) -> List<Text> {
   var lines = plain_fold(stack.frames).map(piece => match piece {
     :frame(frame) => frame_line(frame)
     :repeat(run) => {
-      cycle = if run.length == 1 { "frame repeats" } else { "{run.length} frames repeat" }
+      cycle = if run.length == 1 {
+        "frame repeats"
+      } else {
+        "{run.length.with_commas()} frames repeat"
+      }
+
       folded("the last {cycle} {run.times.with_noun("more time")}", run.length * run.times)
     }
   })

@@ -65,6 +65,13 @@ test "the stacks that aren't shown count once each, and their frames once for ea
   expect details(failures, examples: 1).lines().has("  ... 2 more stacks (8 frames folded)")
 }
 
+test "a long cycle's length has commas" {
+  frames = List.filled_by(3000, at => Frame { function: "step{at % 1000}" })
+  expect details([Failure { message: "too deep", frames }])
+    .lines()
+    .has("  ... the last 1,000 frames repeat 2 more times (2,000 frames folded)")
+}
+
 test location {
   Frame { function: "f", file: "a.stet", line: 1200 } => " (a.stet:1200)"
   Frame { function: "f", file: "a.stet" }             => " (a.stet)"
