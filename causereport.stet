@@ -94,7 +94,7 @@ pub fn Report.summary(self) -> Text {
     result.contains(label(first.value.code, first.value.message))
   }
 
-  // One failure's summary starts with that failure's own words, quoted if they have to be.
+  // One failure's summary starts with the first group's words, quoted if they have to be.
   claim if @failure_count == 1 and @groups.first() is some(group) and not group.is_root {
     result.starts_with(label(group.code, group.messages[0].value) + ", caused by ")
   }

@@ -20,7 +20,6 @@ pub fn empty_report() -> Text {
   claim is_page(result) and counts_in(result) == no_counts()
 
   var out = ""
-  proof reading.empty_page()
   add_line(edit out, 0, "no failures")
   out
 }
@@ -221,7 +220,6 @@ fn heading(group: Group) -> Text {
   if group.depth > deepest_indent { title.add(" at depth {group.depth.with_commas()}") }
 
   spec kind = title
-  prove is_safe(kind) and reading.is_kind(kind)
   if group.count > 1 { title.add(" {times(group.count)}") }
 
   subject = subject_of(group)
@@ -258,8 +256,7 @@ fn message_line(message: Counted<Text>) -> Text {
 
   text = printable(message.value)
   proof count_reads_back("message ", "x", message.count, "", ": " + text)
-  words = "message {times(message.count)}: {text}"
-  words
+  "message {times(message.count)}: {text}"
 }
 
 fn more_messages_line(rest: [Counted<Text>]) -> Text {

@@ -128,5 +128,4 @@ pub proof fn last_is_a_root_cause(entries: [Entry]) {
   claim if entries.last() is some(last) { last.error.causes.is_empty() }
 
   causes_are_listed(entries, entries.size - 1)
-  prove every entry in entries { entry.parent != entries.size - 1 }
 }

@@ -104,17 +104,10 @@ proof fn escapes_differ(a: Int, after_a: [u8], b: Int, after_b: [u8]) {
   require 0 <= a < 0x11_0000, 0 <= b < 0x11_0000, escape(a) + after_a == escape(b) + after_b
   claim a == b and after_a == after_b
 
-  prove escape(a)[0] == escape(b)[0]
-
   if escape(a)[0] == '\\' {
-    prove escape(a)[1] == escape(b)[1]
     if escape(a)[1] == 'u' {
       joined_parts_match(hexadecimal(a), after_a, '}', hexadecimal(b), after_b)
     }
-  } else {
-    prove escape(a) == utf8_of(a) and escape(b) == utf8_of(b)
-    prove utf8_of(a).size == utf8_of(b).size
-    prove utf8_of(a) == utf8_of(b)
   }
 
   prove a == b
