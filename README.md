@@ -80,23 +80,40 @@ There's no limit on the number of failures, the depth of causes or the size of a
 100,000 failures with 30 frames each takes under a second.
 
 ## What's proved
-These hold for any input, whenever the call returns.
-- The full report's text has the label of every root cause. That a label spells out the code and the
-  message, and differs for different causes, is only tested.
-- `root_causes` has every root cause, with the number of times that it occurs.
-- The counts of the outermost groups add up to the failures supplied. In every group, the counts of
-  the messages add up to the group's, and so do those of the stacks.
-- No group holds errors with different codes, and the groups with a code count exactly the errors
-  that have it.
-- The frames on the report's lines, shown or folded, add up to the frames supplied. Writing out a
-  folded run gives the original frames back. Turning those lines and counts into text is only tested.
-- The summary has no line feed.
+These hold for any input. proved.stet and causereport.stet have the claims, and reading.stet says
+what they mean by reading the text.
+- **No crash.** Making a report, its summary and its full text never panics, overflows the call stack
+  or loops forever. Running out of memory isn't covered, and nor is the time that it takes.
+- **Root causes.** Each has a whole line to itself in the full report, with the number of times that
+  it occurs and its label. A label holds all of the code and the message, as they are or quoted, and
+  different root causes never have the same one. `root_causes` has the same counts.
+- **Grouping.** Failures that have one code and one root cause are in one group, however they're
+  worded, and no others are in it. The same goes at every depth, for the causes of one group's
+  errors. No group mixes codes, or root causes with errors that have causes.
+- **Nesting.** In `groups`, an error's group is beneath the group of the error that it caused. The
+  text has a heading for each group, in that order, with its count and indented by its depth (up to
+  16 levels).
+- **Counts.** The counts in the outermost headings add up to the failures supplied, and those in all
+  the headings to the errors. Where a group lists its messages, the counts printed on those lines add
+  up to the group's. In `groups`, so do the counts of its stacks.
+- **Frames.** The `at` lines in the text, plus the numbers that it says are folded, equal the frames
+  supplied, and the last line has those totals. Writing out a folded run gives its frames back.
+- **Unsafe text.** The summary is one line. No error's text can end or start a line of the full report,
+  or put a control character or a change of direction in either.
+- **The summary** has the label of the commonest root cause.
+
+The proofs assume that Stet's own library does what it says.
 
 ## What's only tested
-- That errors which match do end up together, beneath the right group and in the right order. This
-  is compared with a plain version on generated trees.
-- That recursive runs are found, also against a plain version, and that each error's frames are
-  compared with those of its own enclosing error.
-- The wording, the fields and the hints, and that no text can add a line or control the terminal.
-- That nothing crashes on large or deep input (test/large.stet). Some indexes and sums are checked at
-  run time.
+Generated trees are compared with a plain version, both as groups and as the exact text of the
+summary and the report. That and the examples cover:
+- Which errors with several root causes are grouped with each other, and the order of sibling groups.
+- That recursive runs are found, and that each error's frames are compared with those of its own
+  enclosing error.
+- What a line says, apart from the above. That includes the words in a heading, each message's own
+  count, the fields, the hints, a frame's name and place, and the numbers in "3 more messages", "3
+  more stacks" and "repeats 3 more times".
+- The rest of the summary, and which text is quoted when it would be safe without.
+
+test/large.stet runs large and deep inputs through a built program. slow/importer.sh, which is run by
+hand, checks that a project with `must not panic` and `must terminate` can add the package and use it.
