@@ -38,3 +38,5 @@
   groups state their depth.
 - Text is also quoted if it's empty, has spaces around it, or could be mistaken for the report's own
   punctuation, as a message that starts with `[` could be for a code.
+- Round brackets in a function's name or a message aren't a reason to quote it, since they're common
+  there. In a field's value they are.

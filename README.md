@@ -87,9 +87,10 @@ what they mean by reading the text.
 - **Root causes.** Each has a whole line to itself in the full report, with the number of times that
   it occurs and its label. A label holds all of the code and the message, as they are or quoted, and
   different root causes never have the same one. `root_causes` has the same counts.
-- **Grouping.** Failures that have one code and one root cause are in one group, however they're
-  worded, and no others are in it. The same goes at every depth, for the causes of one group's
-  errors. No group mixes codes, or root causes with errors that have causes.
+- **Grouping.** Failures that have one code and are caused by one root cause are in one group, however
+  they're worded, and no others are in it. Failures that are themselves one root cause have a group
+  of their own. The same goes at every depth, for the causes of one group's errors. No group mixes
+  codes.
 - **Nesting.** In `groups`, an error's group is beneath the group of the error that it caused. The
   text has a heading for each group, in that order, with its count and indented by its depth (up to
   16 levels).
