@@ -247,7 +247,20 @@ fn message_lines(group: Group, examples: Examples) -> List<Text> {
   rest = group.messages[shown.size..]
   var lines = shown.map(message => message_line(message))
   prove lines.sum(line => messages_on(line)) == shown.sum(message => message.count)
-  if not rest.is_empty() { lines.push(more_messages_line(rest)) }
+  if rest.is_empty() { return lines }
+
+  // With `sum`, a program that imports this one can't prove that the total fits.
+  var errors = 0
+  for at, message in rest {
+    invariant errors >= 0
+    invariant errors + rest[at..].sum(left => left.count)
+      == rest.sum(left => left.count)
+      <= group.count
+
+    errors += message.count
+  }
+
+  lines.push(more_messages_line(rest.size, errors))
   lines
 }
 
@@ -259,20 +272,10 @@ fn message_line(message: Counted<Text>) -> Text {
   "message {times(message.count)}: {text}"
 }
 
-fn more_messages_line(rest: [Counted<Text>]) -> Text {
-  proved require rest.sum(message => message.count) <= Int.max_value()
-  claim are_words(result) and meaning(result) == :messages(rest.sum(message => message.count))
+fn more_messages_line(messages: Size, errors: Size) -> Text {
+  claim are_words(result) and meaning(result) == :messages(errors)
 
-  // With `sum`, a program that imports this one can't prove that the total fits.
-  var errors = 0
-  for at, message in rest {
-    invariant errors >= 0
-      and errors + rest[at..].sum(left => left.count) == rest.sum(left => left.count)
-
-    errors += message.count
-  }
-
-  more = rest.size.with_noun("more message")
+  more = messages.with_noun("more message")
   proof count_reads_back("... " + more + " ", "x", errors, "", "")
   words = "... {more} {times(errors)}"
   prove words[words.size - 2] == numeral(errors)[numeral(errors).size - 1]
