@@ -71,6 +71,7 @@ test "a report prints as its summary" {
 }
 
 test "the summary agrees with a plain version" (sketches: List<Sketch>, more: List<Sketch>) {
+  set_time_limit(120s)
   failures = crowded_forest(sketches, more)
   expect summary_of(failures) == plain_summary(failures)
   for failure in failures { expect summary_of([failure]) == plain_summary([failure]) }

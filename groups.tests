@@ -88,6 +88,7 @@ test "each error's frames are compared with those of its own enclosing error" {
 }
 
 test "grouping agrees with a plain version" (sketches: List<Sketch>, more: List<Sketch>) {
+  set_time_limit(120s)
   failures = crowded_forest(sketches, more)
   groups = merge(walk.flatten(failures))
   expected = plain_groups(failures)

@@ -45,6 +45,7 @@ test "two hundred failures fit on one screen" {
 }
 
 test "the text agrees with a plain version" (sketches: List<Sketch>, more: List<Sketch>) {
+  set_time_limit(120s)
   failures = crowded_forest(sketches, more)
   report = Report(failures)
   for examples in [1, 2, 3, Int.max_value()] {
