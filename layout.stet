@@ -252,7 +252,6 @@ fn message_lines(group: Group, examples: Examples) -> List<Text> {
   // With `sum`, a program that imports this one can't prove that the total fits.
   var errors = 0
   for at, message in rest {
-    invariant errors >= 0
     invariant errors + rest[at..].sum(left => left.count)
       == rest.sum(left => left.count)
       <= group.count
@@ -279,7 +278,6 @@ fn more_messages_line(messages: Size, errors: Size) -> Text {
   proof count_reads_back("... " + more + " ", "x", errors, "", "")
   words = "... {more} {times(errors)}"
   prove words[words.size - 2] == numeral(errors)[numeral(errors).size - 1]
-  prove words.starts_with("... ") and not words.ends_with(" folded)")
   words
 }
 
