@@ -174,3 +174,14 @@ test "the report quotes unsafe text wherever it comes, and loses none of it" {
   (text, shown) = each(unsafe_texts)
   expect report_full_of(text) == report_full_of("WORD").replace("WORD", shown)
 }
+
+test "a listed message can't pass for a code" {
+  failures =
+    ["[EPERM] denied", "[ENOENT] missing"].map(message => Failure { message, causes: [refused()] })
+
+  expect Report(failures).full().lines()[3..6] == [
+    "error (x2): 2 different messages",
+    `  message (x1): "[EPERM] denied"`,
+    `  message (x1): "[ENOENT] missing"`,
+  ]
+}
