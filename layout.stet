@@ -266,6 +266,11 @@ fn message_lines(group: Group, examples: Examples) -> List<Text> {
 fn message_line(message: Counted<Text>) -> Text {
   claim are_words(result) and meaning(result) == :messages(message.count)
 
+  // All of the message follows its count, and none of it reads as a code.
+  spec start = "message (x" + numeral(message.count) + "): "
+  claim result.starts_with(start)
+    and reading.is_label(result.bytes[start.size..], "", message.value)
+
   text = printable(message.value)
   proof count_reads_back("message ", "x", message.count, "", ": " + text)
   "message {times(message.count)}: {text}"
