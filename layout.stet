@@ -271,7 +271,7 @@ fn message_line(message: Counted<Text>) -> Text {
   claim result.starts_with(start)
     and reading.is_label(result.bytes[start.size..], "", message.value)
 
-  text = printable(message.value)
+  text = label("", message.value)  // The code is in the group's heading.
   proof count_reads_back("message ", "x", message.count, "", ": " + text)
   "message {times(message.count)}: {text}"
 }
