@@ -1,5 +1,6 @@
 // Writes an error's parts so that each stays on one line, and can't pass for another part.
 
+import unicode
 import ./reading { escaped, hexadecimal, in_quotes, is_label, is_safe, is_tagged, numeral, spells }
 
 // An error's code and message, as in `[ENOENT] no such file`. Different errors get different
@@ -52,7 +53,7 @@ pub fn printable(text: Str, punctuation: Str = "") -> Text {
   claim result.starts_with("\"") or every byte in punctuation.bytes { not result.has(byte) }
 
   is_plain = not text.is_empty()
-    and text.trim() == text
+    and unicode.trim(text) == text
     and not text.starts_with("\"")
     and is_safe_to_print(text)
     and not text.bytes.any(byte => punctuation.bytes.has(byte))
