@@ -83,51 +83,89 @@ fn repeat_at<T: Equal>(items: [T], at: Size, length: Size) -> Repeat {
   Repeat { length, times: (end - at) / length }
 }
 
-// Every shorter cycle is tried. A longer one is only tried if this many of its frames are known to
-// recur, or an irregular recursion would have a candidate at every few frames of the stack.
-const window = 16
-
-// Equal frames get the same number. Each window of frames says how far back the last one like it
-// is.
-type CycleSearch { numbers: List<Int>, gaps: List<Gap?> }
-  claim @gaps.size == @numbers.size
+// All the windows of `width` frames in a stack, by where they start. Equal windows get the same
+// number, and each says how far back the last one like it is.
+type Windows { width: Size, numbers: List<Int>, gaps: List<Gap?> }
+  claim @width > 0 and @gaps.size == @numbers.size
   claim every at, link in @gaps {
     if link is some(gap) { gap <= at }
   }
 
 type Gap = Size where it > 0
 
+// Two windows are equal if their keys are.
+fn Windows.new<T: Key + Copy + Owned>(width: Size, keys: [T]) -> Windows {
+  require width > 0
+  claim result.width == width and result.numbers.size == keys.size
+
+  var last_seen = Map<T, Size>(), numbers = List<Int>(), gaps = List<Gap?>.filled(keys.size, none)
+  for at, key in keys {
+    invariant numbers.size == at and every _, start in last_seen { start < at }
+
+    if last_seen.put(key, at) is some(start) {
+      numbers.push(numbers[start])
+      gaps[at] = at - start
+    } else {
+      numbers.push(at)
+    }
+  }
+
+  Windows { width, numbers, gaps }
+}
+
+// The windows that are twice as wide, or none if it's plain that none of those would recur.
+fn Windows.doubled(self) -> Windows? {
+  claim if result is some(wider) { wider.numbers.size < @numbers.size }
+
+  count = @numbers.size - @width
+  if count < 2 or @gaps.all(gap => gap is none) { return none }
+
+  Windows(2 * @width, List.filled_by(count, at => (@numbers[at], @numbers[at + @width])))
+}
+
+// `numbers` stands for the frames, and `scales` has their windows of width 1, 2, 4 and so on.
+type CycleSearch { numbers: List<Int>, scales: List<Windows> }
+
 fn CycleSearch.new(frames: [Frame]) -> CycleSearch {
   claim result.numbers.size == frames.size
 
-  var known = Map<Frame, Int>(), numbers = List<Int>()
-  for at, frame in frames { numbers.push(known.get_or_insert(frame, at)) }
+  var windows = Windows(1, frames), scales = List<Windows>()
+  numbers = windows.numbers
+  while windows.doubled() is some(wider) {
+    decreases windows.numbers.size
 
-  var gaps = List<Gap?>.filled(frames.size, none), last_seen = Map<List<Int>, Size>()
-  for at in 0..frames.size - window + 1 {
-    invariant every _, start in last_seen { start < at }
-
-    if last_seen.put(copy numbers[at..at + window], at) is some(start) { gaps[at] = at - start }
+    scales.push(replace(edit windows, wider))
   }
 
-  CycleSearch { numbers, gaps }
+  scales.push(windows)
+  CycleSearch { numbers, scales }
 }
 
 // Returns the length of the cycle that folds the most frames from `at` on, or 0 if nothing repeats
 // there. The shortest wins a tie.
+//
+// Each scale finds the cycles that are at least one window long, and less than two. Such a cycle
+// repeats if its first and last windows both do, so its frames needn't be compared, and the search
+// never looks further back than two windows.
 fn CycleSearch.best_length(self, at: Size) -> Size {
   require at < @numbers.size
   claim result <= at
 
   var best = Repeat { length: 0, times: 0 }
-  for length in 1..min(window, at + 1) { best = @better(best, at, length) }
+  for scale in @scales {
+    if at >= scale.numbers.size { break }
 
-  var start: Size = at
-  while @gaps[start] is some(gap) and at - start + gap <= @numbers.size - at {
-    decreases start
+    var start: Size = at
+    while scale.gaps[start] is some(gap) and at - start + gap < 2 * scale.width {
+      decreases start
 
-    start -= gap
-    best = @better(best, at, at - start)
+      start -= gap
+      length = at - start
+      last = at - scale.width
+      if length >= scale.width and scale.numbers.get(last + length) == scale.numbers[last] {
+        best = @better(best, at, length)
+      }
+    }
   }
 
   best.length
@@ -142,7 +180,7 @@ fn CycleSearch.better(self, best: Repeat, at: Size, length: Size) -> Repeat {
   covered = best.length * best.times
 
   // A better run has to get this far. Looking here first avoids walking a long run again and again.
-  furthest = at + max(covered, length - 1)
+  furthest = at + covered
   if furthest >= @numbers.size or @numbers[furthest] != @numbers[furthest - length] { return best }
 
   run = repeat_at(@numbers, at, length)

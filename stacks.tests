@@ -49,7 +49,8 @@ test "the search finds the run that folds the most" (runs: List<(List<Word>, sam
   expect fold(frames) == plain_fold(frames)
 }
 
-test "the search finds cycles on both sides of its window's size" (seed: u64) {
+test "the search finds cycles on both sides of each window's size" (seed: u64) {
+  window = each(4, 8, 16, 32, 64)
   var rng = random.new(seed), frames = List<Frame>()
   for _ in 0..3 {
     cycle = List.filled_by(window - 2 + rng.below(8), _ => Frame { function: "{rng.below(2)}" })
@@ -70,4 +71,13 @@ test own_frames {
   "cd", "abcd"  => "+2"
   "abc", "abx"  => "abc+0"
   "", "abc"     => "+0"
+}
+
+test "the search agrees with a plain version on every short stack of two calls" {
+  for size in 0..=12 {
+    for bits in 0..1 << size {
+      frames = List.filled_by(size, at => Frame { function: "{(bits >> at) & 1}" })
+      expect fold(frames) == plain_fold(frames)
+    }
+  }
 }
