@@ -111,3 +111,22 @@ test "each root cause has a group of its own" (sketches: List<Sketch>) {
     expect roots.any(group => group.code == error.code and group.messages[0].value == error.message)
   }
 }
+
+fn joined(take causes: List<Failure>) -> Failure { Failure { message: "gave up", causes } }
+
+fn outermost_counts(failures: [Failure]) -> List<Size> {
+  merge(walk.flatten(failures)).filter(group => group.depth == 0).map(group => group.count)
+}
+
+test "tasks that join each retry's error to the last are grouped, whichever reason came when" {
+  failures = List.filled_by(200, task => {
+    var error = joined([refused(), too_large()])
+    for retry in 0..8 {
+      error = joined([error, if ((task >> retry) & 1) == 0 { refused() } else { too_large() }])
+    }
+
+    error
+  })
+
+  expect outermost_counts(failures) == [200]
+}
