@@ -1,3 +1,4 @@
+import random
 import ./plain_groups { plain_groups }
 import ./records { Failure, Field }
 import ./samples {
@@ -129,4 +130,34 @@ test "tasks that join each retry's error to the last are grouped, whichever reas
   })
 
   expect outermost_counts(failures) == [200]
+}
+
+// An error with just these root causes, which are repeated, shuffled and nested at random.
+fn tangled(reasons: [Int], edit rng: random.Rng) -> Failure {
+  var errors = List<Failure>()
+  for reason in reasons {
+    errors.grow_by(1 + rng.below(2), Failure { message: "{reason}" })
+  }
+
+  while errors.size > 1 {
+    rng.shuffle(edit errors)
+    causes = errors.split_off(max(errors.size - 1 - rng.below(4), 0))
+    errors.push(joined(causes))
+  }
+
+  joined(errors)
+}
+
+test "errors are grouped exactly if they have the same root causes" (seed: u64) {
+  var rng = random.new(seed), failures = List<Failure>()
+  common = List.filled_by(rng.below(12), _ => rng.below(40))
+  for _ in 0..12 {
+    reasons = Set.of(common + [rng.below(4), rng.below(4)]).keys().sorted()
+    failures.push(Failure { ..tangled(reasons, edit rng), message: "{reasons}" })
+  }
+
+  // Each failure's message lists its root causes, so there's one group for each message.
+  groups = merge(walk.flatten(failures)).filter(group => group.depth == 0)
+  expect groups.all(group => group.messages.size == 1)
+  expect groups.size == Set.of(failures.map(failure => failure.message)).size
 }

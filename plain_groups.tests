@@ -3,6 +3,7 @@
 
 import ./groups { FieldValues }
 import ./records { Failure, Frame }
+import ./samples { errors_in }
 import ./stacks { Stack }
 import ./tally { Counted }
 
@@ -47,14 +48,14 @@ fn groups_of(siblings: [Sibling], depth: Int) -> List<PlainGroup> {
 }
 
 fn are_alike(a: Failure, b: Failure) -> Bool {
-  a.code == b.code and a.causes.is_empty() == b.causes.is_empty() and origin(a) == origin(b)
+  a.code == b.code
+    and a.causes.is_empty() == b.causes.is_empty()
+    and root_causes(a) == root_causes(b)
 }
 
-fn origin(error: Failure) -> Text {
-  if error.causes.is_empty() { return "{error.code}:{error.message}" }
-
-  origins = distinct(error.causes.map(cause => origin(cause))).sorted()
-  if origins.size == 1 { origins[0] } else { "({origins.join(" ")})" }
+fn root_causes(error: Failure) -> Set<(Text, Text)> {
+  roots = errors_in([error]).filter(inner => inner.causes.is_empty())
+  Set.of(roots.map(root => (root.code, root.message)))
 }
 
 fn group_of(members: [Sibling], depth: Int) -> PlainGroup {
