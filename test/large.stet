@@ -57,6 +57,14 @@ fn main() {
     [nested(many, at => [Failure { message: "lost {at}" }])],
     "1 failure, 100,001 root causes",
   )
+  check(
+    "joined in opposite orders",
+    [
+      nested(many / 2, at => [Failure { message: "lost {at}" }]),
+      nested(many / 2, at => [Failure { message: "lost {many / 2 - 1 - at}" }]),
+    ],
+    "error (x2): joined",
+  )
   check("recursion", [overflow(frames(many, at => at % 2))], "100,000 frames: 2 shown")
   check(
     "two long runs",
