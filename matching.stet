@@ -7,17 +7,12 @@
 part proofs/matching
 
 import ./records { RootCause }
+import ./unions { NumberSet, Unions }
 import ./walk { Entry, causes_are_listed, is_forest }
 
-// Where an error comes from, which is the set of root causes at or beneath it. Each origin gets a
-// number. A set of several holds the numbers of its two halves, or none for an empty half, so sets
-// that differ only a little share most of their parts.
-type Origin = single(RootCause) | several(Size?, Size?)
-
-// An origin's number has no more bits than this.
-const number_bits = 57
-
-type Bit = Int where 0 <= it <= number_bits
+// Where an error comes from. That's a single root cause if everything beneath it leads to the same
+// one, however many wrappers are in between. Otherwise it's the set of its root causes' numbers.
+type Origin = single(RootCause) | several(NumberSet)
 
 // What the errors in a group have in common. `parent` is the number of the enclosing group.
 data Likeness { parent: Size?, code: Text, is_root: Bool, origin: Size }
@@ -113,6 +108,7 @@ fn origins_of(entries: [Entry]) -> List<Size> {
 
   var known = Map<Origin, Size>(), origins = List<Size>.filled(entries.size, 0)
   var beneath = List.filled(entries.size, List<Size>())
+  var unions = Unions()
 
   // An error's causes come after it, so going backward finds their origins first.
   for at, entry in reverse entries {
@@ -120,16 +116,20 @@ fn origins_of(entries: [Entry]) -> List<Size> {
       names_origin(known, origins[done], entries[done].error)
     }
 
-    invariant is_numbering(known) and has_every_half(known)
     invariant holds_origins_from(beneath, entries, origins, at)
 
-    inner = replace(edit beneath[at], [])
-    proof origins_beneath(known, entries, origins, at, inner)
+    var distinct = replace(edit beneath[at], [])
+    distinct.sort()
+    distinct.dedup()
+    proof origins_beneath(known, entries, origins, at, distinct)
 
     origins[at] = if entry.error.root_cause() is some(cause) {
       number_of(edit known, :single(cause))
+    } else if distinct is [only] {
+      only
     } else {
-      union(edit known, inner, 0) else never
+      roots = unions.of(distinct.map(origin => root_causes_of(known, origin)))
+      number_of(edit known, :several(roots))
     }
 
     if entry.parent is some(parent) { beneath[parent].push(origins[at]) }
@@ -138,49 +138,13 @@ fn origins_of(entries: [Entry]) -> List<Size> {
   origins
 }
 
-// Returns the origin that has all the root causes of these, or none if there aren't any.
-//
-// A set is halved by the lowest bit of its root causes' numbers, its halves by the next bit, and so
-// on. So it gets the same number however it was put together. These origins are halved by `bit`.
-fn union(edit known: Map<Origin, Size>, origins: [Size], bit: Bit) -> Size? {
-  proved require is_numbering(known), has_every_half(known)
-  proved require every origin in origins { origin < known.size }
-  claim is_numbering(known) and has_every_half(known) and known.size >= (old known).size
-  claim every cause: RootCause { known.get(:single(cause)) == (old known).get(:single(cause)) }
-  claim if result is some(united) { united < known.size } else { origins.is_empty() }
+fn root_causes_of(known: Map<Origin, Size>, origin: Size) -> NumberSet {
+  require origin < known.size
 
-  // It's a single root cause exactly if they're all that one.
-  claim if result is some(united) and bit < number_bits {
-    every cause: RootCause {
-      (known.get(:single(cause)) == united)
-        == every origin in origins { known.get(:single(cause)) == origin }
-    }
+  match known.key_at(origin) {
+    :single(_) => :one(origin)
+    :several(roots) => roots
   }
-
-  decreases number_bits - bit
-
-  first = try origins.first()
-
-  // Numbers that agree in every bit are equal. Saying so limits the recursion's depth.
-  if bit == number_bits or origins.all(origin => origin == first) { return first }
-
-  var zeros = List<Size>(), ones = List<Size>()
-  for origin in origins {
-    invariant every half in zeros { half < known.size }
-    invariant every half in ones { half < known.size }
-
-    match known.key_at(origin) {
-      :single(_) => if ((origin >> bit) & 1) == 0 { zeros.push(origin) } else { ones.push(origin) }
-      :several(low, high) => {
-        if low is some(half) { zeros.push(half) }
-        if high is some(half) { ones.push(half) }
-      }
-    }
-  }
-
-  low = union(edit known, zeros, bit + 1)
-  high = union(edit known, ones, bit + 1)
-  number_of(edit known, :several(low, high))
 }
 
 // Puts each group just before the groups of its causes. Among siblings the largest comes first, and

@@ -7,14 +7,6 @@ spec fn is_numbering<T: Key + Copy + Owned>(known: Map<T, Size>) -> Bool {
   every at, entry in known.entry_list() { entry.value == at }
 }
 
-spec fn has_every_half(known: Map<Origin, Size>) -> Bool {
-  every origin in known.keys() {
-    if origin is :several(low, high) {
-      (if low is some(half) { half < known.size }) and if high is some(half) { half < known.size }
-    }
-  }
-}
-
 // The number is a single root cause's exactly if the error leads only to that one.
 spec fn names_origin(known: Map<Origin, Size>, origin: Int, error: records.Failure) -> Bool {
   origin < known.size and every cause: RootCause {
@@ -61,27 +53,27 @@ proof fn origins_beneath(
   entries: [Entry],
   origins: [Size],
   at: Int,
-  inner: [Size],
+  distinct: [Size],
 ) {
   require is_forest(entries), origins.size == entries.size, 0 <= at < entries.size
+  require distinct.size < 2 or distinct[0] != distinct[1]
   require every done in at + 1..entries.size {
     names_origin(known, origins[done], entries[done].error)
   }
 
-  require every origin in inner {
+  require every origin in distinct {
     any done in at + 1..entries.size { entries[done].parent == at and origins[done] == origin }
   }
 
   require every done in at + 1..entries.size {
-    if entries[done].parent == at { inner.has(origins[done]) }
+    if entries[done].parent == at { distinct.has(origins[done]) }
   }
 
-  claim every origin in inner { origin < known.size }
-  claim entries[at].error.causes.is_empty() or not inner.is_empty()
+  claim every origin in distinct { origin < known.size }
   claim every cause: RootCause {
     entries[at].error.causes.is_empty()
       or entries[at].error.leads_only_to(cause)
-        == every origin in inner { known.get(:single(cause)) == origin }
+        == (distinct.size == 1 and known.get(:single(cause)) == distinct[0])
   }
 
   causes_are_listed(entries, at)
