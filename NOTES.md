@@ -9,6 +9,19 @@
 - **May the full report abbreviate?** Here it shows three of a group's messages, stacks and values of
   each field, and counts the rest, or 200 tasks would bury their reason again. That includes a root
   cause's fields. The caller can ask for them all.
+- **Should a cause's stack say which enclosing stack it continues?** Here it doesn't, in the text or in
+  `groups`. If the enclosing group has several, "shared with the enclosing error" may mean any of
+  them, even one that isn't shown, so a reader could piece together a path that never ran. And "the
+  same stack" may cover errors whose shared frames differ. Numbering the stacks would settle both,
+  but would print a cause's frames again for each of its callers.
+- **Should the summary name the root cause that occurs most, or that hit the most failures?** Here the
+  first, so one task with five timeouts outweighs three tasks that were refused.
+- **Should hints and the names of fields be abbreviated?** Here they aren't, so 200 different hints
+  take 200 lines.
+- **How much text that only looks like something else should be quoted?** These aren't: a zero-width
+  character, which can make two root causes look the same; a function named `f (a.stet:1)` or a file
+  named `a.stet:1`; and the report's own words, such as a message "3 different messages" or "x,
+  caused by y". Quoting them would also quote ordinary emoji, signatures and sentences.
 
 ## Rules that must always hold
 1. Every distinct root cause appears in the full report.
@@ -23,8 +36,8 @@
 ## Other rules
 - An empty code means none, and is never grouped with any other code.
 - A root cause is never grouped with an error that has causes.
-- Errors with several root causes are grouped if their causes branch into the same sets of root
-  causes. Order, repeats and wrappers along the way don't matter.
+- Errors with several root causes are grouped if they have the same set of root causes. Order,
+  repeats and wrappers along the way don't matter. Sharing just some of them isn't enough.
 - A root cause's count is how often it occurs, so it can be more than the number of failures. So can
   the count of a group of causes.
 - Ties keep the order in which they were first seen.
@@ -34,9 +47,11 @@
 - Only exact, adjacent repeats are folded, and only if that hides at least two frames. In "the last 5
   frames repeat", those five include any that were just folded.
 - A stack that several errors in a group have is shown once, and the other copies count as folded.
+  Stacks are the same if they have the same frames of their own, and share the same number with
+  their enclosing errors.
 - A chain of wrappers isn't folded, even if they're alike. Indenting stops at 16 levels, and deeper
   groups state their depth.
-- Text is also quoted if it's empty, has spaces around it, or could be mistaken for the report's own
-  punctuation, as a message that starts with `[` could be for a code.
+- Text is also quoted if it's empty, has spaces of any kind around it, or could be mistaken for the
+  report's own punctuation, as a message that starts with `[` could be for a code.
 - Round brackets in a function's name or a message aren't a reason to quote it, since they're common
   there. In a field's value they are.

@@ -69,7 +69,7 @@ demo/main.stet is a longer program, which converts the errors of real parallel t
 ## How it groups and folds
 - A root cause is its code and its message. So put what varies from task to task, such as an id or a
   time, in a field.
-- Sibling errors are grouped if they have the same code and lead to the same root cause, whatever
+- Sibling errors are grouped if they have the same code and lead to the same root causes, whatever
   their own messages are. Then their causes are grouped in the same way. The largest group is first.
 - Where a group's errors differ in their messages, their stacks or a field's value, the report shows
   the commonest `examples` of those and counts the rest. It always shows every root cause and hint.
@@ -86,7 +86,7 @@ what they mean by reading the text.
   or loops forever. Running out of memory isn't covered, and nor is the time that it takes.
 - **Root causes.** Each has a whole line to itself in the full report, with the number of times that
   it occurs and its label. A label holds all of the code and the message, as they are or quoted, and
-  different root causes never have the same one. `root_causes` has the same counts.
+  different root causes never have the same one, byte for byte. `root_causes` has the same counts.
 - **Grouping.** Failures that have one code and are caused by one root cause are in one group, however
   they're worded, and no others are in it. Failures that are themselves one root cause have a group
   of their own. The same goes at every depth, for the causes of one group's errors. No group mixes
@@ -98,7 +98,8 @@ what they mean by reading the text.
   the headings to the errors. Where a group lists its messages, the counts printed on those lines add
   up to the group's. In `groups`, so do the counts of its stacks.
 - **Frames.** The `at` lines in the text, plus the numbers that it says are folded, equal the frames
-  supplied, and the last line has those totals. Writing out a folded run gives its frames back.
+  supplied, and if there are any, the last line has those totals. A run is only folded if its frames
+  repeat exactly.
 - **Unsafe text.** The summary is one line. No error's text can end or start a line of the full report,
   or put a control character or a change of direction in either.
 - **The summary** has the label of the commonest root cause.
@@ -112,9 +113,10 @@ summary and the report. That and the examples cover:
 - That recursive runs are found, and that each error's frames are compared with those of its own
   enclosing error.
 - What a line says, apart from the above. That includes the words in a heading, each message's own
-  count, the fields, the hints, a frame's name and place, and the numbers in "3 more messages", "3
-  more stacks" and "repeats 3 more times".
+  count, the fields, the hints, the frames' names, places and order, and the numbers in "3 more
+  messages", "3 more stacks" and "repeats 3 more times".
 - The rest of the summary, and which text is quoted when it would be safe without.
 
-test/large.stet runs large and deep inputs through a built program. slow/importer.sh, which is run by
-hand, checks that a project with `must not panic` and `must terminate` can add the package and use it.
+test/large.stet runs large and deep inputs through a built program, and test/stack_time.stet checks
+that recurring frames don't make a deep stack slow. slow/importer.sh, which is run by hand, checks that
+a project with `must not panic` and `must terminate` can add the package and use it.

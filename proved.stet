@@ -41,7 +41,7 @@ pub fn full_report(failures: [Failure], examples: Examples) -> Text {
   report.full(examples)
 }
 
-// Different root causes never look the same, in the summary or in the report.
+// Different root causes never have the same label, in the summary or in the report.
 pub proof fn labels_differ(a: RootCause, b: RootCause) {
   claim if label(a.code, a.message) == label(b.code, b.message) { a == b }
 
