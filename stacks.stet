@@ -49,6 +49,7 @@ pub fn fold(frames: [Frame]) -> List<Piece> {
   search = CycleSearch(frames)
   var pieces = List<Piece>(), at = 0
   while at < frames.size {
+    // The pieces so far stand for just the frames before `at`.
     invariant 0 <= at <= frames.size and unfolded(pieces) == frames[..at]
     invariant pieces.sum(piece => piece.frame_count()) == at
 
