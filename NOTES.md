@@ -1,27 +1,11 @@
 # Notes
 
 ## Open questions about the spec
-- **When are two root causes distinct?** Here, when their codes or their messages differ. Fields and
-  frames don't count, since a task's number or a port would split 200 failures into 200 causes. So
-  a detail that should set causes apart belongs in the message, and one that shouldn't in a field.
-- **What if two failures share a root cause, but have different codes?** They stay in separate
-  groups, since codes are never joined. The count for that root cause still covers both.
-- **May the full report abbreviate?** Here it shows three of a group's messages, stacks and values of
-  each field, and counts the rest, or 200 tasks would bury their reason again. That includes a root
-  cause's fields. The caller can ask for them all.
 - **Should a cause's stack say which enclosing stack it continues?** Here it doesn't, in the text or in
   `groups`. If the enclosing group has several, "shared with the enclosing error" may mean any of
   them, even one that isn't shown, so a reader could piece together a path that never ran. And "the
   same stack" may cover errors whose shared frames differ. Numbering the stacks would settle both,
   but would print a cause's frames again for each of its callers.
-- **Should the summary name the root cause that occurs most, or that hit the most failures?** Here the
-  first, so one task with five timeouts outweighs three tasks that were refused.
-- **Should hints and the names of fields be abbreviated?** Here they aren't, so 200 different hints
-  take 200 lines.
-- **How much text that only looks like something else should be quoted?** These aren't: a zero-width
-  character, which can make two root causes look the same; a function named `f (a.stet:1)` or a file
-  named `a.stet:1`; and the report's own words, such as a message "3 different messages" or "x,
-  caused by y". Quoting them would also quote ordinary emoji, signatures and sentences.
 
 ## Rules that must always hold
 1. Every distinct root cause appears in the full report.
@@ -32,8 +16,19 @@
    they're worded.
 6. The summary is one line, and nothing in an error's text can forge a line of the report.
 7. Reporting an error never crashes my program, however deep its causes or its stack go.
+8. No root cause is found in more failures than the one that the summary names.
+9. A program with `must not panic` and `must terminate` can use the package.
 
 ## Other rules
+- Root causes are distinct if their codes or their messages differ. Fields and frames don't count.
+- Failures with different codes stay in separate groups, even if they have one root cause. The count
+  for that root cause covers them all.
+- The full report may abbreviate a group's messages, stacks, hints and each field's values, even a
+  root cause's. It shows every field's name.
+- The summary counts each supplied failure once for each of its root causes. A tie goes to the root
+  cause that occurs most, and then to the first seen. The number before `x` is its occurrences.
+- The hints that all of a group's errors have are always shown, and don't use up any `examples`. Of
+  the others, the commonest `examples` are shown, and the rest are counted, as in "197 more hints".
 - An empty code means none, and is never grouped with any other code.
 - A root cause is never grouped with an error that has causes.
 - Errors with several root causes are grouped if they have the same set of root causes. Order,
@@ -55,3 +50,5 @@
   report's own punctuation, as a message that starts with `[` could be for a code.
 - Round brackets in a function's name or a message aren't a reason to quote it, since they're common
   there. In a field's value they are.
+- Text that only looks like something else isn't quoted. That covers zero-width characters, a function
+  named `f (a.stet:1)`, and the report's own words, such as a message "3 different messages".
