@@ -118,5 +118,6 @@ summary and the report. That and the examples cover:
 - The rest of the summary, and which text is quoted when it would be safe without.
 
 test/large.stet runs large and deep inputs through a built program, and test/stack_time.stet checks
-that recurring frames don't make a deep stack slow. slow/importer.sh, which is run by hand, checks that
-a project with `must not panic` and `must terminate` can add the package and use it.
+that recurring frames don't make a deep stack slow. test/importer.sh checks that a project with
+`must not panic` and `must terminate` can add the package and use it. `stet test --scripts` runs all
+three.

@@ -1,5 +1,8 @@
 #!/bin/sh
 # Adds the package to a new project that may neither panic nor loop forever, and proves that project.
+#
+# The package's own proof can pass where this one fails, as it does with a claim on a recursive
+# function. So this stays with the ordinary scripts, though it's slow until its proofs are cached.
 set -eu
 
 package=$(cd "$(dirname "$0")/.." && pwd)
