@@ -97,3 +97,76 @@ test "the printed frames and counts add up to the original number" (sketches: Li
   expect total == 0
     or report.ends_with(": {shown.with_commas()} shown, {folded.with_commas()} folded\n")
 }
+
+// A failure with these callers, whose cause has these frames.
+fn request(callers: Str, inner: Str) -> Failure {
+  Failure {
+    message: "request failed",
+    frames: calls(callers),
+    causes: [Failure { message: "timed out", frames: calls(inner) }],
+  }
+}
+
+test "a cause shows the callers that no stack above it does" {
+  checkouts = ["query", "lock", "log"].map(call => request("checkout main", "{call} checkout main"))
+  refund = request("refund main", "send refund main")
+  expect details(checkouts + [refund, refund], examples: 1) == """
+    error (x5): request failed
+      stack 1 (x3):
+      at checkout
+      at main
+      ... the same stack in 2 more errors (4 frames folded)
+      ... 1 more stack (4 frames folded)
+      root cause (x5): timed out
+        stack 1 (x2):
+        at send
+        at refund
+        ... shared with stack 1 of the enclosing error (1 frame folded)
+        ... the same stack in 1 more error (3 frames folded)
+        ... 3 more stacks (9 frames folded)
+
+    25 frames: 4 shown, 21 folded
+
+    """
+}
+
+test "causes with different callers don't have the same stack" {
+  failures = ["checkout main", "checkout main", "refund main"].map(
+    callers => request(callers, "query {callers}")
+  )
+  expect details(failures) == """
+    error (x3): request failed
+      stack 1 (x2):
+      at checkout
+      at main
+      ... the same stack in 1 more error (2 frames folded)
+      stack 2 (x1):
+      at refund
+      at main
+      root cause (x3): timed out
+        stack 1 (x2):
+        at query
+        ... shared with stack 1 of the enclosing error (2 frames folded)
+        ... the same stack in 1 more error (3 frames folded)
+        stack 2 (x1):
+        at query
+        ... shared with stack 2 of the enclosing error (2 frames folded)
+
+    15 frames: 6 shown, 9 folded
+
+    """
+}
+
+test "causes with equal frames have one stack, whatever else their enclosing errors have" {
+  failures =
+    ["checkout main", "checkout main", "refund main"].map(callers => request(callers, "query main"))
+  expect details(failures).cut_text("  root cause").1 == """
+     (x3): timed out
+        at query
+        ... shared with stack 1 of the enclosing error (1 frame folded)
+        ... the same stack in 2 more errors (4 frames folded)
+
+    12 frames: 5 shown, 7 folded
+
+    """
+}
