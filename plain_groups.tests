@@ -12,6 +12,7 @@ pub data PlainGroup {
   code: Text,
   is_root: Bool,
   count: Int,
+  errors: List<Failure>,
   messages: List<Counted<Text>>,
   fields: List<FieldValues>,
   stacks: List<Counted<Stack>>,
@@ -66,6 +67,7 @@ fn group_of(members: [Sibling], depth: Int) -> PlainGroup {
     code: errors[0].code,
     is_root: errors[0].causes.is_empty(),
     count: errors.size,
+    errors,
     messages: counted(errors.map(error => error.message)),
     fields: distinct(fields.map(field => field.name)).map(name => FieldValues {
       name,

@@ -148,7 +148,7 @@ fn lines_of(stack: Stack, errors: Int) -> List<Text> {
 
 fn folded(reason: Str, frames: Int) -> Text { "... {reason} ({frames.with_noun("frame")} folded)" }
 
-fn frame_line(frame: Frame) -> Text {
+pub fn frame_line(frame: Frame) -> Text {
   place: Text = if frame.line is some(line) {
     if frame.file.is_empty() { "line {line}" } else { "{frame.file}:{line}" }
   } else {

@@ -1,6 +1,7 @@
 // Errors for tests to share. Generated ones draw on very few codes, messages and frames, so that
 // they often match each other.
 
+import random
 import ./records { Failure, Field, Frame }
 
 pub type Word = a | b | c
@@ -109,3 +110,27 @@ pub const unsafe_texts: List<(Text, Text)> = [
   (" spaced", `" spaced"`),
   ("\"quoted\"", `"\"quoted\""`),
 ]
+
+// Failures that fall into few groups, with many stacks in each. A cause's frames end in any number
+// of its enclosing error's, and there are so few functions that stacks often recurse or end alike.
+pub fn call_trees(seed: u64) -> List<Failure> {
+  var rng = random.new(seed), failures = List<Failure>()
+  for _ in 0..=rng.below(6) {
+    failure = call_tree([], 1 + rng.below(3), edit rng)
+    failures.grow_by(1 + rng.below(2), failure)
+  }
+
+  failures
+}
+
+fn call_tree(enclosing: [Frame], levels: Int, edit rng: random.Rng) -> Failure {
+  own = List.filled_by(rng.below(5), _ => Frame { function: "f{rng.below(2)}" })
+  frames = own + enclosing[rng.below(enclosing.size + 1)..]
+
+  var causes = List<Failure>()
+  if levels > 0 {
+    for _ in 0..=rng.below(2) { causes.push(call_tree(frames, rng.below(levels), edit rng)) }
+  }
+
+  Failure { message: "failed", code: if rng.below(6) == 0 { "RARE" } else { "" }, frames, causes }
+}
