@@ -42,8 +42,8 @@
 - Only exact, adjacent repeats are folded, and only if that hides at least two frames. In "the last 5
   frames repeat", those five include any that were just folded.
 - A stack that several errors in a group have is shown once, and the other copies count as folded.
-  Stacks are the same if they have the same frames of their own, and share the same number with
-  their enclosing errors.
+  Stacks are the same only if all their frames are equal, shared ones included, and they share the
+  same number with their enclosing errors.
 - A chain of wrappers isn't folded, even if they're alike. Indenting stops at 16 levels, and deeper
   groups state their depth.
 - Text is also quoted if it's empty, has spaces of any kind around it, or could be mistaken for the

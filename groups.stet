@@ -4,7 +4,7 @@ part proofs/groups
 
 import ./matching
 import ./records { Frame }
-import ./stacks { Stack }
+import ./stacks { Stack, Trace }
 import ./tally { Counted, tally, weights_add_up }
 import ./walk { Entry, is_forest }
 
@@ -140,8 +140,8 @@ fn stacks_of(members: [Member]) -> List<Counted<Stack>> {
   claim every stack in result { stack.count > 0 }
   claim frames_in(result) == members.sum(member => member.entry.error.frames.size)
 
-  stacks = members.map(member => Stack(member.entry.error.frames, member.enclosing))
-  rows = tally(stacks)
-  proof weights_add_up(stacks, rows, stack => stack.frames.size + stack.shared_count)
-  rows
+  traces = members.map(member => Trace(member.entry.error.frames, member.enclosing))
+  rows = tally(traces)
+  proof weights_add_up(traces, rows, trace => trace.frames.size)
+  rows.map(row => Counted { value: row.value.stack(), count: row.count })
 }

@@ -2,7 +2,7 @@ import random
 import ./plain_groups { plain_groups }
 import ./records { Failure, Field }
 import ./samples {
-  Sketch, crowded_forest, errors_in, forest, frames_of, refused, too_large, upload,
+  Sketch, Word, crowded_forest, errors_in, forest, frames_of, refused, too_large, upload,
 }
 import ./walk
 
@@ -78,14 +78,33 @@ test "a field or a hint that an error repeats counts once" {
   expect counts(group.fields[0].values) == "db*1" and counts(group.hints) == "retry*1 wait*1"
 }
 
+fn counted_stack(own: [Word], shared: [Word], count: Size) -> Counted<Stack> {
+  value = Stack {
+    frames: frames_of(own),
+    shared_frames: frames_of(shared),
+    shared_count: shared.size,
+  }
+
+  Counted { value, count }
+}
+
 test "each error's frames are compared with those of its own enclosing error" {
   cause = Failure { ..refused(), frames: frames_of([:a, :b, :c]) }
   near = Failure { ..upload(1, cause), frames: frames_of([:b, :c]) }
   far = Failure { ..upload(2, cause), frames: frames_of([:c]) }
-  expect merge(walk.flatten([far, near, near]))[1].stacks == [
-    Counted { value: Stack { frames: frames_of([:a]), shared_count: 2 }, count: 2 },
-    Counted { value: Stack { frames: frames_of([:a, :b]), shared_count: 1 }, count: 1 },
-  ]
+  expect merge(walk.flatten([far, near, near]))[1].stacks
+    == [counted_stack([:a], [:b, :c], 2), counted_stack([:a, :b], [:c], 1)]
+}
+
+test "stacks that differ only in their shared frames are kept apart, with those frames" {
+  failures = [Word.b, :c, :c].map(caller => Failure {
+    message: "request failed",
+    frames: frames_of([caller]),
+    causes: [Failure { ..refused(), frames: frames_of([:a, caller]) }],
+  })
+
+  expect merge(walk.flatten(failures))[1].stacks
+    == [counted_stack([:a], [:c], 2), counted_stack([:a], [:b], 1)]
 }
 
 test "grouping agrees with a plain version" (sketches: List<Sketch>, more: List<Sketch>) {

@@ -81,7 +81,11 @@ fn group_of(members: [Sibling], depth: Int) -> PlainGroup {
 fn stack_of(frames: [Frame], enclosing: [Frame]) -> Stack {
   var shared_count = min(frames.size, enclosing.size)
   while frames.last_items(shared_count) != enclosing.last_items(shared_count) { shared_count -= 1 }
-  Stack { frames: copy frames[..frames.size - shared_count], shared_count }
+  Stack {
+    frames: copy frames[..frames.size - shared_count],
+    shared_frames: copy frames.last_items(shared_count),
+    shared_count,
+  }
 }
 
 fn distinct<T: Owned + Equal + Copy>(values: [T]) -> List<T> {

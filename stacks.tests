@@ -61,7 +61,7 @@ test "the search finds cycles on both sides of each window's size" (seed: u64) {
 }
 
 fn own_frames(frames: Str, enclosing: Str) -> Text {
-  stack = Stack(letters(frames), letters(enclosing))
+  stack = Trace(letters(frames), letters(enclosing)).stack()
   "{stack.frames.map(frame => frame.function).join("")}+{stack.shared_count}"
 }
 

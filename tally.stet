@@ -1,9 +1,9 @@
 // Counts how often each distinct value occurs.
 
-pub data Counted<T: Owned> { value: T, count: Size }
+pub data Counted<T> { value: T, count: Size }
 
 // Returns each distinct value once, commonest first. Ties stay in the order they were first seen.
-pub fn tally<T: Owned + Key + Copy>(values: [T]) -> List<Counted<T>> {
+pub fn tally<T: Key + Copy>(values: [T]) -> List<Counted<T>> {
   claim every value in values {
     any row in result { row.value == value }
   }
@@ -28,11 +28,7 @@ pub fn tally<T: Owned + Key + Copy>(values: [T]) -> List<Counted<T>> {
 }
 
 // A total over the values can be worked out from their tally.
-pub proof fn weights_add_up<T: Owned + Key + Copy>(
-  values: [T],
-  rows: [Counted<T>],
-  weight: fn(T) -> Int,
-) {
+pub proof fn weights_add_up<T: Key + Copy>(values: [T], rows: [Counted<T>], weight: fn(T) -> Int) {
   require every value in values {
     any row in rows { row.value == value }
   }
@@ -52,7 +48,7 @@ pub proof fn weights_add_up<T: Owned + Key + Copy>(
   }
 }
 
-proof fn set_apart<T: Owned + Key + Copy>(values: [T], chosen: T, weight: fn(T) -> Int) {
+proof fn set_apart<T: Key + Copy>(values: [T], chosen: T, weight: fn(T) -> Int) {
   claim values.sum(weight)
     == values.filter(value => value != chosen).sum(weight)
       + values.count(value => value == chosen) * weight(chosen)
