@@ -1,11 +1,7 @@
 # Notes
 
 ## Open questions about the spec
-- **Should a cause's stack say which enclosing stack it continues?** Here it doesn't, in the text or in
-  `groups`. If the enclosing group has several, "shared with the enclosing error" may mean any of
-  them, even one that isn't shown, so a reader could piece together a path that never ran. And "the
-  same stack" may cover errors whose shared frames differ. Numbering the stacks would settle both,
-  but would print a cause's frames again for each of its callers.
+None.
 
 ## Rules that must always hold
 1. Every distinct root cause appears in the full report.
@@ -18,6 +14,8 @@
 7. Reporting an error never crashes my program, however deep its causes or its stack go.
 8. No root cause is found in more failures than the one that the summary names.
 9. A program with `must not panic` and `must terminate` can use the package.
+10. Following any shown stack through the stacks that it points to gives exactly the frames of the
+    errors that it counts.
 
 ## Other rules
 - Root causes are distinct if their codes or their messages differ. Fields and frames don't count.
@@ -38,7 +36,11 @@
 - Ties keep the order in which they were first seen.
 - A field or a hint that one error repeats counts once.
 - The shared frames are the outermost ones that equal the enclosing error's in function, file and
-  line. If that error's stack isn't among the examples shown, they don't appear in the text.
+  line. Their line points to the enclosing group's shown stack that ends in the most of them, the
+  first on a tie. Those that it lacks are printed after the cause's own, and recursion is folded
+  across both. If no shown stack ends in any, they're all printed, and there's no such line.
+- A group's stacks have headings, numbered from 1, unless all its errors have the same stack. Errors
+  with no frames have no heading, and don't use up a number or an example.
 - Only exact, adjacent repeats are folded, and only if that hides at least two frames. In "the last 5
   frames repeat", those five include any that were just folded.
 - A stack that several errors in a group have is shown once, and the other copies count as folded.

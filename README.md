@@ -65,6 +65,7 @@ demo/main.stet is a longer program, which converts the errors of real parallel t
 | `report.summary()` | One line that names the commonest root cause. `"{report}"` gives the same. |
 | `report.full(examples: 3)` | Every root cause, and then the indented groups. |
 | `report.root_causes`, `report.groups` | The same as data, with nothing abbreviated, for a format of your own. |
+| `Stack` | One of a group's `stacks`. It has an error's own `frames`, and the `shared_count` `shared_frames` that follow them. `all_frames()` joins the two. |
 
 ## How it groups and folds
 - A root cause is its code and its message. So put what varies from task to task, such as an id or a
@@ -73,6 +74,9 @@ demo/main.stet is a longer program, which converts the errors of real parallel t
   their own messages are. Then their causes are grouped in the same way. The largest group is first.
 - Where a group's errors differ in their messages, their stacks or a field's value, the report shows
   the commonest `examples` of those and counts the rest. It always shows every root cause and hint.
+- A cause leaves out the frames that it shares with its enclosing error, as far as they can be read
+  from a stack that's shown above it. Where that group's stacks are numbered, it says which one, as in
+  `... shared with stack 2 of the enclosing error (2 frames folded)`.
 - A recursive run is shown once, with a count. Its cycle may have any number of frames.
 - Text with a line break or a control character is quoted and escaped.
 

@@ -1,12 +1,13 @@
 // Lays out the full report.
 
+import ./enclosing { Enclosing }
 import ./groups { FieldValues, Group, frames_in, most_frames }
 import ./reading {
   Counts, Heading, Line, are_words, count_reads_back, counts_in, counts_on, is_page, is_safe,
   lines_in, lists, meaning, messages_on, no_counts, numeral,
 }
 import ./records { RootCause }
-import ./stack_lines { StackLine, stack_lines }
+import ./stack_lines { StackLine, StackLines, stack_lines }
 import ./tally { Counted }
 import ./wording { code_tag, frames_text, label, printable, times, wide_with_commas }
 
@@ -104,6 +105,10 @@ pub fn details(groups: [Group], examples: Examples) -> Details {
   claim result.frames_shown + result.frames_folded == groups.sum(group => frames_in(group.stacks))
 
   var out = Details {}
+
+  // What was shown for the groups that enclose the next one, by depth.
+  var above = List<Enclosing>()
+  nothing_above = Enclosing([])
   proof reading.empty_page()
   for at, group in groups {
     invariant out.accounts_for(groups[..at])
@@ -111,7 +116,11 @@ pub fn details(groups: [Group], examples: Examples) -> Details {
     invariant out.frames_shown + out.frames_folded
       == groups[..at].sum(done => frames_in(done.stacks))
 
-    stacks = stack_lines(group, examples)
+    above.truncate(group.depth)
+    StackLines { lines: stacks, shown } =
+      take stack_lines(group, examples, above.last() else nothing_above)
+    if not group.is_root { above.push(Enclosing(shown)) }
+
     prove frames_in(group.stacks) <= most_frames
     prove every line in stacks {
       if line is :folded(_, frames) { frames >= 0 }

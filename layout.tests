@@ -1,7 +1,8 @@
 import ./causereport { Failure, Field, Frame, Report }
 import ./plain_report { plain_full }
 import ./samples {
-  Sketch, chain, crowded_forest, errors_in, forest, refused, too_large, unsafe_texts, upload,
+  Sketch, call_trees, chain, crowded_forest, errors_in, forest, refused, too_large, unsafe_texts,
+  upload,
 }
 
 fn uploads() -> List<Failure> {
@@ -51,6 +52,15 @@ test "the text agrees with a plain version" (sketches: List<Sketch>, more: List<
   for examples in [1, 2, 3, Int.max_value()] {
     expect report.full(examples).split('\n').map(line => copy line)
       == plain_full(failures, examples) + [""]
+  }
+}
+
+test "stacks point where a plain version says they should" (seed: u64) {
+  set_time_limit(120s)
+  failures = call_trees(seed)
+  report = Report(failures)
+  for examples in [1, 2, 3, Int.max_value()] {
+    expect report.full(examples).lines().map(line => copy line) == plain_full(failures, examples)
   }
 }
 

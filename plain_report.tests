@@ -34,11 +34,14 @@ pub fn plain_full(failures: [Failure], examples: Int) -> List<Text> {
     lines.push("  {root.count.with_commas().pad_start(width)} x {root.value}")
   }
 
-  for group in plain_groups(failures) {
+  groups = plain_groups(failures)
+  for at, group in groups {
+    enclosing = groups[..at].last_where(above => above.depth < group.depth)
+    targets = enclosing.map(above => shown_stacks(above, examples)) else []
     indent = "  ".repeat(min(group.depth, 16))
     if group.depth == 0 { lines.push("") }
     lines.push("{indent}{heading(group)}")
-    for line in body(group, examples) { lines.push("{indent}  {line}") }
+    for line in body(group, examples, targets) { lines.push("{indent}  {line}") }
   }
 
   total = errors_in(failures).sum(error => error.frames.size)
@@ -79,7 +82,19 @@ fn heading(group: PlainGroup) -> Text {
   "{kind}{depth}{count_unless(1, group.count)}: {tag(group.code)}{words}"
 }
 
-fn body(group: PlainGroup, examples: Int) -> List<Text> {
+// A stack that's shown, and what its heading calls it, if it has one.
+data Named { name: Text?, stack: Stack, errors: Int }
+
+fn shown_stacks(group: PlainGroup, examples: Int) -> List<Named> {
+  stacks = group.stacks.filter(stack => size_of(stack.value) > 0).first_items(examples)
+  List.filled_by(stacks.size, at => Named {
+    name: if stacks[at].count == group.count { none } else { "stack {(at + 1).with_commas()}" },
+    stack: stacks[at].value,
+    errors: stacks[at].count,
+  })
+}
+
+fn body(group: PlainGroup, examples: Int, enclosing: [Named]) -> List<Text> {
   var lines = List<Text>()
   if group.messages.size > 1 {
     shown = group.messages.first_items(examples)
@@ -102,12 +117,12 @@ fn body(group: PlainGroup, examples: Int) -> List<Text> {
     lines.push("with {field.name} = {values}{rest}")
   }
 
-  stacks = group.stacks.filter(stack => size_of(stack.value) > 0)
-  for stack in stacks.first_items(examples) {
-    if stack.count != group.count { lines.push("stack (x{stack.count.with_commas()}):") }
-    lines.append(lines_of(stack.value, stack.count))
+  for shown in shown_stacks(group, examples) {
+    if shown.name is some(name) { lines.push("{name} (x{shown.errors.with_commas()}):") }
+    lines.append(lines_of(shown.stack, shown.errors, enclosing))
   }
 
+  stacks = group.stacks.filter(stack => size_of(stack.value) > 0)
   if stacks.size > examples {
     frames = stacks[examples..].sum(stack => stack.count * size_of(stack.value))
     lines.push(folded((stacks.size - examples).with_noun("more stack"), frames))
@@ -118,8 +133,24 @@ fn body(group: PlainGroup, examples: Int) -> List<Text> {
 
 fn size_of(stack: Stack) -> Int { stack.frames.size + stack.shared_count }
 
-fn lines_of(stack: Stack, errors: Int) -> List<Text> {
-  var lines = plain_fold(stack.frames).map(piece => match piece {
+// Tries every stack with every number of the shared frames, starting with them all.
+fn closest(shared: [Frame], enclosing: [Named]) -> (Text, Int)? {
+  for count in reverse 1..=shared.size {
+    for shown in enclosing {
+      frames = shown.stack.frames + shown.stack.shared_frames
+      if frames.last_items(count) == shared.last_items(count) {
+        return (if shown.name is some(name) { "{name} of " } else { "" }, count)
+      }
+    }
+  }
+
+  none
+}
+
+fn lines_of(stack: Stack, errors: Int, enclosing: [Named]) -> List<Text> {
+  (which, shared) = closest(stack.shared_frames, enclosing) else ("", 0)
+  frames = stack.frames + stack.shared_frames
+  var lines = plain_fold(frames[..frames.size - shared]).map(piece => match piece {
     :frame(frame) => frame_line(frame)
     :repeat(run) => {
       cycle = if run.length == 1 {
@@ -132,8 +163,8 @@ fn lines_of(stack: Stack, errors: Int) -> List<Text> {
     }
   })
 
-  if stack.shared_count > 0 {
-    lines.push(folded("shared with the enclosing error", stack.shared_count))
+  if shared > 0 {
+    lines.push(folded("shared with {which}the enclosing error", shared))
   }
 
   if errors > 1 {

@@ -1,5 +1,6 @@
 // Turns a group's stacks into lines, each of which shows a frame or says how many it folds.
 
+import ./enclosing { Enclosing, ShownStack }
 import ./groups { Group, frames_in, most_frames }
 import ./reading { Meaning, are_words, count_reads_back, is_safe, meaning }
 import ./records { Frame }
@@ -7,14 +8,19 @@ import ./stacks { Repeat, Stack, fold }
 import ./tally { Counted }
 import ./wording { frames_text, printable, times }
 
-pub type StackLine = heading(Size) | shown(Frame) | folded(Reason, i128)
+// A heading has the stack's number, and then how many errors have that stack.
+pub type StackLine = heading(Size, Size) | shown(Frame) | folded(Reason, i128)
 
-// Why frames were folded. `duplicates` counts errors, and `other_stacks` counts distinct stacks.
-pub type Reason = recursion(Repeat) | enclosing_error | duplicates(Int) | other_stacks(Size)
+// Why frames were folded. `shared` has the number of the enclosing group's stack, if that has a
+// heading. `duplicates` counts errors, and `other_stacks` counts distinct stacks.
+pub type Reason = recursion(Repeat) | shared(Size?) | duplicates(Int) | other_stacks(Size)
+
+// A group's lines, and the stacks that they show, which its causes' lines can point to.
+pub data StackLines { lines: List<StackLine>, shown: List<ShownStack> }
 
 pub spec fn StackLine.frame_count(self) -> Int {
   match self {
-    :heading(_) => 0
+    :heading(_, _) => 0
     :shown(_) => 1
     :folded(_, frames) => frames
   }
@@ -25,34 +31,39 @@ pub spec fn StackLine.stacks_left_out(self) -> Int {
 }
 
 // Shows the group's commonest stacks, and counts the frames in the rest.
-pub fn stack_lines(group: Group, examples: Int) -> List<StackLine> {
+pub fn stack_lines(group: Group, examples: Int, enclosing: Enclosing) -> StackLines {
   proved require frames_in(group.stacks) <= most_frames
-  claim every line in result { line.frame_count() >= 0 }
+  claim every line in result.lines { line.frame_count() >= 0 }
 
   // Frames shown plus frames reported as folded equal the frames of all the group's errors.
-  claim result.sum(line => line.frame_count()) == frames_in(group.stacks)
+  claim result.lines.sum(line => line.frame_count()) == frames_in(group.stacks)
 
   // The stacks that aren't shown are counted once each, however many errors have them.
-  claim result.sum(line => line.stacks_left_out())
+  claim result.lines.sum(line => line.stacks_left_out())
     == max(group.stacks.count(stack => stack.value.size() > 0) - max(examples, 0), 0)
 
-  var lines = List<StackLine>(), stacks_shown = 0, other_stacks = 0, other_frames: i128 = 0
+  var lines = List<StackLine>(), shown = List<ShownStack>()
+  var other_stacks = 0, other_frames: i128 = 0
   for at, stack in group.stacks {
     invariant lines.sum(line => line.frame_count()) + other_frames == frames_in(group.stacks[..at])
     invariant other_stacks > 0 or other_frames == 0
     invariant lines.sum(line => line.stacks_left_out()) == 0
-    invariant stacks_shown + other_stacks == group.stacks[..at].count(done => done.value.size() > 0)
-    invariant 0 <= stacks_shown <= max(examples, 0)
-      and (other_stacks == 0 or stacks_shown >= examples)
+    invariant shown.size + other_stacks == group.stacks[..at].count(done => done.value.size() > 0)
+    invariant shown.size <= max(examples, 0) and (other_stacks == 0 or shown.size >= examples)
     invariant other_frames >= 0 and every line in lines { line.frame_count() >= 0 }
 
     // An error without frames has nothing to show, so it doesn't use up an example.
     if stack.value.size() == 0 { continue }
 
-    if stacks_shown < examples {
-      if stack.count < group.count { lines.push(:heading(stack.count)) }
-      lines.append(lines_of(stack))
-      stacks_shown += 1
+    if shown.size < examples {
+      var number: Size? = none
+      if group.stacks.size > 1 {
+        number = shown.size + 1
+        lines.push(:heading(shown.size + 1, stack.count))
+      }
+
+      lines.append(lines_of(stack, enclosing))
+      shown.push(ShownStack { number, frames: stack.value.all_frames() })
     } else {
       other_stacks += 1
       prove frames_in(group.stacks[..at + 1]) <= frames_in(group.stacks)
@@ -65,22 +76,26 @@ pub fn stack_lines(group: Group, examples: Int) -> List<StackLine> {
     lines.push(:folded(:other_stacks(other_stacks), other_frames))
   }
 
-  lines
+  StackLines { lines, shown }
 }
 
-fn lines_of(counted: Counted<Stack>) -> List<StackLine> {
+fn lines_of(counted: Counted<Stack>, enclosing: Enclosing) -> List<StackLine> {
   proved require counted.count > 0
   claim every line in result { line.frame_count() >= 0 and line.stacks_left_out() == 0 }
   claim result.sum(line => line.frame_count())
     == counted.count * (counted.value.frames.size + counted.value.shared_count)
 
   stack = counted.value
-  var lines: List<StackLine> = fold(stack.frames).map(piece => match piece {
+  link = enclosing.link(stack.shared_frames)
+
+  // Shared frames that can't be read from the enclosing group's stacks are shown here.
+  printed = stack.frames + stack.shared_frames[..stack.shared_count - (link?.frame_count else 0)]
+  var lines: List<StackLine> = fold(printed).map(piece => match piece {
     :frame(frame) => StackLine.shown(frame)
     :repeat(run) => StackLine.folded(:recursion(run), i128(run.length) * run.times)
   })
 
-  if stack.shared_count > 0 { lines.push(:folded(:enclosing_error, stack.shared_count)) }
+  if link is some(to) { lines.push(:folded(:shared(to.number), to.frame_count)) }
 
   duplicates = counted.count - 1
   if duplicates != 0 {
@@ -94,13 +109,13 @@ pub fn StackLine.text(self) -> Text {
   proved require @frame_count() >= 0
   claim are_words(result)
   claim meaning(result) == match self {
-    :heading(_) => Meaning.no_count
+    :heading(_, _) => Meaning.no_count
     :shown(_) => Meaning.frame
     :folded(_, frames) => Meaning.folded(frames)
   }
 
   match self {
-    :heading(count) => "stack {times(count)}:"
+    :heading(number, count) => "stack {number.with_commas()} {times(count)}:"
     :shown(frame) => "at {printable(frame.function)}{location(frame)}"
     :folded(reason, frames) => folded_text(reason.text(), frames)
   }
@@ -125,7 +140,8 @@ fn Reason.text(self) -> Text {
       "the last frame repeats {run.times.with_noun("more time")}"
     :recursion(run) =>
       "the last {run.length.with_commas()} frames repeat {run.times.with_noun("more time")}"
-    :enclosing_error => "shared with the enclosing error"
+    :shared(some(number)) => "shared with stack {number.with_commas()} of the enclosing error"
+    :shared(none) => "shared with the enclosing error"
     :duplicates(errors) => "the same stack in {errors.with_noun("more error")}"
     :other_stacks(count) => count.with_noun("more stack")
   }

@@ -43,11 +43,11 @@ test "a group shows its commonest stacks, and counts the frames in the rest" {
 
   expect details(failures, examples: 2) == """
     error (x8): lost
-      stack (x2):
+      stack 1 (x2):
       at b
       at c
       ... the same stack in 1 more error (2 frames folded)
-      stack (x1):
+      stack 2 (x1):
       at a
       ... 2 more stacks (4 frames folded)
 
@@ -167,6 +167,21 @@ test "causes with equal frames have one stack, whatever else their enclosing err
         ... the same stack in 2 more errors (4 frames folded)
 
     12 frames: 5 shown, 7 folded
+
+    """
+}
+
+test "if no stack above ends in a cause's callers, they're shown, and folded along with its own" {
+  checkout = request("checkout main", "")
+  failures = [checkout, checkout, request("walk walk worker", "walk walk walk worker")]
+  expect details(failures, examples: 1).cut_text("  root cause").1 == """
+     (x3): timed out
+        stack 1 (x1):
+        at walk
+        ... the last frame repeats 2 more times (2 frames folded)
+        at worker
+
+    11 frames: 4 shown, 7 folded
 
     """
 }

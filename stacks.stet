@@ -6,6 +6,12 @@ import ./records { Frame }
 pub data Stack { frames: List<Frame>, shared_frames: List<Frame>, shared_count: Size }
   where shared_count == shared_frames.size
 
+// The error's frames, as they were supplied.
+pub fn Stack.all_frames(self) -> List<Frame> { @frames + @shared_frames }
+
+// The number of frames that the error had.
+pub fn Stack.size(self) -> Int { @frames.size + @shared_count }
+
 // A Stack that borrows its frames, so that errors can be compared without copying them.
 pub data Trace { frames: [Frame], shared_count: Size } where shared_count <= frames.size
 
@@ -43,9 +49,6 @@ pub fn common_ending(frames: [Frame], other: [Frame]) -> Size {
 
   frames.size - own
 }
-
-// The number of frames that the error had.
-pub fn Stack.size(self) -> Int { @frames.size + @shared_count }
 
 // A frame, or a count that stands for more copies of the frames just before it.
 pub type Piece = frame(Frame) | repeat(Repeat)

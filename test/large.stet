@@ -1,6 +1,6 @@
 // Runs large and awkward inputs through a built program, and prints how long each report took.
 
-import causereport { Failure, Field, Frame, Report }
+import causereport { Examples, Failure, Field, Frame, Report }
 import error
 import random
 
@@ -35,17 +35,56 @@ fn nested(depth: Int, siblings: fn(Int) -> List<Failure>) -> Failure {
 
 fn overflow(take stack: List<Frame>) -> Failure { Failure { message: "too deep", frames: stack } }
 
-fn check(name: Str, failures: [Failure], expected: Str) {
+// A failure with a caller of its own, whose cause was one call further in.
+fn request(number: Int, take cause: Failure) -> Failure {
+  callers: List<Frame> = [Frame { function: "h{number}" }, Frame { function: "main" }]
+  inner = Failure { ..cause, frames: [Frame { function: "query" }] + callers }
+  Failure { message: "request failed", frames: callers, causes: [inner] }
+}
+
+fn check(
+  name: Str,
+  failures: [Failure],
+  expected: Str,
+  examples: Examples = 3,
+) -> ignorable Duration {
   start = Clock.monotonic()
-  text = Report(failures).full()
-  Console.print("{name}: {text.size.with_commas()} bytes in {(Clock.monotonic() - start).ms()} ms")
+  text = Report(failures).full(examples)
+  time = Clock.monotonic() - start
+  Console.print("{name}: {text.size.with_commas()} bytes in {time.ms()} ms")
   if not text.contains(expected) { fail error.other("{name}: the report lacks {expected}") }
+  time
 }
 
 fn main() {
   many = 100_000
   check("200 tasks", List.filled_by(200, task), "6,000 frames: 20 shown, 5,980 folded")
-  check("many tasks", List.filled_by(many, task), "3,000,000 frames: 20 shown, 2,999,980 folded")
+  usual =
+    check("many tasks", List.filled_by(many, task), "3,000,000 frames: 20 shown, 2,999,980 folded")
+
+  ending = """
+        stack 100,000 (x1):
+        at query
+        ... shared with stack 100,000 of the enclosing error (2 frames folded)
+
+    500,000 frames: 300,000 shown, 200,000 folded
+
+    """
+  requests = List.filled_by(many, at => request(at, Failure { message: "timed out" }))
+  pointing = check("many callers", requests, ending, examples: many)
+
+  // The same number of causes in groups of their own, which all point into one group's stacks.
+  wide = List.filled_by(many, at => request(at, Failure {
+    message: "gave up",
+    code: "E{at}",
+    causes: [refused()],
+  }))
+
+  spread = check("many groups of causes", wide, "shared with stack 100,000 of", examples: many)
+
+  // This leaves room for a busy machine. Trying every stack for every cause is far beyond it.
+  if max(pointing, spread) > usual * 30 { fail error.other("finding the enclosing stacks is slow") }
+
   check(
     "distinct causes",
     List.filled_by(many, at => Failure { message: "lost {at}" }),
