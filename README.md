@@ -62,14 +62,16 @@ demo/main.stet is a longer program, which converts the errors of real parallel t
 |-|-|
 | `Failure` | A `message`, and optionally a `code`, `fields`, `frames` (innermost first), `hints` and `causes`. One with no causes is a root cause. |
 | `Report(failures)` | Groups a list of failures. For a single error, pass `[error]`. |
-| `report.summary()` | One line that names the commonest root cause. `"{report}"` gives the same. |
+| `report.summary()` | One line that names the root cause found in the most failures. `"{report}"` gives the same. |
 | `report.full(examples: 3)` | Every root cause, and then the indented groups. |
-| `report.root_causes`, `report.groups` | The same as data, with nothing abbreviated, for a format of your own. |
+| `report.root_causes`, `report.main_cause`, `report.groups` | The same as data, with nothing abbreviated, for a format of your own. |
 | `Stack` | One of a group's `stacks`. It has an error's own `frames`, and the `shared_count` `shared_frames` that follow them. `all_frames()` joins the two. |
 
 ## How it groups and folds
 - A root cause is its code and its message. So put what varies from task to task, such as an id or a
   time, in a field.
+- The summary counts each failure in your list once, however often it has a root cause. Tasks that
+  are wrapped in one error count as one failure, so supply them separately if each should count.
 - Sibling errors are grouped if they have the same code and lead to the same root causes, whatever
   their own messages are. Then their causes are grouped in the same way. The largest group is first.
 - Where a group's errors differ in their messages, their stacks or a field's value, the report shows
@@ -106,7 +108,7 @@ what they mean by reading the text.
   repeat exactly.
 - **Unsafe text.** The summary is one line. No error's text can end or start a line of the full report,
   or put a control character or a change of direction in either.
-- **The summary** has the label of the commonest root cause.
+- **The summary** has the label of `main_cause`.
 
 The proofs assume that Stet's own library does what it says.
 

@@ -6,6 +6,7 @@ pub module
 must not panic
 must terminate
 
+import ./blame
 import ./groups { frames_in, most_frames }
 import ./layout
 import ./matching
@@ -30,9 +31,11 @@ pub type Counted<T: Owned> = tally.Counted<T>
 pub type Report {
   pub readonly failure_count: Size,
   pub readonly root_causes: List<Counted<RootCause>>,  // The commonest comes first.
+  pub readonly main_cause: Counted<RootCause>?,        // The one that the summary names.
   pub readonly groups: List<Group>,                    // In the order of the full report.
 }
   claim @root_causes.is_empty() == @groups.is_empty()
+  claim if @main_cause is some(main) { @root_causes.has(main) } else { @root_causes.is_empty() }
   claim @groups.sum(group => frames_in(group.stacks)) <= most_frames
 
 // Groups the failures, which may be one error with many causes or the results of many tasks.
@@ -80,26 +83,22 @@ pub fn Report.new(failures: [Failure]) -> Report {
   proof walk.last_is_a_root_cause(entries)
   prove entries.count(entry => entry.error.causes.is_empty())
     == all_errors(failures).count(error => error.causes.is_empty())
-  Report {
-    failure_count: failures.size,
-    root_causes: tally.tally(walk.root_causes(entries)),
-    groups: groups.merge(entries),
-  }
+  root_causes = tally.tally(walk.root_causes(entries))
+  main_cause = blame.main_cause(root_causes, failures)
+  Report { failure_count: failures.size, root_causes, main_cause, groups: groups.merge(entries) }
 }
 
-// One line that says what failed, and the commonest reason.
+// One line that says what failed, and the reason for the most failures.
 pub fn Report.summary(self) -> Text {
   claim not result.has('\n') and is_safe(result)
-  claim if @root_causes.first() is some(first) {
-    result.contains(label(first.value.code, first.value.message))
-  }
+  claim if @main_cause is some(main) { result.contains(label(main.value.code, main.value.message)) }
 
   // One failure's summary starts with the first group's words, quoted if they have to be.
   claim if @failure_count == 1 and @groups.first() is some(group) and not group.is_root {
     result.starts_with(label(group.code, group.messages[0].value) + ", caused by ")
   }
 
-  root = @root_causes.first() else return "no failures"
+  root = @main_cause else return "no failures"
   reason = label(root.value.code, root.value.message)
 
   var line = @failure_count.with_noun("failure")

@@ -42,13 +42,45 @@ test "a chain of causes may be deeper than the call stack" {
 
 fn summary_of(failures: [Failure]) -> Text { Report(failures).summary() }
 
-test "the summary names the commonest root cause" {
+test "the summary names the root cause of the most failures" {
   failures =
     List.filled_by(200, task => upload(task, if task < 3 { too_large() } else { refused() }))
   expect summary_of(failures)
     == "200 failures, caused by 197 x [ECONNREFUSED] connection refused, and 1 other root cause"
   expect summary_of(failures[3..])
     == "197 failures, caused by 197 x [ECONNREFUSED] connection refused"
+}
+
+fn caused_by(message: Str, reasons: [Str]) -> Failure {
+  Failure { message, causes: reasons.map(reason => Failure { message: reason }) }
+}
+
+test "one noisy task doesn't outweigh the reason that others failed" {
+  job = caused_by("job failed", ["refused"])
+  report = Report([caused_by("gave up", List<Str>.filled(5, "timed out")), job, job, job])
+  expect report.summary() == "4 failures, caused by 3 x refused, and 1 other root cause"
+  expect report.full().lines()[1..3] == ["  5 x timed out", "  3 x refused"]
+  expect report.root_causes.map(root => root.value.message) == ["timed out", "refused"]
+}
+
+test "the summary's number is of occurrences, and not of failures" {
+  expect summary_of([caused_by("one", ["a", "a", "a", "a", "b", "b"]), caused_by("two", ["b"])])
+    == "2 failures, caused by 3 x b, and 1 other root cause"
+}
+
+test "a tie goes to the root cause that occurs most, and then to the first seen" {
+  expect summary_of([caused_by("batch failed", ["refused", "timed out", "timed out"])])
+    == "batch failed, caused by 2 x timed out, and 1 other root cause"
+  expect summary_of([caused_by("one", ["z", "z", "z", "b", "a"]), caused_by("two", ["a", "b"])])
+    == "2 failures, caused by 2 x b, and 2 other root causes"
+}
+
+test "tasks that are wrapped in one error count as one failure" {
+  job = caused_by("job failed", ["refused"])
+  batch = Failure { message: "batch failed", causes: [job, job, job] }
+  slow = caused_by("job failed", ["timed out"])
+  expect summary_of([batch, slow, slow])
+    == "3 failures, caused by 2 x timed out, and 1 other root cause"
 }
 
 test "the summary of one failure starts with its own message" {

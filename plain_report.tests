@@ -17,9 +17,14 @@ pub fn plain_summary(failures: [Failure]) -> Text {
     [root] => "{subject}, caused by {root.count.with_commas()} x {root.value}"
     else => {
       others = (roots.size - 1).with_noun("other root cause")
-      "{subject}, caused by {roots[0].count.with_commas()} x {roots[0].value}, and {others}"
+      main = roots.sorted_by(root => (-failures_with(root.value, failures), -root.count))[0]
+      "{subject}, caused by {main.count.with_commas()} x {main.value}, and {others}"
     }
   }
+}
+
+fn failures_with(name: Str, failures: [Failure]) -> Int {
+  failures.count(failure => root_causes([failure]).any(root => root.value == name))
 }
 
 pub fn plain_full(failures: [Failure], examples: Int) -> List<Text> {
