@@ -75,12 +75,16 @@ demo/main.stet is a longer program, which converts the errors of real parallel t
 - Sibling errors are grouped if they have the same code and lead to the same root causes, whatever
   their own messages are. Then their causes are grouped in the same way. The largest group is first.
 - Where a group's errors differ in their messages, their stacks or a field's value, the report shows
-  the commonest `examples` of those and counts the rest. It always shows every root cause and hint.
+  the commonest `examples` of those and counts the rest. The same goes for hints, apart from those that
+  all of the group's errors have. It always shows those, every root cause and every field's name.
 - A cause leaves out the frames that it shares with its enclosing error, as far as they can be read
   from a stack that's shown above it. Where that group's stacks are numbered, it says which one, as in
   `... shared with stack 2 of the enclosing error (2 frames folded)`.
 - A recursive run is shown once, with a count. Its cycle may have any number of frames.
-- Text with a line break or a control character is quoted and escaped.
+- Text with a line break or a control character is quoted and escaped. Text that only looks like
+  something else isn't. So a zero-width character can make two root causes look the same, a function
+  named `f (a.stet:1)` can pass for a function and its place, and a message can copy the report's own
+  words, such as "3 different messages".
 
 There's no limit on the number of failures, the depth of causes or the size of a stack. A report of
 100,000 failures with 30 frames each takes under a second.
@@ -120,7 +124,7 @@ summary and the report. That and the examples cover:
   enclosing error.
 - What a line says, apart from the above. That includes the words in a heading, each message's own
   count, the fields, the hints, the frames' names, places and order, and the numbers in "3 more
-  messages", "3 more stacks" and "repeats 3 more times".
+  messages", "3 more stacks", "3 more hints" and "repeats 3 more times".
 - The rest of the summary, and which text is quoted when it would be safe without.
 
 test/large.stet runs large and deep inputs through a built program, and test/stack_time.stet checks

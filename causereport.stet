@@ -121,7 +121,8 @@ pub fn Report.summary(self) -> Text {
 // Every root cause, and then the indented groups. Each line ends with a line break.
 //
 // Where a group's errors differ in their messages, their stacks or a field's value, it shows the
-// commonest `examples` of those, and counts the rest.
+// commonest `examples` of those, and counts the rest. The same goes for hints, apart from those
+// that all its errors have.
 pub fn Report.full(self, examples: Examples = 3) -> Text {
   claim every root in @root_causes { result.contains(label(root.value.code, root.value.message)) }
   claim is_page(result)

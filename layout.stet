@@ -11,7 +11,8 @@ import ./stack_lines { StackLine, StackLines, stack_lines }
 import ./tally { Counted }
 import ./wording { code_tag, frames_text, label, printable, times, wide_with_commas }
 
-// How many of a group's messages, stacks, or values of one field to show. The rest are counted.
+// How many of a group's messages, stacks, values of one field, or hints that only some of its
+// errors have, to show. The rest are counted.
 pub type Examples = Int where it >= 1
 
 // Deeper groups give their depth as a number, or a long chain of causes would be mostly spaces.
@@ -206,10 +207,10 @@ fn group_text(group: Group, stacks: [StackLine], examples: Examples) -> Text {
   }
 
   spec counted = counts_in(out)
-  for hint in group.hints {
+  for line in hint_lines(group, examples) {
     invariant counts_in(out) == counted
 
-    add_line(edit out, indent + 2, hint_line(hint, group.count))
+    add_line(edit out, indent + 2, line)
   }
 
   out
@@ -309,6 +310,17 @@ fn field_line(field: FieldValues, group_count: Size, examples: Examples) -> Text
   }
 
   out
+}
+
+// The hints that all the group's errors have come first, and don't use up any examples.
+fn hint_lines(group: Group, examples: Examples) -> List<Text> {
+  claim every line in result { are_words(line) and meaning(line) is :no_count }
+
+  others = group.hints.count(hint => hint.count < group.count)
+  left_out = max(others - examples, 0)
+  var lines = group.hints[..group.hints.size - left_out].map(hint => hint_line(hint, group.count))
+  if left_out > 0 { lines.push("... {left_out.with_noun("more hint")}") }
+  lines
 }
 
 fn hint_line(hint: Counted<Text>, group_count: Size) -> Text {

@@ -83,19 +83,47 @@ test "the caller can ask for every example" {
 
 test "no failures make a report too" { expect Report([]).full() == "no failures\n" }
 
-test "what only some of a group's errors have is counted, and no hint is left out" {
+test "what only some of a group's errors have is counted" {
   failures = List.filled_by(3, at => Failure {
     message: "slow",
     fields: if at == 0 { [Field { name: "a=b", value: "c, d" }] } else { [] },
     hints: ["wait {at / 2}"],
   })
 
-  expect Report(failures).full(examples: 1).lines()[3..] == [
+  expect Report(failures).full(examples: 2).lines()[3..] == [
     "error (x3): slow",
     `  with "a=b" = "c, d" (x1)`,
     "  hint (x2): wait 0",
     "  hint (x1): wait 1",
   ]
+
+  expect Report(failures).full(examples: 1).lines()[5..]
+    == ["  hint (x2): wait 0", "  ... 1 more hint"]
+}
+
+test "a hint for each task doesn't bury the one that they all have" {
+  report = Report(List.filled_by(200, job => Failure {
+    message: "job failed",
+    causes: [Failure { message: "disk full", hints: ["free some space", "rerun job {job}"] }],
+  }))
+
+  expect report.full().lines()[3..] == [
+    "error (x200): job failed",
+    "  root cause (x200): disk full",
+    "    hint: free some space",
+    "    hint (x1): rerun job 0",
+    "    hint (x1): rerun job 1",
+    "    hint (x1): rerun job 2",
+    "    ... 197 more hints",
+  ]
+
+  expect report.groups[1].hints.size == 201
+}
+
+test "a lone error shows all its hints" {
+  failure = Failure { message: "slow", hints: List.filled_by(5, at => "try {at}") }
+  expect Report([failure]).full(examples: 1).lines()[4..].map(line => copy line)
+    == List.filled_by(5, at => "  hint: try {at}")
 }
 
 test "a field's value can't pass for a count" {

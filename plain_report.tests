@@ -133,7 +133,20 @@ fn body(group: PlainGroup, examples: Int, enclosing: [Named]) -> List<Text> {
     lines.push(folded((stacks.size - examples).with_noun("more stack"), frames))
   }
 
-  lines + group.hints.map(hint => "hint{count_unless(group.count, hint.count)}: {hint.value}")
+  for hint in group.hints {
+    if hint.count == group.count { lines.push("hint: {hint.value}") }
+  }
+
+  others = group.hints.filter(hint => hint.count != group.count)
+  for hint in others.first_items(examples) {
+    lines.push("hint (x{hint.count.with_commas()}): {hint.value}")
+  }
+
+  if others.size > examples {
+    lines.push("... {(others.size - examples).with_noun("more hint")}")
+  }
+
+  lines
 }
 
 fn size_of(stack: Stack) -> Int { stack.frames.size + stack.shared_count }

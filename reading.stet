@@ -103,7 +103,7 @@ pub spec fn meaning(words: [u8]) -> Meaning {
   opaque
   if words.starts_with("at ") { return :frame }
   if words.starts_with("message ") { return :messages(bracketed(words)) }
-  if words.starts_with("... ") {
+  if words.starts_with("... ") and words.ends_with(")") {
     return if words.ends_with(" folded)") {
       :folded(bracketed(words))
     } else {
