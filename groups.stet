@@ -143,5 +143,13 @@ fn stacks_of(members: [Member]) -> List<Counted<Stack>> {
   traces = members.map(member => Trace(member.entry.error.frames, member.enclosing))
   rows = tally(traces)
   proof weights_add_up(traces, rows, trace => trace.frames.size)
-  rows.map(row => Counted { value: row.value.stack(), count: row.count })
+  stacks = rows.map(row => Counted { value: row.value.stack(), count: row.count })
+  prove every at, stack in stacks {
+    stack.value.frames.size + stack.value.shared_count == rows[at].value.frames.size
+  }
+
+  prove frames_in(stacks) == rows.sum(row => row.count * row.value.frames.size)
+  prove traces.sum(trace => trace.frames.size)
+    == members.sum(member => member.entry.error.frames.size)
+  stacks
 }
