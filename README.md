@@ -112,7 +112,9 @@ what they mean by reading the text.
   repeat exactly.
 - **Unsafe text.** The summary is one line. No error's text can end or start a line of the full report,
   or put a control character or a change of direction in either.
-- **The summary** has the label of `main_cause`.
+- **The summary** has the label of `main_cause`, and no root cause is found in more of the failures
+  than that one. With several failures and root causes, it starts by blaming that one, with the number
+  of times that it occurs.
 
 The proofs assume that Stet's own library does what it says.
 
@@ -125,7 +127,7 @@ summary and the report. That and the examples cover:
 - What a line says, apart from the above. That includes the words in a heading, each message's own
   count, the fields, the hints, the frames' names, places and order, and the numbers in "3 more
   messages", "3 more stacks", "3 more hints" and "repeats 3 more times".
-- The rest of the summary, and which text is quoted when it would be safe without.
+- The rest of the summary, including which root cause wins a tie, and which text is quoted when it would be safe without.
 
 test/large.stet runs large and deep inputs through a built program, and test/stack_time.stet checks
 that recurring frames don't make a deep stack slow. test/importer.sh checks that a project with

@@ -11,7 +11,7 @@ import ./groups { frames_in, most_frames }
 import ./layout
 import ./matching
 import ./reading { counts_in, ends_with_totals, is_page, is_safe, lines_in, lists }
-import ./records { all_errors }
+import ./records { all_errors, failures_with }
 import ./stacks
 import ./tally
 import ./walk
@@ -55,9 +55,16 @@ pub fn Report.new(failures: [Failure]) -> Report {
     root.count == all_errors(failures).count(error => error.is_instance_of(root.value))
   }
 
-  claim every root in result.root_causes { root.count <= result.root_causes[0].count }
+  claim every root in result.root_causes { 0 < root.count <= result.root_causes[0].count }
   claim result.root_causes.sum(root => root.count)
     == all_errors(failures).count(error => error.causes.is_empty())
+
+  // No root cause is found in more failures than the main one.
+  claim if result.main_cause is some(main) {
+    every root in result.root_causes {
+      failures_with(root.value, failures) <= failures_with(main.value, failures)
+    }
+  }
 
   // The outermost groups hold each failure once, and no error is counted under another's code.
   claim result.groups.sum(group => if group.depth == 0 { group.count } else { 0 }) == failures.size
@@ -92,6 +99,19 @@ pub fn Report.new(failures: [Failure]) -> Report {
 pub fn Report.summary(self) -> Text {
   claim not result.has('\n') and is_safe(result)
   claim if @main_cause is some(main) { result.contains(label(main.value.code, main.value.message)) }
+
+  // With several failures and root causes, that's the one it blames, with its number of
+  // occurrences.
+  claim if @main_cause is some(main) and @failure_count > 1 and @root_causes.size > 1 {
+    result.starts_with(
+      decimal_with_commas(@failure_count)
+        + " failures, caused by "
+        + decimal_with_commas(main.count)
+        + " x "
+        + label(main.value.code, main.value.message)
+        + ", and "
+    )
+  }
 
   // One failure's summary starts with the first group's words, quoted if they have to be.
   claim if @failure_count == 1 and @groups.first() is some(group) and not group.is_root {

@@ -7,7 +7,7 @@ import ./groups { are_filled }
 import ./layout
 import ./matching { are_matched }
 import ./reading { counts_in, lines_in, lists }
-import ./records { all_errors }
+import ./records { all_errors, failures_with }
 import ./walk { Entry, is_forest, listed_under }
 import ./wording { label }
 
@@ -39,6 +39,32 @@ pub fn full_report(failures: [Failure], examples: Examples) -> Text {
   prove report.groups.map(group => layout.heading_for(group)).sum(heading => heading.count)
     == report.groups.sum(group => group.count)
   report.full(examples)
+}
+
+pub fn summary(failures: [Failure]) -> Text {
+  // The summary names a root cause, and no other is found in more of the failures.
+  claim failures.is_empty() or any named in all_errors(failures) {
+    named.root_cause() is some(main)
+      and result.contains(label(main.code, main.message))
+      and every cause: RootCause {
+        failures_with(cause, failures) <= failures_with(main, failures)
+      }
+  }
+
+  report = Report(failures)
+  prove failures.is_empty() or report.main_cause is not none
+  if report.main_cause is some(main) {
+    proof records.found_causes_occur(main.value, failures)
+    prove every cause: RootCause {
+      failures_with(cause, failures) <= failures_with(main.value, failures)
+    } by {
+      records.found_causes_occur(cause, failures)
+    }
+
+    prove any named in all_errors(failures) { named.root_cause() == main.value }
+  }
+
+  report.summary()
 }
 
 // Different root causes never have the same label, in the summary or in the report.

@@ -33,6 +33,11 @@ pub spec fn Failure.leads_only_to(self, cause: RootCause) -> Bool {
   every inner in @causes { inner.leads_only_to(cause) }
 }
 
+// How many of these failures have this root cause anywhere at or beneath them.
+pub spec fn failures_with(cause: RootCause, failures: [Failure]) -> Int {
+  failures.count(failure => any error in failure.with_causes() { error.is_instance_of(cause) })
+}
+
 // An error and everything beneath it, with each error before its causes.
 pub spec fn Failure.with_causes(self) -> [Failure] {
   [self] + @causes.flat_map(cause => cause.with_causes())
@@ -41,4 +46,10 @@ pub spec fn Failure.with_causes(self) -> [Failure] {
 // Every error in these trees.
 pub spec fn all_errors(failures: [Failure]) -> [Failure] {
   failures.flat_map(failure => failure.with_causes())
+}
+
+pub proof fn found_causes_occur(cause: RootCause, failures: [Failure]) {
+  claim if failures_with(cause, failures) > 0 {
+    any error in all_errors(failures) { error.is_instance_of(cause) }
+  }
 }
