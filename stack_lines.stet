@@ -1,10 +1,13 @@
 // Turns a group's stacks into lines, each of which shows a frame or says how many it folds.
 
-import ./enclosing { Enclosing, ShownStack }
+part proofs/stack_lines
+
+import ./enclosing { Enclosing, ShownStack, are_numbered }
 import ./groups { Group, frames_in, most_frames }
+import ./paths { CallPath, is_in_a_stack, new_path, paths_in }
 import ./reading { Meaning, are_words, count_reads_back, is_safe, meaning }
 import ./records { Frame }
-import ./stacks { Repeat, Stack, fold }
+import ./stacks { Piece, Repeat, Stack, fold }
 import ./tally { Counted }
 import ./wording { frames_text, printable, times }
 
@@ -30,6 +33,17 @@ pub spec fn StackLine.stacks_left_out(self) -> Int {
   if self is :folded(:other_stacks(count), _) { count } else { 0 }
 }
 
+// The paths are the first of these stacks, with all their frames and their counts, and are just
+// what `shown` has for later lines to point to.
+pub spec fn are_paths_of(paths: [CallPath], stacks: [Counted<Stack>], shown: [ShownStack]) -> Bool {
+  paths.size == shown.size <= stacks.size and every at, path in paths {
+    path.frames == stacks[at].value.frames + stacks[at].value.shared_frames
+      and path.errors == stacks[at].count
+      and path.frames == shown[at].frames
+      and path.number == shown[at].number
+  }
+}
+
 // Shows the group's commonest stacks, and counts the frames in the rest.
 pub fn stack_lines(group: Group, examples: Int, enclosing: Enclosing) -> StackLines {
   proved require frames_in(group.stacks) <= most_frames
@@ -42,6 +56,11 @@ pub fn stack_lines(group: Group, examples: Int, enclosing: Enclosing) -> StackLi
   claim result.lines.sum(line => line.stacks_left_out())
     == max(group.stacks.count(stack => stack.value.size() > 0) - max(examples, 0), 0)
 
+  // Following the lines through the enclosing group's stacks gives just the frames that ran.
+  spec with_frames = group.stacks.filter(stack => stack.value.size() > 0)
+  claim are_paths_of(paths_in(result.lines, enclosing.stacks), with_frames, result.shown)
+  claim result.shown.size == min(with_frames.size, max(examples, 0)) and are_numbered(result.shown)
+
   var lines = List<StackLine>(), shown = List<ShownStack>()
   var other_stacks = 0, other_frames: i128 = 0
   for at, stack in group.stacks {
@@ -51,18 +70,31 @@ pub fn stack_lines(group: Group, examples: Int, enclosing: Enclosing) -> StackLi
     invariant shown.size + other_stacks == group.stacks[..at].count(done => done.value.size() > 0)
     invariant shown.size <= max(examples, 0) and (other_stacks == 0 or shown.size >= examples)
     invariant other_frames >= 0 and every line in lines { line.frame_count() >= 0 }
+    invariant are_paths_of(
+      paths_in(lines, enclosing.stacks),
+      group.stacks[..at].filter(done => done.value.size() > 0),
+      shown,
+    )
+    invariant every done, path in shown {
+      path.number == if group.stacks.size > 1 { done + 1 } else { none }
+    }
+
+    invariant at > 0 or lines.is_empty()
 
     // An error without frames has nothing to show, so it doesn't use up an example.
     if stack.value.size() == 0 { continue }
 
     if shown.size < examples {
+      spec earlier = paths_in(lines, enclosing.stacks)
       var number: Size? = none
       if group.stacks.size > 1 {
         number = shown.size + 1
         lines.push(:heading(shown.size + 1, stack.count))
       }
 
-      lines.append(lines_of(stack, enclosing))
+      body = lines_of(stack, enclosing)
+      proof adds_a_path(lines, earlier, number, body, enclosing.stacks)
+      lines.append(body)
       shown.push(ShownStack { number, frames: stack.value.all_frames() })
     } else {
       other_stacks += 1
@@ -84,17 +116,25 @@ fn lines_of(counted: Counted<Stack>, enclosing: Enclosing) -> List<StackLine> {
   claim every line in result { line.frame_count() >= 0 and line.stacks_left_out() == 0 }
   claim result.sum(line => line.frame_count())
     == counted.count * (counted.value.frames.size + counted.value.shared_count)
+  claim every line in result { is_in_a_stack(line) }
+  claim new_path(none).after(result, enclosing.stacks) == CallPath {
+    number: none,
+    frames: counted.value.frames + counted.value.shared_frames,
+    errors: counted.count,
+  }
 
   stack = counted.value
   link = enclosing.link(stack.shared_frames)
 
   // Shared frames that can't be read from the enclosing group's stacks are shown here.
   printed = stack.frames + stack.shared_frames[..stack.shared_count - (link?.frame_count else 0)]
-  var lines: List<StackLine> = fold(printed).map(piece => match piece {
+  pieces = fold(printed)
+  var lines: List<StackLine> = pieces.map(piece => match piece {
     :frame(frame) => StackLine.shown(frame)
     :repeat(run) => StackLine.folded(:recursion(run), i128(run.length) * run.times)
   })
 
+  proof pieces_read_back(pieces, lines, enclosing.stacks)
   if link is some(to) { lines.push(:folded(:shared(to.number), to.frame_count)) }
 
   duplicates = counted.count - 1

@@ -222,7 +222,7 @@ pub spec fn unfolded(pieces: [Piece]) -> [Frame] {
 }
 
 // Adds `count` frames, each a copy of the one that's `length` before it.
-spec fn continued(frames: [Frame], length: Int, count: Int) -> [Frame] {
+pub spec fn continued(frames: [Frame], length: Int, count: Int) -> [Frame] {
   if count <= 0 { return frames }
   before = continued(frames, length, count - 1)
   if 0 < length <= before.size { before + [before[before.size - length]] } else { before }
