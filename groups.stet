@@ -4,7 +4,7 @@ part proofs/groups
 
 import ./matching
 import ./records { Frame }
-import ./stacks { Stack, Trace }
+import ./stacks { Stack, Trace, common_ending }
 import ./tally { Counted, tally, weights_add_up }
 import ./walk { Entry, is_forest }
 
@@ -49,7 +49,8 @@ pub spec fn is_in(entry: Entry, group: Group) -> Bool {
   group.depth == entry.depth
     and group.code == entry.error.code
     and group.is_root == entry.error.causes.is_empty()
-    and any message in group.messages { message.value == entry.error.message }
+    and (any message in group.messages { message.value == entry.error.message })
+    and any stack in group.stacks { stack.value.is_made_of(entry.error.frames) }
 }
 
 // Identifies a group. The place alone would do, but having the rest here means that no slip in
@@ -106,6 +107,9 @@ spec fn Group.stands_for(self, slot: Slot, members: [Member]) -> Bool {
     and (every member in members {
       any message in @messages { message.value == member.entry.error.message }
     })
+    and (every member in members {
+      any stack in @stacks { stack.value.is_made_of(member.entry.error.frames) }
+    })
     and frames_in(@stacks) == members.sum(member => member.entry.error.frames.size)
 }
 
@@ -139,6 +143,18 @@ fn stacks_of(members: [Member]) -> List<Counted<Stack>> {
   claim result.sum(stack => stack.count) == members.size
   claim every stack in result { stack.count > 0 }
   claim frames_in(result) == members.sum(member => member.entry.error.frames.size)
+
+  // Each error has a stack with all its frames, and a stack counts no errors that have others.
+  claim every member in members {
+    any stack in result { stack.value.is_made_of(member.entry.error.frames) }
+  }
+
+  claim every stack in result {
+    stack.count == members.count(member => {
+      stack.value.is_made_of(member.entry.error.frames)
+        and stack.value.shared_count == common_ending(member.entry.error.frames, member.enclosing)
+    })
+  }
 
   traces = members.map(member => Trace(member.entry.error.frames, member.enclosing))
   rows = tally(traces)

@@ -37,7 +37,7 @@ pub spec fn StackLine.stacks_left_out(self) -> Int {
 // what `shown` has for later lines to point to.
 pub spec fn are_paths_of(paths: [CallPath], stacks: [Counted<Stack>], shown: [ShownStack]) -> Bool {
   paths.size == shown.size <= stacks.size and every at, path in paths {
-    path.frames == stacks[at].value.frames + stacks[at].value.shared_frames
+    stacks[at].value.is_made_of(path.frames)
       and path.errors == stacks[at].count
       and path.frames == shown[at].frames
       and path.number == shown[at].number

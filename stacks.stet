@@ -7,10 +7,20 @@ pub data Stack { frames: List<Frame>, shared_frames: List<Frame>, shared_count: 
   where shared_count == shared_frames.size
 
 // The error's frames, as they were supplied.
-pub fn Stack.all_frames(self) -> List<Frame> { @frames + @shared_frames }
+pub fn Stack.all_frames(self) -> List<Frame> {
+  claim @is_made_of(result)
+
+  @frames + @shared_frames
+}
+
+pub spec fn Stack.is_made_of(self, frames: [Frame]) -> Bool { @frames + @shared_frames == frames }
 
 // The number of frames that the error had.
-pub fn Stack.size(self) -> Int { @frames.size + @shared_count }
+pub fn Stack.size(self) -> Int {
+  claim result == @frames.size + @shared_frames.size
+
+  @frames.size + @shared_count
+}
 
 // A Stack that borrows its frames, so that errors can be compared without copying them.
 pub data Trace { frames: [Frame], shared_count: Size } where shared_count <= frames.size
@@ -20,7 +30,7 @@ pub fn Trace.new(frames: [Frame], enclosing: [Frame]) -> Trace {
 }
 
 pub fn Trace.stack(self) -> Stack {
-  claim result.frames + result.shared_frames == @frames and result.shared_count == @shared_count
+  claim result.is_made_of(@frames) and result.shared_count == @shared_count
 
   own = @frames.size - @shared_count
   Stack {
