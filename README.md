@@ -65,7 +65,7 @@ demo/main.stet is a longer program, which converts the errors of real parallel t
 | `report.summary()` | One line that names the root cause found in the most failures. `"{report}"` gives the same. |
 | `report.full(examples: 3)` | Every root cause, and then the indented groups. |
 | `report.root_causes`, `report.main_cause`, `report.groups` | The same as data, with nothing abbreviated, for a format of your own. |
-| `Stack` | One of a group's `stacks`. It has an error's own `frames`, and the `shared_count` `shared_frames` that follow them. `all_frames()` joins the two. |
+| `Stack` | One of a group's `stacks`. It has an error's own `frames`, and then the `shared_frames` that its enclosing error has too, of which there are `shared_count`. `all_frames()` joins the two. |
 
 ## How it groups and folds
 - A root cause is its code and its message. So put what varies from task to task, such as an id or a
@@ -90,7 +90,7 @@ There's no limit on the number of failures, the depth of causes or the size of a
 100,000 failures with 30 frames each takes under a second.
 
 ## What's proved
-These hold for any input. proved.stet and causereport.stet have the claims, and reading.stet says
+These hold for any input. proved.stet and causereport.stet have the main claims, and reading.stet says
 what they mean by reading the text.
 - **No crash.** Making a report, its summary and its full text never panics, overflows the call stack
   or loops forever. Running out of memory isn't covered, and nor is the time that it takes.
@@ -110,6 +110,11 @@ what they mean by reading the text.
 - **Frames.** The `at` lines in the text, plus the numbers that it says are folded, equal the frames
   supplied, and if there are any, the last line has those totals. A run is only folded if its frames
   repeat exactly.
+- **Call paths.** In `groups`, each error's group has a stack with just its frames, and a stack counts
+  no errors that have others. Following a group's lines, through the stacks that they point to, gives
+  exactly the frames and the count of each stack that's shown. That's proved of the lines before
+  they're put into words (paths.stet). Their wording, and that they're given the right enclosing
+  group's stacks to point to, are only tested.
 - **Unsafe text.** The summary is one line. No error's text can end or start a line of the full report,
   or put a control character or a change of direction in either.
 - **The summary** has the label of `main_cause`, and no root cause is found in more of the failures
@@ -124,10 +129,14 @@ summary and the report. That and the examples cover:
 - Which errors with several root causes are grouped with each other, and the order of sibling groups.
 - That recursive runs are found, and that each error's frames are compared with those of its own
   enclosing error.
+- That a cause points to the stack that ends in the most of its shared frames, and the first on a tie.
+  call_paths.tests also follows each stack in the printed text back to the errors that it counts.
+- Which hints are shown.
 - What a line says, apart from the above. That includes the words in a heading, each message's own
-  count, the fields, the hints, the frames' names, places and order, and the numbers in "3 more
-  messages", "3 more stacks", "3 more hints" and "repeats 3 more times".
-- The rest of the summary, including which root cause wins a tie, and which text is quoted when it would be safe without.
+  count, the fields, the hints, the frames' names, places and order, and the numbers in "stack 2
+  (x3)", "3 more messages", "3 more stacks", "3 more hints" and "repeats 3 more times".
+- The rest of the summary, including which root cause wins a tie.
+- Which text is quoted when it would be safe without.
 
 test/large.stet runs large and deep inputs through a built program, and test/stack_time.stet checks
 that recurring frames don't make a deep stack slow. test/importer.sh checks that a project with
