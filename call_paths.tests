@@ -1,7 +1,7 @@
 // Follows the stacks in the report's text as its reader would, and compares them with the errors'
 // frames. It knows nothing of how the stacks were chosen or shortened.
 
-import ./causereport { Failure, Report }
+import ./causereport { Failure, Frame, Report }
 import ./plain_groups { plain_groups }
 import ./plain_report { frame_line }
 import ./samples { Sketch, call_trees, crowded_forest }
@@ -10,7 +10,7 @@ import ./samples { Sketch, call_trees, crowded_forest }
 // number.
 data CallPath { number: Int? = none, frames: List<Text> = [], errors: Int = 1 }
 
-data Section { indent: Int, paths: List<CallPath> = [], frames_left_out: Int = 0 }
+data Section { depth: Int, paths: List<CallPath> = [], frames_left_out: Int = 0 }
 
 fn numbers_in(line: Str) -> List<Int> {
   line.replace(",", "").replace("(", "").words().filter_map(word => word.to_int())
@@ -22,10 +22,12 @@ fn read_sections(report: Str) -> List<Section> {
   for line in report.lines() {
     words = line.trim_start()
     if ["error", "caused by", "root cause"].any(kind => words.starts_with(kind)) {
-      sections.push(Section { indent: line.size - words.size })
+      // A heading that's too deep to be indented any further states its depth.
+      stated = numbers_in(words.cut(':').0).first()
+      sections.push(Section { depth: stated else (line.size - words.size) / 2 })
     } else if sections.pop() is some(last) {
       var section = last
-      enclosing = sections.last_where(above => above.indent < section.indent)
+      enclosing = sections.last_where(above => above.depth < section.depth)
       section.read(words, enclosing?.paths else [])
       sections.push(section)
     }
@@ -99,4 +101,17 @@ test "that holds for errors of any shape" (sketches: List<Sketch>, more: List<Sk
   set_time_limit(120s)
   failures = crowded_forest(sketches, more)
   for examples in [1, Int.max_value()] { expect shows_paths_that_ran(failures, examples) }
+}
+
+test "that holds deeper than the report indents" {
+  var error = Failure {
+    message: "root",
+    frames: List.filled_by(21, at => Frame { function: "f{at}" }),
+  }
+
+  for _ in 0..20 {
+    error = Failure { message: "wrapper", frames: error.frames[1..], causes: [error] }
+  }
+
+  expect shows_paths_that_ran([error], 3)
 }
