@@ -4,7 +4,7 @@
 None.
 
 ## Rules that must always hold
-1. Every distinct root cause appears in the full report.
+1. Every distinct root cause has its own line in the full report, with its count.
 2. The counts in the groups add up to the failures that I supplied.
 3. Frames shown plus frames reported as folded equal the frames that I supplied.
 4. Errors with different codes are never in one group.
@@ -12,10 +12,14 @@ None.
    they're worded.
 6. The summary is one line, and nothing in an error's text can forge a line of the report.
 7. Reporting an error never crashes my program, however deep its causes or its stack go.
-8. No root cause is found in more failures than the one that the summary names.
+8. No root cause is found in more failures than the one that the summary names. With `join_alike`,
+   it names a reason, and no reason is found in more failures than that one.
 9. A program with `must not panic` and `must terminate` can use the package.
 10. Following any shown stack through the stacks that it points to gives exactly the frames of the
     errors that it counts.
+11. With `join_alike`, every root cause is in exactly one reason, has that reason's code, and fits
+    its pattern, with some text or none for each `*`.
+12. Without `join_alike`, no root causes are joined, and no answer has a pattern or a reason.
 
 ## Other rules
 - Root causes are distinct if their codes or their messages differ. Fields and frames don't count.
@@ -54,3 +58,20 @@ None.
   there. In a field's value they are.
 - Text that only looks like something else isn't quoted. That covers zero-width characters, a function
   named `f (a.stet:1)`, and the report's own words, such as a message "3 different messages".
+
+## Other rules with `join_alike`
+- Reasons take the place of root causes in the rules above for grouping and for the summary.
+- Spaces, tabs and line feeds separate words. A carriage return or any other space is part of a word.
+- A word that starts with `'`, `"` or a backtick runs through the next copy of that same mark, and on
+  to the next separator. A backslash doesn't escape the mark. With no second copy, it's an ordinary
+  word, which is still a detail if it has a digit, `/` or `\`.
+- Exempt codes are matched exactly, and apply to wrappers' messages too. An empty one exempts the
+  errors that have no code. Without the option they have no effect.
+- Where words differ, a pattern has their longest common start that ends in ASCII punctuation, then
+  `*`, then the longest common ending of what remains that starts with ASCII punctuation. That's any
+  visible ASCII character but a letter or a digit, so `_` counts.
+- Reasons are listed commonest first. On a tie, a reason was first seen when any of its root causes was.
+- The pattern in a group's heading is of that group's own messages, so it can be narrower than their
+  reason's.
+- The counts in a section of variants are aligned with each other, and not with other sections'.
+- The pattern of a reason with one root cause is that root cause's message.
