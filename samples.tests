@@ -134,3 +134,36 @@ fn call_tree(enclosing: [Frame], levels: Int, edit rng: random.Rng) -> Failure {
 
   Failure { message: "failed", code: if rng.below(6) == 0 { "RARE" } else { "" }, frames, causes }
 }
+
+// Every text that's made of up to this many of the pieces.
+pub fn texts_of(pieces: [Str], most: Int) -> List<Text> {
+  var texts = Set<Text>.of([""])
+  for _ in 0..most {
+    for text in texts.keys() {
+      for piece in pieces { texts.add("{text}{piece}") }
+    }
+  }
+
+  texts.keys()
+}
+
+// Some messages that are often alike. They have the same letters, spaces and marks, except that each
+// is given other ones in a few places.
+pub fn similar_messages(seed: u64) -> List<Text> {
+  pieces: List<Str> = ["a", "é", "è", "1", "2", "-", ".", "*", "/", "\\", "'", "\"", "`", "\r"]
+  gaps: List<Str> = [" ", " ", " ", "  ", "\t", "\n"]
+  var rng = random.new(seed)
+  common = List.filled_by(rng.below(14), _ => {
+    if rng.below(4) == 0 { gaps[rng.below(gaps.size)] } else { pieces[rng.below(pieces.size)] }
+  })
+
+  List.filled_by(2 + rng.below(5), _ => {
+    var message = ""
+    for piece in common {
+      if rng.below(12) == 0 { message.add(pieces[rng.below(pieces.size)]) }
+      if rng.below(20) > 0 { message.add(piece) }
+    }
+
+    message
+  })
+}

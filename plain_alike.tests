@@ -1,0 +1,49 @@
+// A slow, obvious version of which messages are alike, written from the rules in README.md and
+// NOTES.md. It shares no code with the real one.
+
+// A report's options.
+pub data Options { join_alike: Bool = false, exempt_codes: List<Text> = [] }
+
+// A word, or one separator.
+data Token { text: Text, is_detail: Bool }
+
+fn is_separator(text: Str) -> Bool { text == " " or text == "\t" or text == "\n" }
+
+fn tokens_in(message: Str) -> List<Token> {
+  chars = message.char_list().map(c => "{c}")
+  var tokens = List<Token>(), at = 0
+  while at < chars.size {
+    var end = at + 1, is_quoted = false
+    if "'\"`".contains(chars[at]) and chars[end..].has(chars[at]) {
+      is_quoted = true
+      while chars[end] != chars[at] { end += 1 }
+    }
+
+    if not is_separator(chars[at]) {
+      while end < chars.size and not is_separator(chars[end]) { end += 1 }
+    }
+
+    text = chars[at..end].join("")
+    is_marked = text.bytes.any(byte => byte.is_digit() or byte == '/' or byte == '\\')
+    tokens.push(Token { text, is_detail: is_quoted or is_marked })
+    at = end
+  }
+
+  tokens
+}
+
+// Whether two messages with this code are alike.
+pub fn plain_alike(code: Str, a: Str, b: Str, options: Options) -> Bool {
+  if a == b { return true }
+  if not options.join_alike or options.exempt_codes.any(exempt => exempt == code) { return false }
+
+  ours = tokens_in(a)
+  theirs = tokens_in(b)
+  if ours.size != theirs.size { return false }
+
+  for at, token in ours {
+    if token != theirs[at] and not (token.is_detail and theirs[at].is_detail) { return false }
+  }
+
+  ours.any(token => not token.is_detail and not is_separator(token.text))
+}
