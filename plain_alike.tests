@@ -1,5 +1,5 @@
-// A slow, obvious version of which messages are alike, written from the rules in README.md and
-// NOTES.md. It shares no code with the real one.
+// A slow, obvious version of which messages are alike and of their patterns, written from the rules
+// in README.md and NOTES.md. It shares no code with the real one.
 
 // A report's options.
 pub data Options { join_alike: Bool = false, exempt_codes: List<Text> = [] }
@@ -46,4 +46,33 @@ pub fn plain_alike(code: Str, a: Str, b: Str, options: Options) -> Bool {
   }
 
   ours.any(token => not token.is_detail and not is_separator(token.text))
+}
+
+// The pattern of some alike messages.
+pub fn plain_pattern(messages: [Text]) -> Text {
+  rows = messages.map(message => tokens_in(message))
+  List.filled_by(rows[0].size, at => plain_word(rows.map(row => row[at].text))).join("")
+}
+
+fn is_punctuation(byte: u8) -> Bool { '!' <= byte <= '~' and not byte.is_digit() and not byte.is_letter() }
+
+// Tries every start and then every ending, from the shortest to the longest.
+fn plain_word(words: [Text]) -> Text {
+  first = words[0]
+  if words.all(word => word == first) { return first }
+
+  var start = "", ending = ""
+  for at, byte in first.bytes {
+    if is_punctuation(byte) and words.all(word => word.starts_with(first[..at + 1])) {
+      start = first[..at + 1]
+    }
+  }
+
+  for at, byte in reverse first.bytes {
+    if is_punctuation(byte) and words.all(word => word[start.size..].ends_with(first[at..])) {
+      ending = first[at..]
+    }
+  }
+
+  "{start}*{ending}"
 }
