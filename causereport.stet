@@ -6,11 +6,13 @@ pub module
 must not panic
 must terminate
 
+import ./alike { Joining }
 import ./blame
 import ./groups { frames_in, most_frames }
 import ./layout
 import ./matching
 import ./reading { counts_in, ends_with_totals, is_page, is_safe, lines_in, lists }
+import ./reasons { reasons_for }
 import ./records { all_errors, failures_with }
 import ./stacks
 import ./tally
@@ -21,6 +23,7 @@ pub type Failure = records.Failure
 pub type Field = records.Field
 pub type Frame = records.Frame
 pub type RootCause = records.RootCause
+pub type Reason = reasons.Reason
 pub type Group = groups.Group
 pub type FieldValues = groups.FieldValues
 pub type Stack = stacks.Stack
@@ -31,15 +34,23 @@ pub type Counted<T: Owned> = tally.Counted<T>
 pub type Report {
   pub readonly failure_count: Size,
   pub readonly root_causes: List<Counted<RootCause>>,  // The commonest comes first.
-  pub readonly main_cause: Counted<RootCause>?,        // The one that the summary names.
-  pub readonly groups: List<Group>,                    // In the order of the full report.
+  pub readonly main_cause: Counted<RootCause>?,  // The one that the summary names.
+  pub readonly reasons: List<Reason>,  // Commonest first. Empty without `join_alike`.
+  pub readonly groups: List<Group>,  // In the order of the full report.
 }
   claim @root_causes.is_empty() == @groups.is_empty()
   claim if @main_cause is some(main) { @root_causes.has(main) } else { @root_causes.is_empty() }
   claim @groups.sum(group => frames_in(group.stacks)) <= most_frames
 
 // Groups the failures, which may be one error with many causes or the results of many tasks.
-pub fn Report.new(failures: [Failure]) -> Report {
+//
+// With `join_alike`, root causes that differ only in details, such as an id, a port or a path, are
+// joined into one reason, unless their code is one of the `exempt_codes`.
+pub fn Report.new(
+  failures: [Failure],
+  join_alike: Bool = false,
+  exempt_codes: [Str] = [],
+) -> Report {
   claim result.failure_count == failures.size
 
   // Every root cause is listed, with the number of times that it occurs.
@@ -90,9 +101,18 @@ pub fn Report.new(failures: [Failure]) -> Report {
   proof walk.last_is_a_root_cause(entries)
   prove entries.count(entry => entry.error.causes.is_empty())
     == all_errors(failures).count(error => error.causes.is_empty())
-  root_causes = tally.tally(walk.root_causes(entries))
+  joining = Joining(join_alike, exempt_codes)
+  occurrences = walk.root_causes(entries)
+  root_causes = tally.tally(occurrences)
+  reasons = reasons_for(occurrences, joining)
   main_cause = blame.main_cause(root_causes, failures)
-  Report { failure_count: failures.size, root_causes, main_cause, groups: groups.merge(entries) }
+  Report {
+    failure_count: failures.size,
+    root_causes,
+    main_cause,
+    reasons,
+    groups: groups.merge(entries),
+  }
 }
 
 // One line that says what failed, and the reason for the most failures.

@@ -1,6 +1,7 @@
 import ./plain_report { plain_summary }
 import ./samples {
-  Sketch, chain, crowded_forest, errors_in, forest, refused, too_large, unsafe_texts, upload,
+  Sketch, caused_by, chain, crowded_forest, errors_in, forest, refused, too_large, unsafe_texts,
+  upload,
 }
 
 fn root_counts(failures: [Failure]) -> List<Text> {
@@ -49,10 +50,6 @@ test "the summary names the root cause of the most failures" {
     == "200 failures, caused by 197 x [ECONNREFUSED] connection refused, and 1 other root cause"
   expect summary_of(failures[3..])
     == "197 failures, caused by 197 x [ECONNREFUSED] connection refused"
-}
-
-fn caused_by(message: Str, reasons: [Str]) -> Failure {
-  Failure { message, causes: reasons.map(reason => Failure { message: reason }) }
 }
 
 test "one noisy task doesn't outweigh the reason that others failed" {

@@ -1,6 +1,8 @@
 // A slow, obvious version of which messages are alike and of their patterns, written from the rules
 // in README.md and NOTES.md. It shares no code with the real one.
 
+import ./records { Failure }
+
 // A report's options.
 pub data Options { join_alike: Bool = false, exempt_codes: List<Text> = [] }
 
@@ -48,13 +50,30 @@ pub fn plain_alike(code: Str, a: Str, b: Str, options: Options) -> Bool {
   ours.any(token => not token.is_detail and not is_separator(token.text))
 }
 
+pub fn are_alike_errors(a: Failure, b: Failure, options: Options) -> Bool {
+  a.code == b.code and plain_alike(a.code, a.message, b.message, options)
+}
+
+// Sorts root causes into reasons by comparing each with the reasons so far. The commonest is first.
+pub fn plain_reasons(roots: [Failure], options: Options) -> List<List<Failure>> {
+  var reasons = List<List<Failure>>()
+  for root in roots {
+    found = reasons.find_where(reason => are_alike_errors(reason[0], root, options))
+    if found is some(at) { reasons[at].push(root) } else { reasons.push([root]) }
+  }
+
+  reasons.sorted_by(reason => -reason.size)
+}
+
 // The pattern of some alike messages.
 pub fn plain_pattern(messages: [Text]) -> Text {
   rows = messages.map(message => tokens_in(message))
   List.filled_by(rows[0].size, at => plain_word(rows.map(row => row[at].text))).join("")
 }
 
-fn is_punctuation(byte: u8) -> Bool { '!' <= byte <= '~' and not byte.is_digit() and not byte.is_letter() }
+fn is_punctuation(byte: u8) -> Bool {
+  '!' <= byte <= '~' and not byte.is_digit() and not byte.is_letter()
+}
 
 // Tries every start and then every ending, from the shortest to the longest.
 fn plain_word(words: [Text]) -> Text {

@@ -147,8 +147,8 @@ pub fn texts_of(pieces: [Str], most: Int) -> List<Text> {
   texts.keys()
 }
 
-// Some messages that are often alike. They have the same letters, spaces and marks, except that each
-// is given other ones in a few places.
+// Some messages that are often alike. They have the same letters, spaces and marks, except that
+// each is given other ones in a few places.
 pub fn similar_messages(seed: u64) -> List<Text> {
   pieces: List<Str> = ["a", "é", "è", "1", "2", "-", ".", "*", "/", "\\", "'", "\"", "`", "\r"]
   gaps: List<Str> = [" ", " ", " ", "  ", "\t", "\n"]
@@ -166,4 +166,29 @@ pub fn similar_messages(seed: u64) -> List<Text> {
 
     message
   })
+}
+
+// Small trees whose messages are often alike, at every depth. None of them needs quotes.
+pub fn detailed_forest(seed: u64) -> List<Failure> {
+  var rng = random.new(seed)
+  List.filled_by(1 + rng.below(12), _ => detailed_tree(rng.below(4), edit rng))
+}
+
+fn detailed_tree(levels: Int, edit rng: random.Rng) -> Failure {
+  forms: List<Str> = ["port # refused", "port # refused", "no /#/#.csv", "#", "disk full"]
+  var message: Text = forms[rng.below(forms.size)]
+  while message.has('#') { message = message.replace_first("#", "{rng.below(3)}") }
+
+  var causes = List<Failure>()
+  if levels > 0 {
+    for _ in 0..=rng.below(2) { causes.push(detailed_tree(rng.below(levels), edit rng)) }
+  }
+
+  code = ["", "", "", "", "NET", "HTTP"][rng.below(6)]
+  frames = List.filled_by(rng.below(3), _ => Frame { function: "f{rng.below(2)}" })
+  Failure { message, code, frames, causes }
+}
+
+pub fn caused_by(message: Str, reasons: [Str]) -> Failure {
+  Failure { message, causes: reasons.map(reason => Failure { message: reason }) }
 }
