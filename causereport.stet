@@ -12,7 +12,7 @@ import ./groups { frames_in, most_frames }
 import ./layout
 import ./matching
 import ./reading { counts_in, ends_with_totals, is_page, is_safe, lines_in, lists }
-import ./reasons { reasons_for }
+import ./reasons { leaders_of, reasons_for }
 import ./records { all_errors, failures_with }
 import ./stacks
 import ./tally
@@ -93,7 +93,7 @@ pub fn Report.new(
   claim groups.are_filled(
     result.groups,
     walk.flatten(failures),
-    matching.places(walk.flatten(failures)),
+    matching.places(walk.flatten(failures), leaders_of(result.reasons)),
   )
 
   entries = walk.flatten(failures)
@@ -105,13 +105,14 @@ pub fn Report.new(
   occurrences = walk.root_causes(entries)
   root_causes = tally.tally(occurrences)
   reasons = reasons_for(occurrences, joining)
+  leaders = leaders_of(reasons)
   main_cause = blame.main_cause(root_causes, failures)
   Report {
     failure_count: failures.size,
     root_causes,
     main_cause,
     reasons,
-    groups: groups.merge(entries),
+    groups: groups.merge(entries, leaders),
   }
 }
 

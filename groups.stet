@@ -3,7 +3,7 @@
 part proofs/groups
 
 import ./matching
-import ./records { Frame }
+import ./records { Frame, Leaders }
 import ./stacks { Stack, Trace, common_ending }
 import ./tally { Counted, tally, weights_add_up }
 import ./walk { Entry, is_forest }
@@ -64,9 +64,9 @@ fn Member.slot(self) -> Slot {
 }
 
 // Returns the groups in the order of the report.
-pub fn merge(entries: [Entry]) -> List<Group> {
+pub fn merge(entries: [Entry], leaders: Leaders = Leaders {}) -> List<Group> {
   proved require is_forest(entries)
-  claim are_filled(result, entries, matching.places(entries))
+  claim are_filled(result, entries, matching.places(entries, leaders))
   claim result.sum(group => if group.depth == 0 { group.count } else { 0 })
     == entries.count(entry => entry.depth == 0)
   claim result.sum(group => group.count) == entries.size
@@ -78,7 +78,7 @@ pub fn merge(entries: [Entry]) -> List<Group> {
   claim result.sum(group => frames_in(group.stacks))
     == entries.sum(entry => entry.error.frames.size)
 
-  places = matching.places(entries)
+  places = matching.places(entries, leaders)
   members = List.filled_by(entries.size, at => Member {
     entry: entries[at],
     place: places[at],
@@ -94,8 +94,8 @@ pub fn merge(entries: [Entry]) -> List<Group> {
   slots.sort_by_int(slot => slot.key.place)
   groups = slots.map(slot => Group.of(slot.key, slot.value))
   proof totals_hold(entries, members, by_slot, slots, groups)
-  proof slots_are_places(entries, places, members, by_slot, slots)
-  proof groups_are_filled(entries, places, members, by_slot, slots, groups)
+  proof slots_are_places(entries, places, members, by_slot, slots, leaders)
+  proof groups_are_filled(entries, places, members, by_slot, slots, groups, leaders)
   groups
 }
 

@@ -1,8 +1,11 @@
 import random
-import ./plain_groups { plain_groups }
+import ./causereport { Report }
+import ./plain_alike { Options }
+import ./plain_groups { PlainGroup, plain_groups }
 import ./records { Failure, Field }
 import ./samples {
-  Sketch, Word, crowded_forest, errors_in, forest, frames_of, refused, too_large, upload,
+  Sketch, Word, caused_by, crowded_forest, detailed_forest, errors_in, forest, frames_of, refused,
+  too_large, upload,
 }
 import ./walk
 
@@ -107,11 +110,7 @@ test "stacks that differ only in their shared frames are kept apart, with those 
     == [counted_stack([:a], [:c], 2), counted_stack([:a], [:b], 1)]
 }
 
-test "grouping agrees with a plain version" (sketches: List<Sketch>, more: List<Sketch>) {
-  set_time_limit(120s)
-  failures = crowded_forest(sketches, more)
-  groups = merge(walk.flatten(failures))
-  expected = plain_groups(failures)
+fn expect_same(groups: [Group], expected: [PlainGroup]) {
   expect groups.size == expected.size
   for at, plain in expected {
     group = groups[at]
@@ -121,6 +120,33 @@ test "grouping agrees with a plain version" (sketches: List<Sketch>, more: List<
     expect group.stacks == plain.stacks
     expect group.hints == plain.hints
   }
+}
+
+test "grouping agrees with a plain version" (sketches: List<Sketch>, more: List<Sketch>) {
+  set_time_limit(120s)
+  failures = crowded_forest(sketches, more)
+  expect_same(merge(walk.flatten(failures)), plain_groups(failures))
+}
+
+test "grouping by reasons agrees with a plain version" (seed: u64, join_alike: Bool) {
+  set_time_limit(120s)
+  failures = detailed_forest(seed)
+  expect_same(
+    Report(failures, join_alike, exempt_codes: ["HTTP"]).groups,
+    plain_groups(failures, Options { join_alike, exempt_codes: ["HTTP"] }),
+  )
+}
+
+test "errors are grouped if they have the same set of reasons" {
+  failures = [
+    caused_by("sync failed", ["shard 1 lost", "shard 2 lost"]),
+    caused_by("copy failed", ["shard 3 lost"]),
+    caused_by("move failed", ["shard 4 lost", "disk full"]),
+    caused_by("save failed", ["disk full", "shard 5 lost"]),
+  ]
+
+  expect Report(failures, join_alike: true).groups.map(group => (group.depth, group.count))
+    == [(0, 2), (1, 3), (0, 2), (1, 2), (1, 2)]
 }
 
 test "each root cause has a group of its own" (sketches: List<Sketch>) {

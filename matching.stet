@@ -2,11 +2,11 @@
 //
 // Errors match if they have the same code and the same origin, either all or none of them are root
 // causes, and the errors that enclose them match too. Their own messages may differ, since a
-// wrapper usually names its task.
+// wrapper usually names its task. Root causes with the same leader count as one throughout.
 
 part proofs/matching
 
-import ./records { RootCause }
+import ./records { Leaders, RootCause, leads_only_to }
 import ./unions { NumberSet, Unions }
 import ./walk { Entry, causes_are_listed, is_forest }
 
@@ -19,13 +19,14 @@ data Likeness { parent: Size?, code: Text, is_root: Bool, origin: Size }
 
 // If an error has one root cause, then its place is shared by all the errors that are alike and
 // have that root cause, and by no others. Errors that aren't alike never share a place.
-pub spec fn are_matched(entries: [Entry], places: [Size]) -> Bool {
+pub spec fn are_matched(entries: [Entry], places: [Size], leaders: Leaders) -> Bool {
   places.size == entries.size and every a in 0..entries.size {
     every b in 0..entries.size {
       (if places[a] == places[b] { are_alike(entries[a], entries[b], places) })
         and every cause: RootCause {
-          if entries[a].error.leads_only_to(cause) and are_alike(entries[a], entries[b], places) {
-            (places[a] == places[b]) == entries[b].error.leads_only_to(cause)
+          if leads_only_to(entries[a].error, cause, leaders)
+              and are_alike(entries[a], entries[b], places) {
+            (places[a] == places[b]) == leads_only_to(entries[b].error, cause, leaders)
           }
         }
     }
@@ -57,16 +58,16 @@ pub spec fn are_nested(entries: [Entry], places: [Size]) -> Bool {
 }
 
 // Returns the position of each entry's group in the report.
-pub fn places(entries: [Entry]) -> List<Size> {
+pub fn places(entries: [Entry], leaders: Leaders) -> List<Size> {
   proved require is_forest(entries)
   claim result.size == entries.size
-  claim are_matched(entries, result)
+  claim are_matched(entries, result, leaders)
   claim are_nested(entries, result)
   claim every place in result {
     every earlier in 0..place { result.has(earlier) }
   }
 
-  origins = origins_of(entries)
+  origins = origins_of(entries, leaders)
   var known = Map<Likeness, Size>(), groups = List<Size>()
   for at, entry in entries {
     invariant groups.size == at and is_numbering(known)
@@ -102,9 +103,9 @@ pub fn places(entries: [Entry]) -> List<Size> {
 }
 
 // Returns a number for each entry, which is the same for those with the same origin.
-fn origins_of(entries: [Entry]) -> List<Size> {
+fn origins_of(entries: [Entry], leaders: Leaders) -> List<Size> {
   proved require is_forest(entries)
-  claim tells_root_causes_apart(entries, result)
+  claim tells_root_causes_apart(entries, result, leaders)
 
   var known = Map<Origin, Size>(), origins = List<Size>.filled(entries.size, 0)
   var beneath = List.filled(entries.size, List<Size>())
@@ -113,7 +114,7 @@ fn origins_of(entries: [Entry]) -> List<Size> {
   // An error's causes come after it, so going backward finds their origins first.
   for at, entry in reverse entries {
     invariant every done in at..entries.size {
-      names_origin(known, origins[done], entries[done].error)
+      names_origin(known, origins[done], entries[done].error, leaders)
     }
 
     invariant holds_origins_from(beneath, entries, origins, at)
@@ -121,10 +122,10 @@ fn origins_of(entries: [Entry]) -> List<Size> {
     var distinct = replace(edit beneath[at], [])
     distinct.sort()
     distinct.dedup()
-    proof origins_beneath(known, entries, origins, at, distinct)
+    proof origins_beneath(known, entries, origins, at, distinct, leaders)
 
     origins[at] = if entry.error.root_cause() is some(cause) {
-      number_of(edit known, :single(cause))
+      number_of(edit known, :single(leaders.of(cause)))
     } else if distinct is [only] {
       only
     } else {

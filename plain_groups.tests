@@ -2,8 +2,9 @@
 // records with the real one.
 
 import ./groups { FieldValues }
+import ./plain_alike { Options, are_alike_errors }
 import ./records { Failure, Frame }
-import ./samples { errors_in }
+import ./samples { roots_in }
 import ./stacks { Stack }
 import ./tally { Counted }
 
@@ -22,16 +23,16 @@ pub data PlainGroup {
 // An error, and the frames of the one that encloses it.
 data Sibling { error: Failure, enclosing: List<Frame> }
 
-pub fn plain_groups(failures: [Failure]) -> List<PlainGroup> {
-  groups_of(failures.map(error => Sibling { error, enclosing: [] }), 0)
+pub fn plain_groups(failures: [Failure], options: Options = Options {}) -> List<PlainGroup> {
+  groups_of(failures.map(error => Sibling { error, enclosing: [] }), 0, options)
 }
 
 // Groups siblings by comparing each with the groups so far, and then does the same for their
 // causes.
-fn groups_of(siblings: [Sibling], depth: Int) -> List<PlainGroup> {
+fn groups_of(siblings: [Sibling], depth: Int, options: Options) -> List<PlainGroup> {
   var parts = List<List<Sibling>>()
   for sibling in siblings {
-    found = parts.find_where(part => are_alike(part[0].error, sibling.error))
+    found = parts.find_where(part => are_alike(part[0].error, sibling.error, options))
     if found is some(at) { parts[at].push(sibling) } else { parts.push([sibling]) }
   }
 
@@ -42,21 +43,22 @@ fn groups_of(siblings: [Sibling], depth: Int) -> List<PlainGroup> {
       member.error.causes.map(error => Sibling { error, enclosing: member.error.frames })
     })
 
-    groups.append(groups_of(causes, depth + 1))
+    groups.append(groups_of(causes, depth + 1, options))
   }
 
   groups
 }
 
-fn are_alike(a: Failure, b: Failure) -> Bool {
+fn are_alike(a: Failure, b: Failure, options: Options) -> Bool {
   a.code == b.code
     and a.causes.is_empty() == b.causes.is_empty()
-    and root_causes(a) == root_causes(b)
+    and has_reasons_of(a, b, options)
+    and has_reasons_of(b, a, options)
 }
 
-fn root_causes(error: Failure) -> Set<(Text, Text)> {
-  roots = errors_in([error]).filter(inner => inner.causes.is_empty())
-  Set.of(roots.map(root => (root.code, root.message)))
+fn has_reasons_of(error: Failure, other: Failure, options: Options) -> Bool {
+  ours = roots_in([error])
+  roots_in([other]).all(theirs => ours.any(root => are_alike_errors(root, theirs, options)))
 }
 
 fn group_of(members: [Sibling], depth: Int) -> PlainGroup {

@@ -7,7 +7,8 @@ import ./groups { are_filled }
 import ./layout
 import ./matching { are_matched }
 import ./reading { counts_in, lines_in, lists }
-import ./records { all_errors, failures_with }
+import ./reasons { leaders_of }
+import ./records { Leaders, all_errors, failures_with, leads_only_to }
 import ./walk { Entry, is_forest, listed_under }
 import ./wording { label }
 
@@ -84,16 +85,17 @@ pub fn report_details(failures: [Failure], examples: Examples) -> layout.Details
   layout.details(Report(failures).groups, examples)
 }
 
-pub fn report_groups(failures: [Failure]) -> List<Group> {
+pub fn report_groups(failures: [Failure], join_alike: Bool, exempt_codes: [Str]) -> List<Group> {
   // These list the errors in the caller's trees, and say which group each one is in.
   spec entries = walk.flatten(failures)
-  spec places = matching.places(entries)
+  spec leaders = leaders_of(Report(failures, join_alike, exempt_codes).reasons)
+  spec places = matching.places(entries, leaders)
 
   claim is_forest(entries) and listed_under(entries, none) == failures
   claim are_filled(result, entries, places)
 
   // At every depth, the errors with one code and one root cause have a group to themselves.
-  claim are_matched(entries, places)
+  claim are_matched(entries, places, leaders)
 
   // An error's group is beneath the group of the error that it caused.
   claim every at, entry in entries {
@@ -103,15 +105,15 @@ pub fn report_groups(failures: [Failure]) -> List<Group> {
   // The same for the failures themselves, without the help of the code's own numbering.
   claim every failure in failures {
     every cause: RootCause {
-      if failure.leads_only_to(cause) {
-        any group in result { is_group_of(group, failures, failure, cause) }
+      if leads_only_to(failure, cause, leaders) {
+        any group in result { is_group_of(group, failures, failure, cause, leaders) }
       }
     }
   }
 
-  found = Report(failures).groups
+  found = Report(failures, join_alike, exempt_codes).groups
   proof groups_are_nested(found, entries, places)
-  proof outermost_are_grouped(found, entries, places, failures)
+  proof outermost_are_grouped(found, entries, places, failures, leaders)
   found
 }
 
@@ -122,12 +124,13 @@ pub spec fn is_group_of(
   failures: [Failure],
   failure: Failure,
   cause: RootCause,
+  leaders: Leaders,
 ) -> Bool {
   group.depth == 0
     and group.code == failure.code
-    and group.count == failures.count(other => is_parallel(other, failure, cause))
+    and group.count == failures.count(other => is_parallel(other, failure, cause, leaders))
     and every other in failures {
-      if is_parallel(other, failure, cause) {
+      if is_parallel(other, failure, cause, leaders) {
         any message in group.messages { message.value == other.message }
       }
     }
@@ -135,10 +138,15 @@ pub spec fn is_group_of(
 
 // Whether `other` has the failure's code and this root cause. If one is itself that root cause, the
 // other has to be too.
-pub spec fn is_parallel(other: Failure, failure: Failure, cause: RootCause) -> Bool {
+pub spec fn is_parallel(
+  other: Failure,
+  failure: Failure,
+  cause: RootCause,
+  leaders: Leaders,
+) -> Bool {
   other.code == failure.code
     and other.causes.is_empty() == failure.causes.is_empty()
-    and other.leads_only_to(cause)
+    and leads_only_to(other, cause, leaders)
 }
 
 // Whether a reader who looks up from the inner group, for the nearest one that's indented less,

@@ -2,7 +2,7 @@
 
 import ./alike { Joining, Split }
 import ./patterns { pattern_of }
-import ./records { RootCause }
+import ./records { Leaders, RootCause }
 import ./tally { Counted, tally }
 
 // A root cause with all those that are alike to it.
@@ -39,4 +39,14 @@ fn Reason.of(splits: [Split]) -> Reason {
 
 fn cause_of(split: Split) -> RootCause {
   RootCause { code: split.shape.code, message: split.message }
+}
+
+// Each reason's leader is its first listed root cause.
+pub fn leaders_of(reasons: [Reason]) -> Leaders {
+  var joined = Map<RootCause, RootCause>()
+  for reason in reasons {
+    for root in reason.root_causes { joined[root.value] = reason.root_causes[0].value }
+  }
+
+  Leaders { joined }
 }

@@ -1,7 +1,7 @@
 import ./causereport { Failure, Report }
 import ./plain_alike { Options, plain_pattern, plain_reasons }
 import ./plain_groups { counted }
-import ./samples { caused_by, detailed_forest, errors_in, similar_messages }
+import ./samples { caused_by, detailed_forest, roots_in, similar_messages }
 
 fn outline(report: Report) -> List<Text> {
   report.reasons.map(reason => {
@@ -43,8 +43,7 @@ test "without the option there are no reasons" {
 
 test "the reasons agree with a plain version" (seed: u64) {
   failures = detailed_forest(seed) + similar_messages(seed).map(message => Failure { message })
-  roots = errors_in(failures).filter(error => error.causes.is_empty())
-  expected = plain_reasons(roots, Options { join_alike: true, exempt_codes: ["HTTP"] })
+  expected = plain_reasons(roots_in(failures), Options { join_alike: true, exempt_codes: ["HTTP"] })
   found = Report(failures, join_alike: true, exempt_codes: ["HTTP"]).reasons
   expect found.size == expected.size
   for at, errors in expected {

@@ -27,10 +27,23 @@ pub spec fn Failure.is_instance_of(self, cause: RootCause) -> Bool {
   @causes.is_empty() and @code == cause.code and @message == cause.message
 }
 
-// Whether this is the only root cause at or beneath the error, however often it occurs.
-pub spec fn Failure.leads_only_to(self, cause: RootCause) -> Bool {
-  if @causes.is_empty() { return @is_instance_of(cause) }
-  every inner in @causes { inner.leads_only_to(cause) }
+// Of root causes that are joined, one is the leader, which stands for them all. Any other root
+// cause is its own leader.
+pub data Leaders { joined: Map<RootCause, RootCause> = Map() }
+
+pub fn Leaders.of(self, take cause: RootCause) -> RootCause {
+  if @joined.get(cause) is some(leader) { leader } else { cause }
+}
+
+// Whether the error is a root cause, and this is its leader.
+pub spec fn is_led_by(error: Failure, leader: RootCause, leaders: Leaders) -> Bool {
+  error.root_cause() is some(cause) and leaders.of(cause) == leader
+}
+
+// Whether every root cause at or beneath the error has this leader.
+pub spec fn leads_only_to(error: Failure, leader: RootCause, leaders: Leaders) -> Bool {
+  if error.causes.is_empty() { return is_led_by(error, leader, leaders) }
+  every inner in error.causes { leads_only_to(inner, leader, leaders) }
 }
 
 // How many of these failures have this root cause anywhere at or beneath them.

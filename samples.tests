@@ -83,6 +83,11 @@ pub fn errors_in(failures: [Failure]) -> List<Failure> {
   errors
 }
 
+// Each root cause, as many times as it occurs.
+pub fn roots_in(failures: [Failure]) -> List<Failure> {
+  errors_in(failures).filter(error => error.causes.is_empty())
+}
+
 pub fn refused() -> Failure {
   Failure { message: "connection refused", code: "ECONNREFUSED" }
 }

@@ -8,18 +8,23 @@ spec fn is_numbering<T: Key + Copy + Owned>(known: Map<T, Size>) -> Bool {
 }
 
 // The number is a single root cause's exactly if the error leads only to that one.
-spec fn names_origin(known: Map<Origin, Size>, origin: Int, error: records.Failure) -> Bool {
+spec fn names_origin(
+  known: Map<Origin, Size>,
+  origin: Int,
+  error: records.Failure,
+  leaders: Leaders,
+) -> Bool {
   origin < known.size and every cause: RootCause {
-    error.leads_only_to(cause) == (known.get(:single(cause)) == origin)
+    leads_only_to(error, cause, leaders) == (known.get(:single(cause)) == origin)
   }
 }
 
-spec fn tells_root_causes_apart(entries: [Entry], origins: [Size]) -> Bool {
+spec fn tells_root_causes_apart(entries: [Entry], origins: [Size], leaders: Leaders) -> Bool {
   origins.size == entries.size and every a in 0..entries.size {
     every b in 0..entries.size {
       every cause: RootCause {
-        if entries[a].error.leads_only_to(cause) {
-          (origins[a] == origins[b]) == entries[b].error.leads_only_to(cause)
+        if leads_only_to(entries[a].error, cause, leaders) {
+          (origins[a] == origins[b]) == leads_only_to(entries[b].error, cause, leaders)
         }
       }
     }
@@ -54,11 +59,12 @@ proof fn origins_beneath(
   origins: [Size],
   at: Int,
   distinct: [Size],
+  leaders: Leaders,
 ) {
   require is_forest(entries), origins.size == entries.size, 0 <= at < entries.size
   require distinct.size < 2 or distinct[0] != distinct[1]
   require every done in at + 1..entries.size {
-    names_origin(known, origins[done], entries[done].error)
+    names_origin(known, origins[done], entries[done].error, leaders)
   }
 
   require every origin in distinct {
@@ -72,7 +78,7 @@ proof fn origins_beneath(
   claim every origin in distinct { origin < known.size }
   claim every cause: RootCause {
     entries[at].error.causes.is_empty()
-      or entries[at].error.leads_only_to(cause)
+      or leads_only_to(entries[at].error, cause, leaders)
         == (distinct.size == 1 and known.get(:single(cause)) == distinct[0])
   }
 

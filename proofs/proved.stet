@@ -14,13 +14,14 @@ proof fn outermost_are_grouped(
   entries: [Entry],
   places: [Size],
   failures: [Failure],
+  leaders: Leaders,
 ) {
   require is_forest(entries), listed_under(entries, none) == failures
-  require are_filled(all, entries, places), are_matched(entries, places)
+  require are_filled(all, entries, places), are_matched(entries, places, leaders)
   claim every failure in failures {
     every cause: RootCause {
-      if failure.leads_only_to(cause) {
-        any group in all { is_group_of(group, failures, failure, cause) }
+      if leads_only_to(failure, cause, leaders) {
+        any group in all { is_group_of(group, failures, failure, cause, leaders) }
       }
     }
   }
@@ -28,13 +29,18 @@ proof fn outermost_are_grouped(
   walk.causes_are_listed(entries, none)
   prove every at, entry in entries {
     every cause: RootCause {
-      if entry.parent is none and entry.error.leads_only_to(cause) {
-        is_group_of(all[places[at]], failures, entry.error, cause)
+      if entry.parent is none and leads_only_to(entry.error, cause, leaders) {
+        is_group_of(all[places[at]], failures, entry.error, cause, leaders)
       }
     }
   } by {
-    if entry.parent is none and entry.error.leads_only_to(cause) {
-      counts_agree(entries, places, places[at], other => is_parallel(other, entry.error, cause))
+    if entry.parent is none and leads_only_to(entry.error, cause, leaders) {
+      counts_agree(
+        entries,
+        places,
+        places[at],
+        other => is_parallel(other, entry.error, cause, leaders),
+      )
     }
   }
 }
