@@ -1,6 +1,7 @@
-// Chooses the root cause that the summary names.
+// Chooses the root cause or the reason that the summary names.
 
-import ./records { Failure, RootCause, failures_with }
+import ./reasons { Reason }
+import ./records { Failure, Leaders, RootCause, failures_led_by, failures_with, is_led_by }
 import ./tally { Counted }
 import ./walk
 
@@ -13,25 +14,34 @@ pub fn main_cause(roots: [Counted<RootCause>], failures: [Failure]) -> Counted<R
     }
   }
 
-  counts = failure_counts(failures)
+  counts = failure_counts(failures, Leaders {})
   roots.max_by(root => counts.get(root.value) else 0)
 }
 
-// How many of the failures each root cause is found in, however often it occurs in each.
-fn failure_counts(failures: [Failure]) -> Map<RootCause, Int> {
-  claim every cause: RootCause { (result.get(cause) else 0) == failures_with(cause, failures) }
+// Returns the reason that's found in the most failures. The earliest wins a tie.
+pub fn main_reason(reasons: [Reason], failures: [Failure], leaders: Leaders) -> Reason? {
+  counts = failure_counts(failures, leaders)
+  reasons.max_by(reason => counts.get(reason.root_causes[0].value) else 0)
+}
+
+// How many of the failures each leader's root causes are found in, however often they occur in
+// each.
+fn failure_counts(failures: [Failure], leaders: Leaders) -> Map<RootCause, Int> {
+  claim every cause: RootCause {
+    (result.get(cause) else 0) == failures_led_by(cause, failures, leaders)
+  }
 
   var counts = Map<RootCause, Int>()
   for at in 0..failures.size {
     invariant every cause: RootCause {
-      (counts.get(cause) else 0) == failures_with(cause, failures[..at])
+      (counts.get(cause) else 0) == failures_led_by(cause, failures[..at], leaders)
     }
 
-    found = root_causes_in(failures[at..at + 1])
+    found = leaders_in(failures[at..at + 1], leaders)
     for cause in found {
       invariant every other: RootCause {
         (counts.get(other) else 0)
-          == failures_with(other, failures[..at])
+          == failures_led_by(other, failures[..at], leaders)
             + if found.has(other) and not _rest.has(other) { 1 } else { 0 }
       }
 
@@ -42,10 +52,16 @@ fn failure_counts(failures: [Failure]) -> Map<RootCause, Int> {
   counts
 }
 
-fn root_causes_in(failures: [Failure]) -> Set<RootCause> {
+fn leaders_in(failures: [Failure], leaders: Leaders) -> Set<RootCause> {
   claim every cause: RootCause {
-    result.has(cause) == any error in records.all_errors(failures) { error.is_instance_of(cause) }
+    result.has(cause)
+      == any error in records.all_errors(failures) { is_led_by(error, cause, leaders) }
   }
 
-  Set.of(walk.root_causes(walk.flatten(failures)))
+  var found = Set<RootCause>()
+  for entry in walk.flatten(failures) {
+    if entry.error.root_cause() is some(cause) { found.add(leaders.of(cause)) }
+  }
+
+  found
 }

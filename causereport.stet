@@ -12,7 +12,7 @@ import ./groups { frames_in, most_frames }
 import ./layout
 import ./matching
 import ./reading { counts_in, ends_with_totals, is_page, is_safe, lines_in, lists }
-import ./reasons { leaders_of, reasons_for }
+import ./reasons { leaders_of, reason_label, reasons_for }
 import ./records { all_errors, failures_with }
 import ./stacks
 import ./tally
@@ -34,9 +34,11 @@ pub type Counted<T: Owned> = tally.Counted<T>
 pub type Report {
   pub readonly failure_count: Size,
   pub readonly root_causes: List<Counted<RootCause>>,  // The commonest comes first.
-  pub readonly main_cause: Counted<RootCause>?,  // The one that the summary names.
+  // The one that the summary names, or its reason's first.
+  pub readonly main_cause: Counted<RootCause>?,
   pub readonly reasons: List<Reason>,  // Commonest first. Empty without `join_alike`.
-  pub readonly groups: List<Group>,  // In the order of the full report.
+  pub readonly main_reason: Reason?,   // The one that the summary names, with `join_alike`.
+  pub readonly groups: List<Group>,    // In the order of the full report.
 }
   claim @root_causes.is_empty() == @groups.is_empty()
   claim if @main_cause is some(main) { @root_causes.has(main) } else { @root_causes.is_empty() }
@@ -71,7 +73,7 @@ pub fn Report.new(
     == all_errors(failures).count(error => error.causes.is_empty())
 
   // No root cause is found in more failures than the main one.
-  claim if result.main_cause is some(main) {
+  claim if not join_alike and result.main_cause is some(main) {
     every root in result.root_causes {
       failures_with(root.value, failures) <= failures_with(main.value, failures)
     }
@@ -106,12 +108,24 @@ pub fn Report.new(
   root_causes = tally.tally(occurrences)
   reasons = reasons_for(occurrences, joining)
   leaders = leaders_of(reasons)
-  main_cause = blame.main_cause(root_causes, failures)
+  main_reason = if reasons.is_empty() {
+    none
+  } else {
+    blame.main_reason(reasons, failures, leaders)
+  }
+
+  main_cause: Counted<RootCause>? = if main_reason is some(main) {
+    main.root_causes[0]
+  } else {
+    blame.main_cause(root_causes, failures)
+  }
+
   Report {
     failure_count: failures.size,
     root_causes,
     main_cause,
     reasons,
+    main_reason,
     groups: groups.merge(entries, leaders),
   }
 }
@@ -119,11 +133,16 @@ pub fn Report.new(
 // One line that says what failed, and the reason for the most failures.
 pub fn Report.summary(self) -> Text {
   claim not result.has('\n') and is_safe(result)
-  claim if @main_cause is some(main) { result.contains(label(main.value.code, main.value.message)) }
+  claim if @main_reason is none and @main_cause is some(main) {
+    result.contains(label(main.value.code, main.value.message))
+  }
 
   // With several failures and root causes, that's the one it blames, with its number of
   // occurrences.
-  claim if @main_cause is some(main) and @failure_count > 1 and @root_causes.size > 1 {
+  claim if @main_reason is none
+      and @main_cause is some(main)
+      and @failure_count > 1
+      and @root_causes.size > 1 {
     result.starts_with(
       decimal_with_commas(@failure_count)
         + " failures, caused by "
@@ -139,23 +158,30 @@ pub fn Report.summary(self) -> Text {
     result.starts_with(label(group.code, group.messages[0].value) + ", caused by ")
   }
 
+  if @main_reason is some(main) {
+    return @blaming(reason_label(main), main.count, @reasons.size - 1, "other reason")
+  }
+
   root = @main_cause else return "no failures"
-  reason = label(root.value.code, root.value.message)
+  blamed = label(root.value.code, root.value.message)
+  @blaming(blamed, root.count, @root_causes.size - 1, "other root cause")
+}
+
+// The summary that blames something that occurs `count` times, when there are so many `others`.
+fn Report.blaming(self, blamed: Str, count: Size, others: Size, noun: Str) -> Text {
+  proved require not @groups.is_empty()
 
   var line = @failure_count.with_noun("failure")
   if @failure_count == 1 {
     outermost = @groups[0]
-    if outermost.is_root { return reason }
+    if outermost.is_root { return blamed }
     line = label(outermost.code, outermost.messages[0].value)
   }
 
   line.add(", caused by ")
-  if root.count > 1 or @root_causes.size > 1 { line.add("{root.count.with_commas()} x ") }
-  line.add(reason)
-  if @root_causes.size > 1 {
-    line.add(", and {(@root_causes.size - 1).with_noun("other root cause")}")
-  }
-
+  if count > 1 or others > 0 { line.add("{count.with_commas()} x ") }
+  line.add(blamed)
+  if others > 0 { line.add(", and {others.with_noun(noun)}") }
   line
 }
 

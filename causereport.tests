@@ -1,7 +1,8 @@
+import ./plain_alike { Options }
 import ./plain_report { plain_summary }
 import ./samples {
-  Sketch, caused_by, chain, crowded_forest, errors_in, forest, refused, too_large, unsafe_texts,
-  upload,
+  Sketch, caused_by, chain, crowded_forest, detailed_forest, dialing_jobs, lost_shards, noisy_jobs,
+  statuses, errors_in, forest, refused, too_large, unsafe_texts, upload,
 }
 
 fn root_counts(failures: [Failure]) -> List<Text> {
@@ -130,5 +131,66 @@ test "no text can break the summary's line or control the terminal" (code: Text,
   (text, _) = each(unsafe_texts)
   for line in summaries_with(code + text, text + message) + summaries_with(code, message) {
     expect not line.chars.any(c => c.is_unsafe_to_print())
+  }
+}
+
+fn joined_summary(failures: [Failure]) -> Text { Report(failures, join_alike: true).summary() }
+
+test "joining alike messages moves the blame to the reason for the most failures" {
+  expect joined_summary(dialing_jobs())
+    == "5 failures, caused by 3 x [NET] dial 10.0.0.5:*->10.0.0.9:5432: refused (3 variants), and 1 other reason"
+  expect summary_of(dialing_jobs())
+    == "5 failures, caused by 2 x [DISK] disk full, and 3 other root causes"
+}
+
+test "a pattern is quoted as a message would be" {
+  (first, second, shown) = each(
+    ("can't open 'my notes.txt'", "can't open 'b.txt'", "can't open '*.txt'"),
+    ("no space: /out/part-007.csv", "no space: /out/part-017.csv", "no space: /out/part-*.csv"),
+    ("user 7 not found in shard 2", "user 81 not found in shard 2", "user * not found in shard 2"),
+    ("bad id 1-2", "bad id 1-3-2", "bad id 1-*"),
+    ("[1] lost", "[2] lost", `"[*] lost"`),
+    ("line 3\nbad token", "line 4\nbad token", `"line *\nbad token"`),
+  )
+
+  expect joined_summary([Failure { message: first }, Failure { message: second }])
+    == "2 failures, caused by 2 x {shown} (2 variants)"
+}
+
+test "messages with an exempt code aren't joined" {
+  expect Report(statuses(), join_alike: true, exempt_codes: ["HTTP"]).summary()
+    == "5 failures, caused by 2 x [HTTP] status 500, and 2 other reasons"
+}
+
+test "a failure counts once for each reason, however many of its variants it has" {
+  report = Report(noisy_jobs(), join_alike: true)
+  expect report.summary()
+    == "4 failures, caused by 3 x port * refused (2 variants), and 1 other reason"
+  expect report.main_reason == report.reasons[1]
+  expect report.main_cause
+    == Counted<RootCause> { value: RootCause { code: "", message: "port 81 refused" }, count: 2 }
+}
+
+test "a summary with one reason mentions no others" {
+  expect joined_summary(lost_shards()) == "2 failures, caused by 3 x shard * lost (2 variants)"
+  expect joined_summary(lost_shards()[..1])
+    == "sync failed, caused by 2 x shard * lost (2 variants)"
+  expect joined_summary(lost_shards()[1..]) == "copy failed, caused by shard 2 lost"
+  expect joined_summary([Failure { message: "shard 2 lost" }]) == "shard 2 lost"
+}
+
+test "there's no main reason without the option, or without failures" {
+  expect Report(lost_shards()).main_reason is none
+
+  empty = Report([], join_alike: true)
+  expect empty.main_reason is none and empty.main_cause is none and empty.reasons.is_empty()
+  expect empty.summary() == "no failures" and empty.full() == "no failures\n"
+}
+
+test "the summary of reasons agrees with a plain version" (seed: u64, join_alike: Bool) {
+  failures = detailed_forest(seed)
+  for size in 1..=failures.size {
+    expect Report(failures[..size], join_alike, exempt_codes: ["HTTP"]).summary()
+      == plain_summary(failures[..size], Options { join_alike, exempt_codes: ["HTTP"] })
   }
 }

@@ -1,30 +1,40 @@
 // A slow, obvious version of the report's text, for errors whose words need no quotes.
 
+import ./plain_alike { Options, plain_pattern, plain_reasons }
 import ./plain_groups { PlainGroup, counted, plain_groups }
 import ./records { Failure, Frame }
-import ./samples { errors_in }
+import ./samples { errors_in, roots_in }
 import ./stacks { Piece, Repeat, Stack }
 import ./tally { Counted }
 
-pub fn plain_summary(failures: [Failure]) -> Text {
-  roots = root_causes(failures)
-  if roots.is_empty() { return "no failures" }
+pub fn plain_summary(failures: [Failure], options: Options = Options {}) -> Text {
+  // Without the option, each root cause is a reason by itself.
+  reasons = plain_reasons(roots_in(failures), options)
+  if reasons.is_empty() { return "no failures" }
 
   subject = if failures is [only] { name_of(only) } else { failures.size.with_noun("failure") }
-  match roots {
+  match reasons {
     _ if errors_in(failures).size == 1 => subject
-    [root] if root.count == 1 => "{subject}, caused by {root.value}"
-    [root] => "{subject}, caused by {root.count.with_commas()} x {root.value}"
+    [only] if only.size == 1 => "{subject}, caused by {name_of_all(only)}"
+    [only] => "{subject}, caused by {only.size.with_commas()} x {name_of_all(only)}"
     else => {
-      others = (roots.size - 1).with_noun("other root cause")
-      main = roots.sorted_by(root => (-failures_with(root.value, failures), -root.count))[0]
-      "{subject}, caused by {main.count.with_commas()} x {main.value}, and {others}"
+      noun = if options.join_alike { "other reason" } else { "other root cause" }
+      others = (reasons.size - 1).with_noun(noun)
+      main = reasons.sorted_by(reason => (-failures_with(reason, failures), -reason.size))[0]
+      "{subject}, caused by {main.size.with_commas()} x {name_of_all(main)}, and {others}"
     }
   }
 }
 
-fn failures_with(name: Str, failures: [Failure]) -> Int {
-  failures.count(failure => root_causes([failure]).any(root => root.value == name))
+fn failures_with(reason: [Failure], failures: [Failure]) -> Int {
+  failures.count(failure => roots_in([failure]).any(root => reason.has(root)))
+}
+
+// What some alike errors are called.
+fn name_of_all(errors: [Failure]) -> Text {
+  messages = Set.of(errors.map(error => error.message)).keys()
+  if messages.size == 1 { return name_of(errors[0]) }
+  "{tag(errors[0].code)}{plain_pattern(messages)} ({messages.size.with_commas()} variants)"
 }
 
 pub fn plain_full(failures: [Failure], examples: Int) -> List<Text> {

@@ -4,6 +4,7 @@ import ./alike { Joining, Split }
 import ./patterns { pattern_of }
 import ./records { Leaders, RootCause }
 import ./tally { Counted, tally }
+import ./wording { pattern_label }
 
 // A root cause with all those that are alike to it.
 pub type Reason {
@@ -13,6 +14,10 @@ pub type Reason {
   pub readonly root_causes: List<Counted<RootCause>>,  // The commonest comes first.
 }
   claim not @root_causes.is_empty()
+
+pub fn reason_label(reason: Reason) -> Text {
+  pattern_label(reason.code, reason.pattern, reason.root_causes.size)
+}
 
 // Takes each root cause as many times as it occurs. The commonest reason comes first, and ties stay
 // in the order they were first seen. Without joining there are no reasons.
@@ -41,7 +46,7 @@ fn cause_of(split: Split) -> RootCause {
   RootCause { code: split.shape.code, message: split.message }
 }
 
-// Each reason's leader is its first listed root cause.
+// A reason's first listed root cause is the leader of them all.
 pub fn leaders_of(reasons: [Reason]) -> Leaders {
   var joined = Map<RootCause, RootCause>()
   for reason in reasons {

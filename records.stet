@@ -51,6 +51,13 @@ pub spec fn failures_with(cause: RootCause, failures: [Failure]) -> Int {
   failures.count(failure => any error in failure.with_causes() { error.is_instance_of(cause) })
 }
 
+// The same for all the root causes that have this leader.
+pub spec fn failures_led_by(leader: RootCause, failures: [Failure], leaders: Leaders) -> Int {
+  failures.count(failure => any error in failure.with_causes() {
+    is_led_by(error, leader, leaders)
+  })
+}
+
 // An error and everything beneath it, with each error before its causes.
 pub spec fn Failure.with_causes(self) -> [Failure] {
   [self] + @causes.flat_map(cause => cause.with_causes())

@@ -194,6 +194,37 @@ fn detailed_tree(levels: Int, edit rng: random.Rng) -> Failure {
   Failure { message, code, frames, causes }
 }
 
+// Three refused connections from different ports, and two full disks.
+pub fn dialing_jobs() -> List<Failure> {
+  dials = [40001, 40011, 40021].map(port => Failure {
+    message: "dial 10.0.0.5:{port}->10.0.0.9:5432: refused",
+    code: "NET",
+    frames: [Frame { function: "connect" }],
+  })
+
+  causes = dials + List.filled(2, Failure { message: "disk full", code: "DISK" })
+  List.filled_by(5, at => Failure { message: "job {at + 1} failed", causes: [causes[at]] })
+}
+
+pub fn statuses() -> List<Failure> {
+  [404, 500, 500].map(status => Failure { message: "status {status}", code: "HTTP" })
+    + [1, 2].map(status => Failure { message: "status {status}", code: "EXIT" })
+}
+
+// One task that timed out five times, and three that were refused.
+pub fn noisy_jobs() -> List<Failure> {
+  tries = List.filled_by(5, at => Failure { message: "try {at + 1} timed out" })
+  jobs = [80, 81, 81].map(port => caused_by("job failed", ["port {port} refused"]))
+  [Failure { message: "gave up", causes: tries }] + jobs
+}
+
+pub fn lost_shards() -> List<Failure> {
+  [
+    caused_by("sync failed", ["shard 1 lost", "shard 2 lost"]),
+    caused_by("copy failed", ["shard 2 lost"]),
+  ]
+}
+
 pub fn caused_by(message: Str, reasons: [Str]) -> Failure {
   Failure { message, causes: reasons.map(reason => Failure { message: reason }) }
 }

@@ -19,6 +19,13 @@ pub fn label(code: Str, message: Str) -> Text {
   shown
 }
 
+// A pattern with its code, and the number of different messages that it stands for. The pattern of
+// just one message is that message.
+pub fn pattern_label(code: Str, pattern: Str, variants: Size) -> Text {
+  shown = label(code, pattern)
+  if variants == 1 { shown } else { "{shown} ({variants.with_commas()} variants)" }
+}
+
 pub fn code_tag(code: Str) -> Text {
   claim not result.has('\n') and is_safe(result)
 
