@@ -126,7 +126,7 @@ pub fn Report.new(
     main_cause,
     reasons,
     main_reason,
-    groups: groups.merge(entries, leaders),
+    groups: groups.merge(entries, leaders, joining),
   }
 }
 

@@ -2,7 +2,9 @@
 
 part proofs/groups
 
+import ./alike { Joining }
 import ./matching
+import ./patterns { common_pattern }
 import ./records { Frame, Leaders }
 import ./stacks { Stack, Trace, common_ending }
 import ./tally { Counted, tally, weights_add_up }
@@ -16,6 +18,7 @@ pub type Group {
   pub readonly is_root: Bool,  // Whether its errors are root causes.
   pub readonly count: Size,
   pub readonly messages: List<Counted<Text>>,
+  pub readonly pattern: Text?,  // With `join_alike`, if its messages differ but are all alike.
   pub readonly fields: List<FieldValues>,
   pub readonly stacks: List<Counted<Stack>>,
   pub readonly hints: List<Counted<Text>>,
@@ -64,7 +67,11 @@ fn Member.slot(self) -> Slot {
 }
 
 // Returns the groups in the order of the report.
-pub fn merge(entries: [Entry], leaders: Leaders = Leaders {}) -> List<Group> {
+pub fn merge(
+  entries: [Entry],
+  leaders: Leaders = Leaders {},
+  joining: Joining = Joining(false),
+) -> List<Group> {
   proved require is_forest(entries)
   claim are_filled(result, entries, matching.places(entries, leaders))
   claim result.sum(group => if group.depth == 0 { group.count } else { 0 })
@@ -92,7 +99,7 @@ pub fn merge(entries: [Entry], leaders: Leaders = Leaders {}) -> List<Group> {
   by_slot = members.group_by(member => member.slot())
   var slots = by_slot.entry_list()
   slots.sort_by_int(slot => slot.key.place)
-  groups = slots.map(slot => Group.of(slot.key, slot.value))
+  groups = slots.map(slot => Group.of(slot.key, slot.value, joining))
   proof totals_hold(entries, members, by_slot, slots, groups)
   proof slots_are_places(entries, places, members, by_slot, slots, leaders)
   proof groups_are_filled(entries, places, members, by_slot, slots, groups, leaders)
@@ -113,18 +120,21 @@ spec fn Group.stands_for(self, slot: Slot, members: [Member]) -> Bool {
     and frames_in(@stacks) == members.sum(member => member.entry.error.frames.size)
 }
 
-fn Group.of(slot: Slot, members: [Member]) -> Group {
+fn Group.of(slot: Slot, members: [Member], joining: Joining) -> Group {
   // Grouping never joins different codes.
   proved require every member in members { member.entry.error.code == slot.code }
   require not members.is_empty()
   claim result.stands_for(slot, members)
 
+  messages = tally(members.map(member => member.entry.error.message))
+  pattern = common_pattern(slot.code, messages.map(message => message.value[..]), joining)
   Group {
     depth: slot.depth,
     code: slot.code,
     is_root: members[0].entry.error.causes.is_empty(),
     count: members.size,
-    messages: tally(members.map(member => member.entry.error.message)),
+    messages,
+    pattern,
     fields: fields_of(members),
     stacks: stacks_of(members),
     hints: tally(members.flat_map(member => Set.of(member.entry.error.hints).keys())),

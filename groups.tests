@@ -116,6 +116,7 @@ fn expect_same(groups: [Group], expected: [PlainGroup]) {
     group = groups[at]
     expect (group.depth, group.count, group.is_root) == (plain.depth, plain.count, plain.is_root)
     expect group.code == plain.code and group.messages == plain.messages
+    expect group.pattern == plain.pattern
     expect group.fields == plain.fields
     expect group.stacks == plain.stacks
     expect group.hints == plain.hints

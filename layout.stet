@@ -9,7 +9,7 @@ import ./reading {
 import ./records { RootCause }
 import ./stack_lines { StackLine, StackLines, stack_lines }
 import ./tally { Counted }
-import ./wording { code_tag, frames_text, label, printable, times, wide_with_commas }
+import ./wording { code_tag, frames_text, label, pattern_label, printable, times, wide_with_commas }
 
 // How many of a group's messages, stacks, values of one field, or hints that only some of its
 // errors have, to show. The rest are counted.
@@ -241,6 +241,9 @@ fn subject_of(group: Group) -> Text {
   claim is_safe(result)
 
   if group.messages is [only] { return label(group.code, only.value) }
+  if group.pattern is some(pattern) {
+    return pattern_label(group.code, pattern, group.messages.size)
+  }
 
   tag = if group.code.is_empty() { "" } else { "{code_tag(group.code)} " }
   "{tag}{group.messages.size.with_commas()} different messages"

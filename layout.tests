@@ -1,8 +1,8 @@
 import ./causereport { Failure, Field, Frame, Report }
 import ./plain_report { plain_full }
 import ./samples {
-  Sketch, call_trees, chain, crowded_forest, errors_in, forest, refused, too_large, unsafe_texts,
-  upload,
+  Sketch, call_trees, caused_by, chain, crowded_forest, errors_in, forest, refused, too_large,
+  unsafe_texts, upload,
 }
 
 fn uploads() -> List<Failure> {
@@ -222,4 +222,37 @@ test "a listed message can't pass for a code" {
     `  message (x1): "[EPERM] denied"`,
     `  message (x1): "[ENOENT] missing"`,
   ]
+}
+
+fn headings(report: Report) -> List<Text> {
+  report.full()
+    .lines()
+    .filter(line => line.contains("error") or line.contains("root cause ("))
+    .map(line => copy line)
+}
+
+test "a heading has the pattern of its own group's messages" {
+  failures = [
+    caused_by("job 1 failed", ["no /in/1.csv"]),
+    caused_by("job 2 failed", ["no /in/2.csv"]),
+    Failure { message: "no /out/1.csv" },
+    Failure { message: "no /out/2.csv" },
+  ]
+
+  report = Report(failures, join_alike: true)
+  expect report.reasons.map(reason => reason.pattern) == ["no /*.csv"]
+  expect headings(report) == [
+    "error (x2): job * failed (2 variants)",
+    "  root cause (x2): no /in/*.csv (2 variants)",
+    "error (x2): no /out/*.csv (2 variants)",
+  ]
+}
+
+test "a wrapper's messages have no pattern if their code is exempt, or without the option" {
+  failures = [upload(1, refused()), upload(2, refused())]
+  expect headings(Report(failures, join_alike: true))[0]
+    == "error (x2): [UPLOAD] can't upload photo * (2 variants)"
+  expect headings(Report(failures, join_alike: true, exempt_codes: ["UPLOAD"]))[0]
+    == "error (x2): [UPLOAD] 2 different messages"
+  expect headings(Report(failures))[0] == "error (x2): [UPLOAD] 2 different messages"
 }

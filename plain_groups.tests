@@ -2,7 +2,7 @@
 // records with the real one.
 
 import ./groups { FieldValues }
-import ./plain_alike { Options, are_alike_errors }
+import ./plain_alike { Options, are_alike_errors, plain_pattern }
 import ./records { Failure, Frame }
 import ./samples { roots_in }
 import ./stacks { Stack }
@@ -15,6 +15,7 @@ pub data PlainGroup {
   count: Int,
   errors: List<Failure>,
   messages: List<Counted<Text>>,
+  pattern: Text?,
   fields: List<FieldValues>,
   stacks: List<Counted<Stack>>,
   hints: List<Counted<Text>>,
@@ -38,7 +39,7 @@ fn groups_of(siblings: [Sibling], depth: Int, options: Options) -> List<PlainGro
 
   var groups = List<PlainGroup>()
   for part in parts.sorted_by(part => -part.size) {
-    groups.push(group_of(part, depth))
+    groups.push(group_of(part, depth, options))
     causes = part.flat_map(member => {
       member.error.causes.map(error => Sibling { error, enclosing: member.error.frames })
     })
@@ -61,9 +62,12 @@ fn has_reasons_of(error: Failure, other: Failure, options: Options) -> Bool {
   roots_in([other]).all(theirs => ours.any(root => are_alike_errors(root, theirs, options)))
 }
 
-fn group_of(members: [Sibling], depth: Int) -> PlainGroup {
+fn group_of(members: [Sibling], depth: Int, options: Options) -> PlainGroup {
   errors = members.map(member => member.error)
   fields = errors.flat_map(error => distinct(error.fields))
+  messages = distinct(errors.map(error => error.message))
+  has_pattern =
+    messages.size > 1 and errors.all(error => are_alike_errors(error, errors[0], options))
   PlainGroup {
     depth,
     code: errors[0].code,
@@ -71,6 +75,7 @@ fn group_of(members: [Sibling], depth: Int) -> PlainGroup {
     count: errors.size,
     errors,
     messages: counted(errors.map(error => error.message)),
+    pattern: if has_pattern { plain_pattern(messages) } else { none },
     fields: distinct(fields.map(field => field.name)).map(name => FieldValues {
       name,
       values: counted(fields.filter(field => field.name == name).map(field => field.value)),
