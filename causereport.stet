@@ -185,7 +185,8 @@ fn Report.blaming(self, blamed: Str, count: Size, others: Size, noun: Str) -> Te
   line
 }
 
-// Every root cause, and then the indented groups. Each line ends with a line break.
+// Every root cause, and then the indented groups. Each line ends with a line break. With
+// `join_alike`, it lists the reasons first, and the root causes that were joined after the groups.
 //
 // Where a group's errors differ in their messages, their stacks or a field's value, it shows the
 // commonest `examples` of those, and counts the rest. The same goes for hints, apart from those
@@ -195,8 +196,10 @@ pub fn Report.full(self, examples: Examples = 3) -> Text {
   claim is_page(result)
 
   // Each root cause has a line to itself, with its count, just below the first.
-  claim every at, root in @root_causes {
-    lines_in(result).get(1 + at) is some(line) and lists(line.words, root.count, root.value)
+  claim if @reasons.is_empty() {
+    every at, root in @root_causes {
+      lines_in(result).get(1 + at) is some(line) and lists(line.words, root.count, root.value)
+    }
   }
 
   // The headings are the groups', in order, and the lines about messages leave no error out.
@@ -211,11 +214,18 @@ pub fn Report.full(self, examples: Examples = 3) -> Text {
   if @root_causes.is_empty() { return layout.empty_report() }
 
   details = layout.details(@groups, examples)
-  overview = layout.overview(@failure_count, @root_causes)
+  overview = if @reasons.is_empty() {
+    layout.overview(@failure_count, @root_causes)
+  } else {
+    layout.reasons_overview(@failure_count, @reasons, @root_causes.size)
+  }
+
+  variants = layout.variants(@reasons)
   footer = details.footer()
   proof reading.pages_join(overview, details.text)
-  proof reading.pages_join(overview + details.text, footer)
-  overview + details.text + footer
+  proof reading.pages_join(overview + details.text, variants)
+  proof reading.pages_join(overview + details.text + variants, footer)
+  overview + details.text + variants + footer
 }
 
 Report is Shown {

@@ -6,6 +6,7 @@ import ./reading {
   Counts, Heading, Line, are_words, count_reads_back, counts_in, counts_on, is_page, is_safe,
   lines_in, lists, meaning, messages_on, no_counts, numeral,
 }
+import ./reasons { Reason, reason_label }
 import ./records { RootCause }
 import ./stack_lines { StackLine, StackLines, stack_lines }
 import ./tally { Counted }
@@ -42,23 +43,49 @@ pub fn overview(failure_count: Size, roots: [Counted<RootCause>]) -> Text {
     0,
     "{failure_count.with_noun("failure")}, {roots.size.with_noun("root cause")}:",
   )
-  for at, root in roots {
-    invariant every done in roots[..at] { out.contains(label(done.value.code, done.value.message)) }
-    invariant is_page(out) and lines_in(out).size == 1 + at and counts_in(out) == no_counts()
-    invariant every done in 0..at {
-      lists(lines_in(out)[1 + done].words, roots[done].count, roots[done].value)
-    }
+  add_root_causes(edit out, roots)
+  out
+}
 
-    width = roots[0].count.with_commas().size
-    count = root.count.with_commas()
-    add_line(
-      edit out,
-      2 + max(width - count.size, 0),
-      "{count} x {label(root.value.code, root.value.message)}",
-    )
+// The top of the report if alike root causes are joined, which lists every reason.
+pub fn reasons_overview(failure_count: Size, reasons: [Reason], root_count: Size) -> Text {
+  var out = ""
+  add_line(
+    edit out,
+    0,
+    "{failure_count.with_noun("failure")}, {reasons.size.with_noun("reason")}, {root_count.with_noun("root cause")}:",
+  )
+  for reason in reasons {
+    add_counted(edit out, reason.count, reasons[0].count, reason_label(reason))
   }
 
   out
+}
+
+// Lists the root causes of each reason that has several, since the overview has only its pattern.
+pub fn variants(reasons: [Reason]) -> Text {
+  var out = ""
+  for reason in reasons {
+    if reason.root_causes.size == 1 { continue }
+
+    add_line(edit out, 0, "")
+    add_line(edit out, 0, "variants of {label(reason.code, reason.pattern)}:")
+    add_root_causes(edit out, reason.root_causes)
+  }
+
+  out
+}
+
+fn add_root_causes(edit page: Text, roots: [Counted<RootCause>]) {
+  for root in roots {
+    add_counted(edit page, root.count, roots[0].count, label(root.value.code, root.value.message))
+  }
+}
+
+// Adds a line of a list, with its count aligned with the largest.
+fn add_counted(edit page: Text, count: Size, largest: Size, words: Str) {
+  digits = count.with_commas()
+  add_line(edit page, 2 + max(largest.with_commas().size - digits.size, 0), "{digits} x {words}")
 }
 
 // Every line of the report is written here, so no error's text can end one or start another.

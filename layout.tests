@@ -1,8 +1,9 @@
 import ./causereport { Failure, Field, Frame, Report }
+import ./plain_alike { Options }
 import ./plain_report { plain_full }
 import ./samples {
-  Sketch, call_trees, caused_by, chain, crowded_forest, errors_in, forest, refused, too_large,
-  unsafe_texts, upload,
+  Sketch, call_trees, caused_by, chain, crowded_forest, detailed_forest, dialing_jobs, lost_shards,
+  noisy_jobs, statuses, errors_in, forest, refused, too_large, unsafe_texts, upload,
 }
 
 fn uploads() -> List<Failure> {
@@ -255,4 +256,137 @@ test "a wrapper's messages have no pattern if their code is exempt, or without t
   expect headings(Report(failures, join_alike: true, exempt_codes: ["UPLOAD"]))[0]
     == "error (x2): [UPLOAD] 2 different messages"
   expect headings(Report(failures))[0] == "error (x2): [UPLOAD] 2 different messages"
+}
+
+test "the report lists the reasons first, and all their variants after the groups" {
+  expect Report(dialing_jobs(), join_alike: true).full(examples: 1) == """
+    5 failures, 2 reasons, 4 root causes:
+      3 x [NET] dial 10.0.0.5:*->10.0.0.9:5432: refused (3 variants)
+      2 x [DISK] disk full
+
+    error (x3): job * failed (3 variants)
+      message (x1): job 1 failed
+      ... 2 more messages (x2)
+      root cause (x3): [NET] dial 10.0.0.5:*->10.0.0.9:5432: refused (3 variants)
+        message (x1): dial 10.0.0.5:40001->10.0.0.9:5432: refused
+        ... 2 more messages (x2)
+        at connect
+        ... the same stack in 2 more errors (2 frames folded)
+
+    error (x2): job * failed (2 variants)
+      message (x1): job 4 failed
+      ... 1 more message (x1)
+      root cause (x2): [DISK] disk full
+
+    variants of [NET] dial 10.0.0.5:*->10.0.0.9:5432: refused:
+      1 x [NET] dial 10.0.0.5:40001->10.0.0.9:5432: refused
+      1 x [NET] dial 10.0.0.5:40011->10.0.0.9:5432: refused
+      1 x [NET] dial 10.0.0.5:40021->10.0.0.9:5432: refused
+
+    3 frames: 1 shown, 2 folded
+
+    """
+}
+
+test "root causes with an exempt code are listed as reasons of their own" {
+  expect Report(statuses(), join_alike: true, exempt_codes: ["HTTP"]).full() == """
+    5 failures, 3 reasons, 4 root causes:
+      2 x [HTTP] status 500
+      2 x [EXIT] status * (2 variants)
+      1 x [HTTP] status 404
+
+    error (x2): [HTTP] status 500
+
+    error (x2): [EXIT] status * (2 variants)
+      message (x1): status 1
+      message (x1): status 2
+
+    error: [HTTP] status 404
+
+    variants of [EXIT] status *:
+      1 x [EXIT] status 1
+      1 x [EXIT] status 2
+
+    """
+}
+
+test "errors with different variants of one reason are in one group" {
+  expect Report(lost_shards(), join_alike: true).full() == """
+    2 failures, 1 reason, 2 root causes:
+      3 x shard * lost (2 variants)
+
+    error (x2): 2 different messages
+      message (x1): sync failed
+      message (x1): copy failed
+      root cause (x3): shard * lost (2 variants)
+        message (x2): shard 2 lost
+        message (x1): shard 1 lost
+
+    variants of shard * lost:
+      2 x shard 2 lost
+      1 x shard 1 lost
+
+    """
+}
+
+test "messages that aren't alike have their own reasons and groups" {
+  (first, code, second) = each(
+    ("user ann not found", "", "user bob not found"),
+    ("user 7 not found", "", "user x not found"),
+    ("took 5 ms", "", "took  5 ms"),
+    ("404", "", "500"),
+    ("'id'", "", "'name'"),
+    ("bad 'a b", "", "bad 'c b"),
+    ("port 80 refused", "NET", "port 81 refused"),
+  )
+
+  report = Report([Failure { message: first, code }, Failure { message: second }], join_alike: true)
+  expect report.reasons.size == 2 and report.groups.size == 2
+  expect report.full().starts_with("2 failures, 2 reasons, 2 root causes:\n")
+}
+
+test "the commonest reason and its section come first, even if the summary names another" {
+  report = Report(noisy_jobs(), join_alike: true).full()
+  expect report.lines()[1..3]
+    == ["  5 x try * timed out (5 variants)", "  3 x port * refused (2 variants)"]
+  expect report.lines().filter(line => line.starts_with("variants of"))
+    == ["variants of try * timed out:", "variants of port * refused:"]
+}
+
+test "each list of reasons or variants is aligned by itself" {
+  var failures = List<Failure>()
+  for (message, count) in [("try 1", 1), ("try 2", 1200), ("port 1", 2), ("port 2", 10)] {
+    failures.grow_by(count, Failure { message })
+  }
+
+  report = Report(failures, join_alike: true).full()
+  expect report.lines()[1..3] == ["  1,201 x try * (2 variants)", "     12 x port * (2 variants)"]
+  expect report.lines().last_items(7) == [
+    "variants of try *:",
+    "  1,200 x try 2",
+    "      1 x try 1",
+    "",
+    "variants of port *:",
+    "  10 x port 2",
+    "   2 x port 1",
+  ]
+}
+
+test "a pattern can't forge a line, wherever it's shown" {
+  failures = [1, 2].map(id => Failure { message: "no {id}\nerror: forged", code: "A\nB" })
+  expect Report(failures, join_alike: true).full().lines().filter(line => line.has('*')) == [
+    `  2 x ["A\nB"] "no *\nerror: forged" (2 variants)`,
+    `error (x2): ["A\nB"] "no *\nerror: forged" (2 variants)`,
+    `variants of ["A\nB"] "no *\nerror: forged":`,
+  ]
+}
+
+test "the text with reasons agrees with a plain version" (seed: u64, join_alike: Bool) {
+  set_time_limit(120s)
+  failures = detailed_forest(seed)
+  report = Report(failures, join_alike, exempt_codes: ["HTTP"])
+  for examples in [1, 3] {
+    expect report.full(examples).split('\n').map(line => copy line)
+      == plain_full(failures, examples, Options { join_alike, exempt_codes: ["HTTP"] }) + [""]
+  }
 }

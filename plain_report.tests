@@ -37,19 +37,21 @@ fn name_of_all(errors: [Failure]) -> Text {
   "{tag(errors[0].code)}{plain_pattern(messages)} ({messages.size.with_commas()} variants)"
 }
 
-pub fn plain_full(failures: [Failure], examples: Int) -> List<Text> {
+pub fn plain_full(failures: [Failure], examples: Int, options: Options = Options {}) -> List<Text> {
   roots = root_causes(failures)
   if roots.is_empty() { return ["no failures"] }
 
+  reasons = plain_reasons(roots_in(failures), options)
+  joined = if options.join_alike { "{reasons.size.with_noun("reason")}, " } else { "" }
   var lines: List<Text> = [
-    "{failures.size.with_noun("failure")}, {roots.size.with_noun("root cause")}:",
+    "{failures.size.with_noun("failure")}, {joined}{roots.size.with_noun("root cause")}:",
   ]
-  width = roots[0].count.with_commas().size
-  for root in roots {
-    lines.push("  {root.count.with_commas().pad_start(width)} x {root.value}")
-  }
+  lines.append(listed(reasons.map(reason => Counted {
+    value: name_of_all(reason),
+    count: reason.size,
+  })))
 
-  groups = plain_groups(failures)
+  groups = plain_groups(failures, options)
   for at, group in groups {
     enclosing = groups[..at].last_where(above => above.depth < group.depth)
     targets = enclosing.map(above => shown_stacks(above, examples)) else []
@@ -57,6 +59,17 @@ pub fn plain_full(failures: [Failure], examples: Int) -> List<Text> {
     if group.depth == 0 { lines.push("") }
     lines.push("{indent}{heading(group)}")
     for line in body(group, examples, targets) { lines.push("{indent}  {line}") }
+  }
+
+  for reason in reasons {
+    variants = root_causes(reason)
+    if variants.size > 1 {
+      lines.push("")
+      lines.push(
+        "variants of {tag(reason[0].code)}{plain_pattern(reason.map(root => root.message))}:"
+      )
+      lines.append(listed(variants))
+    }
   }
 
   total = errors_in(failures).sum(error => error.frames.size)
@@ -69,6 +82,11 @@ pub fn plain_full(failures: [Failure], examples: Int) -> List<Text> {
   }
 
   lines
+}
+
+fn listed(rows: [Counted<Text>]) -> List<Text> {
+  width = rows[0].count.with_commas().size
+  rows.map(row => "  {row.count.with_commas().pad_start(width)} x {row.value}")
 }
 
 fn root_causes(failures: [Failure]) -> List<Counted<Text>> {
@@ -91,6 +109,8 @@ fn heading(group: PlainGroup) -> Text {
   depth = if group.depth > 16 { " at depth {group.depth.with_commas()}" } else { "" }
   words = match group.messages {
     [only] => only.value
+    _ if group.pattern is some(pattern) =>
+      "{pattern} ({group.messages.size.with_commas()} variants)"
     else => "{group.messages.size.with_commas()} different messages"
   }
 
