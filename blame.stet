@@ -1,7 +1,9 @@
 // Chooses the root cause or the reason that the summary names.
 
 import ./reasons { Reason }
-import ./records { Failure, Leaders, RootCause, failures_led_by, failures_with, is_led_by }
+import ./records {
+  Failure, ReasonId, ReasonIds, RootCause, failures_for, failures_with, is_in_reason,
+}
 import ./tally { Counted }
 import ./walk
 
@@ -14,53 +16,53 @@ pub fn main_cause(roots: [Counted<RootCause>], failures: [Failure]) -> Counted<R
     }
   }
 
-  counts = failure_counts(failures, Leaders {})
-  roots.max_by(root => counts.get(root.value) else 0)
+  counts = failure_counts(failures, ReasonIds {})
+  roots.max_by(root => counts.get(:alone(root.value)) else 0)
 }
 
 // Returns the reason that's found in the most failures. The earliest wins a tie.
-pub fn main_reason(reasons: [Reason], failures: [Failure], leaders: Leaders) -> Reason? {
-  counts = failure_counts(failures, leaders)
-  reasons.max_by(reason => counts.get(reason.root_causes[0].value) else 0)
+pub fn main_reason(reasons: [Reason], failures: [Failure], ids: ReasonIds) -> Reason? {
+  counts = failure_counts(failures, ids)
+  positions = List<Size>.filled_by(reasons.size, at => at)
+  reasons[try positions.max_by(at => counts.get(:listed(at)) else 0)]
 }
 
-// How many of the failures each leader's root causes are found in, however often they occur in
-// each.
-fn failure_counts(failures: [Failure], leaders: Leaders) -> Map<RootCause, Int> {
-  claim every cause: RootCause {
-    (result.get(cause) else 0) == failures_led_by(cause, failures, leaders)
+// How many of the failures each reason is found in, however often it occurs in each.
+fn failure_counts(failures: [Failure], ids: ReasonIds) -> Map<ReasonId, Int> {
+  claim every reason: ReasonId {
+    (result.get(reason) else 0) == failures_for(reason, failures, ids)
   }
 
-  var counts = Map<RootCause, Int>()
+  var counts = Map<ReasonId, Int>()
   for at in 0..failures.size {
-    invariant every cause: RootCause {
-      (counts.get(cause) else 0) == failures_led_by(cause, failures[..at], leaders)
+    invariant every reason: ReasonId {
+      (counts.get(reason) else 0) == failures_for(reason, failures[..at], ids)
     }
 
-    found = leaders_in(failures[at..at + 1], leaders)
-    for cause in found {
-      invariant every other: RootCause {
+    found = reasons_in(failures[at..at + 1], ids)
+    for reason in found {
+      invariant every other: ReasonId {
         (counts.get(other) else 0)
-          == failures_led_by(other, failures[..at], leaders)
+          == failures_for(other, failures[..at], ids)
             + if found.has(other) and not _rest.has(other) { 1 } else { 0 }
       }
 
-      counts.increment(cause)
+      counts.increment(reason)
     }
   }
 
   counts
 }
 
-fn leaders_in(failures: [Failure], leaders: Leaders) -> Set<RootCause> {
-  claim every cause: RootCause {
-    result.has(cause)
-      == any error in records.all_errors(failures) { is_led_by(error, cause, leaders) }
+fn reasons_in(failures: [Failure], ids: ReasonIds) -> Set<ReasonId> {
+  claim every reason: ReasonId {
+    result.has(reason)
+      == any error in records.all_errors(failures) { is_in_reason(error, reason, ids) }
   }
 
-  var found = Set<RootCause>()
+  var found = Set<ReasonId>()
   for entry in walk.flatten(failures) {
-    if entry.error.root_cause() is some(cause) { found.add(leaders.of(cause)) }
+    if entry.error.root_cause() is some(cause) { found.add(ids.of(cause)) }
   }
 
   found

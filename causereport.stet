@@ -12,7 +12,7 @@ import ./groups { frames_in, most_frames }
 import ./layout
 import ./matching
 import ./reading { counts_in, ends_with_totals, is_page, is_safe, lines_in, lists }
-import ./reasons { leaders_of, reason_label, reasons_for }
+import ./reasons { ids_of, reason_label, reasons_for }
 import ./records { all_errors, failures_with }
 import ./stacks
 import ./tally
@@ -95,7 +95,7 @@ pub fn Report.new(
   claim groups.are_filled(
     result.groups,
     walk.flatten(failures),
-    matching.places(walk.flatten(failures), leaders_of(result.reasons)),
+    matching.places(walk.flatten(failures), ids_of(result.reasons)),
   )
 
   entries = walk.flatten(failures)
@@ -107,12 +107,8 @@ pub fn Report.new(
   occurrences = walk.root_causes(entries)
   root_causes = tally.tally(occurrences)
   reasons = reasons_for(occurrences, joining)
-  leaders = leaders_of(reasons)
-  main_reason = if reasons.is_empty() {
-    none
-  } else {
-    blame.main_reason(reasons, failures, leaders)
-  }
+  ids = ids_of(reasons)
+  main_reason = if reasons.is_empty() { none } else { blame.main_reason(reasons, failures, ids) }
 
   main_cause: Counted<RootCause>? = if main_reason is some(main) {
     main.root_causes[0]
@@ -126,7 +122,7 @@ pub fn Report.new(
     main_cause,
     reasons,
     main_reason,
-    groups: groups.merge(entries, leaders, joining),
+    groups: groups.merge(entries, ids, joining),
   }
 }
 

@@ -5,7 +5,7 @@ part proofs/groups
 import ./alike { Joining }
 import ./matching
 import ./patterns { common_pattern }
-import ./records { Frame, Leaders }
+import ./records { Frame, ReasonIds }
 import ./stacks { Stack, Trace, common_ending }
 import ./tally { Counted, tally, weights_add_up }
 import ./walk { Entry, is_forest }
@@ -69,11 +69,11 @@ fn Member.slot(self) -> Slot {
 // Returns the groups in the order of the report.
 pub fn merge(
   entries: [Entry],
-  leaders: Leaders = Leaders {},
+  ids: ReasonIds = ReasonIds {},
   joining: Joining = Joining(false),
 ) -> List<Group> {
   proved require is_forest(entries)
-  claim are_filled(result, entries, matching.places(entries, leaders))
+  claim are_filled(result, entries, matching.places(entries, ids))
   claim result.sum(group => if group.depth == 0 { group.count } else { 0 })
     == entries.count(entry => entry.depth == 0)
   claim result.sum(group => group.count) == entries.size
@@ -85,7 +85,7 @@ pub fn merge(
   claim result.sum(group => frames_in(group.stacks))
     == entries.sum(entry => entry.error.frames.size)
 
-  places = matching.places(entries, leaders)
+  places = matching.places(entries, ids)
   members = List.filled_by(entries.size, at => Member {
     entry: entries[at],
     place: places[at],
@@ -101,8 +101,8 @@ pub fn merge(
   slots.sort_by_int(slot => slot.key.place)
   groups = slots.map(slot => Group.of(slot.key, slot.value, joining))
   proof totals_hold(entries, members, by_slot, slots, groups)
-  proof slots_are_places(entries, places, members, by_slot, slots, leaders)
-  proof groups_are_filled(entries, places, members, by_slot, slots, groups, leaders)
+  proof slots_are_places(entries, places, members, by_slot, slots, ids)
+  proof groups_are_filled(entries, places, members, by_slot, slots, groups, ids)
   groups
 }
 

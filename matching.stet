@@ -2,31 +2,31 @@
 //
 // Errors match if they have the same code and the same origin, either all or none of them are root
 // causes, and the errors that enclose them match too. Their own messages may differ, since a
-// wrapper usually names its task. Root causes with the same leader count as one throughout.
+// wrapper usually names its task. A root cause that isn't joined with others is a reason by itself.
 
 part proofs/matching
 
-import ./records { Leaders, RootCause, leads_only_to }
+import ./records { ReasonId, ReasonIds, leads_only_to }
 import ./unions { NumberSet, Unions }
 import ./walk { Entry, causes_are_listed, is_forest }
 
-// Where an error comes from. That's a single root cause if everything beneath it leads to the same
-// one, however many wrappers are in between. Otherwise it's the set of its root causes' numbers.
-type Origin = single(RootCause) | several(NumberSet)
+// Where an error comes from. That's a single reason if everything beneath it leads to the same one,
+// however many wrappers are in between. Otherwise it's the set of its reasons' numbers.
+type Origin = single(ReasonId) | several(NumberSet)
 
 // What the errors in a group have in common. `parent` is the number of the enclosing group.
 data Likeness { parent: Size?, code: Text, is_root: Bool, origin: Size }
 
-// If an error has one root cause, then its place is shared by all the errors that are alike and
-// have that root cause, and by no others. Errors that aren't alike never share a place.
-pub spec fn are_matched(entries: [Entry], places: [Size], leaders: Leaders) -> Bool {
+// If an error has one reason, then its place is shared by all the errors that are alike and
+// have that reason, and by no others. Errors that aren't alike never share a place.
+pub spec fn are_matched(entries: [Entry], places: [Size], ids: ReasonIds) -> Bool {
   places.size == entries.size and every a in 0..entries.size {
     every b in 0..entries.size {
       (if places[a] == places[b] { are_alike(entries[a], entries[b], places) })
-        and every cause: RootCause {
-          if leads_only_to(entries[a].error, cause, leaders)
+        and every reason: ReasonId {
+          if leads_only_to(entries[a].error, reason, ids)
               and are_alike(entries[a], entries[b], places) {
-            (places[a] == places[b]) == leads_only_to(entries[b].error, cause, leaders)
+            (places[a] == places[b]) == leads_only_to(entries[b].error, reason, ids)
           }
         }
     }
@@ -58,16 +58,16 @@ pub spec fn are_nested(entries: [Entry], places: [Size]) -> Bool {
 }
 
 // Returns the position of each entry's group in the report.
-pub fn places(entries: [Entry], leaders: Leaders) -> List<Size> {
+pub fn places(entries: [Entry], ids: ReasonIds) -> List<Size> {
   proved require is_forest(entries)
   claim result.size == entries.size
-  claim are_matched(entries, result, leaders)
+  claim are_matched(entries, result, ids)
   claim are_nested(entries, result)
   claim every place in result {
     every earlier in 0..place { result.has(earlier) }
   }
 
-  origins = origins_of(entries, leaders)
+  origins = origins_of(entries, ids)
   var known = Map<Likeness, Size>(), groups = List<Size>()
   for at, entry in entries {
     invariant groups.size == at and is_numbering(known)
@@ -103,9 +103,9 @@ pub fn places(entries: [Entry], leaders: Leaders) -> List<Size> {
 }
 
 // Returns a number for each entry, which is the same for those with the same origin.
-fn origins_of(entries: [Entry], leaders: Leaders) -> List<Size> {
+fn origins_of(entries: [Entry], ids: ReasonIds) -> List<Size> {
   proved require is_forest(entries)
-  claim tells_root_causes_apart(entries, result, leaders)
+  claim tells_reasons_apart(entries, result, ids)
 
   var known = Map<Origin, Size>(), origins = List<Size>.filled(entries.size, 0)
   var beneath = List.filled(entries.size, List<Size>())
@@ -114,7 +114,7 @@ fn origins_of(entries: [Entry], leaders: Leaders) -> List<Size> {
   // An error's causes come after it, so going backward finds their origins first.
   for at, entry in reverse entries {
     invariant every done in at..entries.size {
-      names_origin(known, origins[done], entries[done].error, leaders)
+      names_origin(known, origins[done], entries[done].error, ids)
     }
 
     invariant holds_origins_from(beneath, entries, origins, at)
@@ -122,14 +122,14 @@ fn origins_of(entries: [Entry], leaders: Leaders) -> List<Size> {
     var distinct = replace(edit beneath[at], [])
     distinct.sort()
     distinct.dedup()
-    proof origins_beneath(known, entries, origins, at, distinct, leaders)
+    proof origins_beneath(known, entries, origins, at, distinct, ids)
 
     origins[at] = if entry.error.root_cause() is some(cause) {
-      number_of(edit known, :single(leaders.of(cause)))
+      number_of(edit known, :single(ids.of(cause)))
     } else if distinct is [only] {
       only
     } else {
-      roots = unions.of(distinct.map(origin => root_causes_of(known, origin)))
+      roots = unions.of(distinct.map(origin => reasons_of(known, origin)))
       number_of(edit known, :several(roots))
     }
 
@@ -139,7 +139,7 @@ fn origins_of(entries: [Entry], leaders: Leaders) -> List<Size> {
   origins
 }
 
-fn root_causes_of(known: Map<Origin, Size>, origin: Size) -> NumberSet {
+fn reasons_of(known: Map<Origin, Size>, origin: Size) -> NumberSet {
   require origin < known.size
 
   match known.key_at(origin) {

@@ -7,8 +7,8 @@ import ./groups { are_filled }
 import ./layout
 import ./matching { are_matched }
 import ./reading { counts_in, lines_in, lists }
-import ./reasons { leaders_of }
-import ./records { Leaders, all_errors, failures_with, leads_only_to }
+import ./reasons { ids_of }
+import ./records { ReasonId, ReasonIds, all_errors, failures_with, leads_only_to }
 import ./walk { Entry, is_forest, listed_under }
 import ./wording { label }
 
@@ -88,14 +88,14 @@ pub fn report_details(failures: [Failure], examples: Examples) -> layout.Details
 pub fn report_groups(failures: [Failure], join_alike: Bool, exempt_codes: [Str]) -> List<Group> {
   // These list the errors in the caller's trees, and say which group each one is in.
   spec entries = walk.flatten(failures)
-  spec leaders = leaders_of(Report(failures, join_alike, exempt_codes).reasons)
-  spec places = matching.places(entries, leaders)
+  spec ids = ids_of(Report(failures, join_alike, exempt_codes).reasons)
+  spec places = matching.places(entries, ids)
 
   claim is_forest(entries) and listed_under(entries, none) == failures
   claim are_filled(result, entries, places)
 
-  // At every depth, the errors with one code and one root cause have a group to themselves.
-  claim are_matched(entries, places, leaders)
+  // At every depth, the errors with one code and one reason have a group to themselves.
+  claim are_matched(entries, places, ids)
 
   // An error's group is beneath the group of the error that it caused.
   claim every at, entry in entries {
@@ -104,16 +104,16 @@ pub fn report_groups(failures: [Failure], join_alike: Bool, exempt_codes: [Str])
 
   // The same for the failures themselves, without the help of the code's own numbering.
   claim every failure in failures {
-    every cause: RootCause {
-      if leads_only_to(failure, cause, leaders) {
-        any group in result { is_group_of(group, failures, failure, cause, leaders) }
+    every reason: ReasonId {
+      if leads_only_to(failure, reason, ids) {
+        any group in result { is_group_of(group, failures, failure, reason, ids) }
       }
     }
   }
 
   found = Report(failures, join_alike, exempt_codes).groups
   proof groups_are_nested(found, entries, places)
-  proof outermost_are_grouped(found, entries, places, failures, leaders)
+  proof outermost_are_grouped(found, entries, places, failures, ids)
   found
 }
 
@@ -123,30 +123,30 @@ pub spec fn is_group_of(
   group: Group,
   failures: [Failure],
   failure: Failure,
-  cause: RootCause,
-  leaders: Leaders,
+  reason: ReasonId,
+  ids: ReasonIds,
 ) -> Bool {
   group.depth == 0
     and group.code == failure.code
-    and group.count == failures.count(other => is_parallel(other, failure, cause, leaders))
+    and group.count == failures.count(other => is_parallel(other, failure, reason, ids))
     and every other in failures {
-      if is_parallel(other, failure, cause, leaders) {
+      if is_parallel(other, failure, reason, ids) {
         any message in group.messages { message.value == other.message }
       }
     }
 }
 
-// Whether `other` has the failure's code and this root cause. If one is itself that root cause, the
+// Whether `other` has the failure's code and this reason. If one is itself a root cause, the
 // other has to be too.
 pub spec fn is_parallel(
   other: Failure,
   failure: Failure,
-  cause: RootCause,
-  leaders: Leaders,
+  reason: ReasonId,
+  ids: ReasonIds,
 ) -> Bool {
   other.code == failure.code
     and other.causes.is_empty() == failure.causes.is_empty()
-    and leads_only_to(other, cause, leaders)
+    and leads_only_to(other, reason, ids)
 }
 
 // Whether a reader who looks up from the inner group, for the nearest one that's indented less,

@@ -2,7 +2,7 @@
 
 import ./alike { Joining, Split }
 import ./patterns { pattern_of }
-import ./records { Leaders, RootCause }
+import ./records { ReasonIds, RootCause }
 import ./tally { Counted, tally }
 import ./wording { pattern_label }
 
@@ -46,12 +46,11 @@ fn cause_of(split: Split) -> RootCause {
   RootCause { code: split.shape.code, message: split.message }
 }
 
-// A reason's first listed root cause is the leader of them all.
-pub fn leaders_of(reasons: [Reason]) -> Leaders {
-  var joined = Map<RootCause, RootCause>()
-  for reason in reasons {
-    for root in reason.root_causes { joined[root.value] = reason.root_causes[0].value }
+pub fn ids_of(reasons: [Reason]) -> ReasonIds {
+  var positions = Map<RootCause, Size>()
+  for at, reason in reasons {
+    for root in reason.root_causes { positions[root.value] = at }
   }
 
-  Leaders { joined }
+  ReasonIds { positions }
 }

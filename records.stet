@@ -27,23 +27,26 @@ pub spec fn Failure.is_instance_of(self, cause: RootCause) -> Bool {
   @causes.is_empty() and @code == cause.code and @message == cause.message
 }
 
-// Of root causes that are joined, one is the leader, which stands for them all. Any other root
-// cause is its own leader.
-pub data Leaders { joined: Map<RootCause, RootCause> = Map() }
+// Stands for a root cause and all those that it's joined with. That's a position in a report's list
+// of reasons, or without one, just the root cause.
+pub type ReasonId = listed(Size) | alone(RootCause)
 
-pub fn Leaders.of(self, take cause: RootCause) -> RootCause {
-  if @joined.get(cause) is some(leader) { leader } else { cause }
+// Where each root cause's reason is in the list. It's empty if alike messages aren't joined.
+pub data ReasonIds { positions: Map<RootCause, Size> = Map() }
+
+pub fn ReasonIds.of(self, take cause: RootCause) -> ReasonId {
+  if @positions.get(cause) is some(at) { :listed(at) } else { :alone(cause) }
 }
 
-// Whether the error is a root cause, and this is its leader.
-pub spec fn is_led_by(error: Failure, leader: RootCause, leaders: Leaders) -> Bool {
-  error.root_cause() is some(cause) and leaders.of(cause) == leader
+// Whether the error is a root cause with this reason.
+pub spec fn is_in_reason(error: Failure, reason: ReasonId, ids: ReasonIds) -> Bool {
+  error.root_cause() is some(cause) and ids.of(cause) == reason
 }
 
-// Whether every root cause at or beneath the error has this leader.
-pub spec fn leads_only_to(error: Failure, leader: RootCause, leaders: Leaders) -> Bool {
-  if error.causes.is_empty() { return is_led_by(error, leader, leaders) }
-  every inner in error.causes { leads_only_to(inner, leader, leaders) }
+// Whether this is the reason of every root cause at or beneath the error.
+pub spec fn leads_only_to(error: Failure, reason: ReasonId, ids: ReasonIds) -> Bool {
+  if error.causes.is_empty() { return is_in_reason(error, reason, ids) }
+  every inner in error.causes { leads_only_to(inner, reason, ids) }
 }
 
 // How many of these failures have this root cause anywhere at or beneath them.
@@ -51,11 +54,9 @@ pub spec fn failures_with(cause: RootCause, failures: [Failure]) -> Int {
   failures.count(failure => any error in failure.with_causes() { error.is_instance_of(cause) })
 }
 
-// The same for all the root causes that have this leader.
-pub spec fn failures_led_by(leader: RootCause, failures: [Failure], leaders: Leaders) -> Int {
-  failures.count(failure => any error in failure.with_causes() {
-    is_led_by(error, leader, leaders)
-  })
+// The same for a reason, however many of its root causes a failure has.
+pub spec fn failures_for(reason: ReasonId, failures: [Failure], ids: ReasonIds) -> Int {
+  failures.count(failure => any error in failure.with_causes() { is_in_reason(error, reason, ids) })
 }
 
 // An error and everything beneath it, with each error before its causes.

@@ -117,12 +117,12 @@ proof fn slots_are_places(
   members: [Member],
   by_slot: Map<Slot, List<Member>>,
   slots: [MapEntry<Slot, List<Member>>],
-  leaders: Leaders,
+  ids: ReasonIds,
 ) {
   require is_partition(entries, members, by_slot, slots), places.size == entries.size
   require every at, member in members { member.place == places[at] }
   require every _, found in by_slot { found.size > 0 }
-  require matching.are_matched(entries, places, leaders), matching.are_nested(entries, places)
+  require matching.are_matched(entries, places, ids), matching.are_nested(entries, places)
   require every place in places {
     every earlier in 0..place { places.has(earlier) }
   }
@@ -164,11 +164,11 @@ proof fn groups_are_filled(
   by_slot: Map<Slot, List<Member>>,
   slots: [MapEntry<Slot, List<Member>>],
   groups: [Group],
-  leaders: Leaders,
+  ids: ReasonIds,
 ) {
   require is_partition(entries, members, by_slot, slots), places.size == entries.size
   require every at, member in members { member.place == places[at] }
-  require matching.are_matched(entries, places, leaders), groups.size == slots.size
+  require matching.are_matched(entries, places, ids), groups.size == slots.size
   require every at, slot in slots {
     slot.key.place == at and groups[at].stands_for(slot.key, slot.value)
   }

@@ -7,24 +7,24 @@ spec fn is_numbering<T: Key + Copy + Owned>(known: Map<T, Size>) -> Bool {
   every at, entry in known.entry_list() { entry.value == at }
 }
 
-// The number is a single root cause's exactly if the error leads only to that one.
+// The number is a single reason's exactly if the error leads only to that one.
 spec fn names_origin(
   known: Map<Origin, Size>,
   origin: Int,
   error: records.Failure,
-  leaders: Leaders,
+  ids: ReasonIds,
 ) -> Bool {
-  origin < known.size and every cause: RootCause {
-    leads_only_to(error, cause, leaders) == (known.get(:single(cause)) == origin)
+  origin < known.size and every reason: ReasonId {
+    leads_only_to(error, reason, ids) == (known.get(:single(reason)) == origin)
   }
 }
 
-spec fn tells_root_causes_apart(entries: [Entry], origins: [Size], leaders: Leaders) -> Bool {
+spec fn tells_reasons_apart(entries: [Entry], origins: [Size], ids: ReasonIds) -> Bool {
   origins.size == entries.size and every a in 0..entries.size {
     every b in 0..entries.size {
-      every cause: RootCause {
-        if leads_only_to(entries[a].error, cause, leaders) {
-          (origins[a] == origins[b]) == leads_only_to(entries[b].error, cause, leaders)
+      every reason: ReasonId {
+        if leads_only_to(entries[a].error, reason, ids) {
+          (origins[a] == origins[b]) == leads_only_to(entries[b].error, reason, ids)
         }
       }
     }
@@ -52,19 +52,19 @@ spec fn holds_origins_from(
     }
 }
 
-// A wrapper leads only to a root cause if that's the one origin that its causes have.
+// A wrapper leads only to a reason if that's the one origin that its causes have.
 proof fn origins_beneath(
   known: Map<Origin, Size>,
   entries: [Entry],
   origins: [Size],
   at: Int,
   distinct: [Size],
-  leaders: Leaders,
+  ids: ReasonIds,
 ) {
   require is_forest(entries), origins.size == entries.size, 0 <= at < entries.size
   require distinct.size < 2 or distinct[0] != distinct[1]
   require every done in at + 1..entries.size {
-    names_origin(known, origins[done], entries[done].error, leaders)
+    names_origin(known, origins[done], entries[done].error, ids)
   }
 
   require every origin in distinct {
@@ -76,10 +76,10 @@ proof fn origins_beneath(
   }
 
   claim every origin in distinct { origin < known.size }
-  claim every cause: RootCause {
+  claim every reason: ReasonId {
     entries[at].error.causes.is_empty()
-      or leads_only_to(entries[at].error, cause, leaders)
-        == (distinct.size == 1 and known.get(:single(cause)) == distinct[0])
+      or leads_only_to(entries[at].error, reason, ids)
+        == (distinct.size == 1 and known.get(:single(reason)) == distinct[0])
   }
 
   causes_are_listed(entries, at)

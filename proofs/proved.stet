@@ -14,32 +14,32 @@ proof fn outermost_are_grouped(
   entries: [Entry],
   places: [Size],
   failures: [Failure],
-  leaders: Leaders,
+  ids: ReasonIds,
 ) {
   require is_forest(entries), listed_under(entries, none) == failures
-  require are_filled(all, entries, places), are_matched(entries, places, leaders)
+  require are_filled(all, entries, places), are_matched(entries, places, ids)
   claim every failure in failures {
-    every cause: RootCause {
-      if leads_only_to(failure, cause, leaders) {
-        any group in all { is_group_of(group, failures, failure, cause, leaders) }
+    every reason: ReasonId {
+      if leads_only_to(failure, reason, ids) {
+        any group in all { is_group_of(group, failures, failure, reason, ids) }
       }
     }
   }
 
   walk.causes_are_listed(entries, none)
   prove every at, entry in entries {
-    every cause: RootCause {
-      if entry.parent is none and leads_only_to(entry.error, cause, leaders) {
-        is_group_of(all[places[at]], failures, entry.error, cause, leaders)
+    every reason: ReasonId {
+      if entry.parent is none and leads_only_to(entry.error, reason, ids) {
+        is_group_of(all[places[at]], failures, entry.error, reason, ids)
       }
     }
   } by {
-    if entry.parent is none and leads_only_to(entry.error, cause, leaders) {
+    if entry.parent is none and leads_only_to(entry.error, reason, ids) {
       counts_agree(
         entries,
         places,
         places[at],
-        other => is_parallel(other, entry.error, cause, leaders),
+        other => is_parallel(other, entry.error, reason, ids),
       )
     }
   }
