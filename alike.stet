@@ -19,10 +19,20 @@ pub type Split {
   pub readonly details: List<Str>,
 }
   claim @shape.fixed.size == @details.size + 1
+  claim @message == woven(@shape.fixed, @details, @details.size) + @shape.fixed[@details.size]
+
+// The first `count` details, each after the text that comes before it.
+pub spec fn woven(fixed: [Str], details: [Str], count: Int) -> [u8] {
+  decreases max(count, 0)
+
+  if not 0 < count <= min(fixed.size, details.size) { return [] }
+  woven(fixed, details, count - 1) + fixed[count - 1] + details[count - 1]
+}
 
 // A message that's only alike to an equal one is left whole, as if it had no details.
 pub fn Joining.split(self, code: Str, message: Str) -> Split {
   from code, message
+  claim result.message == message and result.shape.code == code
 
   if @is_on and not @exempt_codes.has(code) {
     split = split_at_details(code, message)
@@ -39,8 +49,15 @@ const detail_marks = ascii_set("0123456789/\\")
 fn has_a_word(text: Str) -> Bool { text.bytes.skip(0, separators) < text.size }
 
 fn split_at_details(code: Str, message: Str) -> Split {
+  claim result.message == message and result.shape.code == code
+
   var fixed = List<Str>(), details = List<Str>(), start = 0, at = 0
   while at < message.size {
+    invariant 0 <= start <= at <= message.size and fixed.size == details.size <= at
+    invariant message.is_boundary(start) and message.is_boundary(at)
+    invariant message[..start] == woven(fixed, details, details.size)
+    decreases message.size - at
+
     if separators.has(message[at]) {
       at += 1
       continue
@@ -48,6 +65,13 @@ fn split_at_details(code: Str, message: Str) -> Split {
 
     word = first_word(message[at..])
     if word.is_detail {
+      proof later_pieces_are_ignored(
+        fixed,
+        details,
+        [message[start..at]],
+        [message[at..at + word.size]],
+        details.size,
+      )
       fixed.push(message[start..at])
       details.push(message[at..at + word.size])
       start = at + word.size
@@ -56,6 +80,7 @@ fn split_at_details(code: Str, message: Str) -> Split {
     at += word.size
   }
 
+  proof later_pieces_are_ignored(fixed, details, [message[start..]], [], details.size)
   fixed.push(message[start..])
   Split { message, shape: Shape { code, fixed }, details }
 }
@@ -64,6 +89,8 @@ data Word { size: Size, is_detail: Bool }
 
 fn first_word(text: [u8]) -> Word {
   require not text.is_empty(), not separators.has(text[0])
+  claim 0 < result.size <= text.size
+  claim result.size == text.size or separators.has(text[result.size])
 
   // A search that fails has passed the last of that mark, so a message has at most three of those.
   if quotes.has(text[0]) and text[1..].find(text[0]) is some(inside) {
@@ -73,4 +100,15 @@ fn first_word(text: [u8]) -> Word {
 
   size = text.find_in_or_end(separators)
   Word { size, is_detail: text[..size].find_in(detail_marks) is not none }
+}
+
+proof fn later_pieces_are_ignored(
+  fixed: [Str],
+  details: [Str],
+  more_fixed: [Str],
+  more_details: [Str],
+  count: Int,
+) {
+  require 0 <= count <= min(fixed.size, details.size)
+  claim woven(fixed + more_fixed, details + more_details, count) == woven(fixed, details, count)
 }
