@@ -22,6 +22,8 @@ pub fn main_cause(roots: [Counted<RootCause>], failures: [Failure]) -> Counted<R
 
 // Returns the reason that's found in the most failures. The earliest wins a tie.
 pub fn main_reason(reasons: [Reason], failures: [Failure], ids: ReasonIds) -> Reason? {
+  claim if result is some(main) { reasons.has(main) } else { reasons.is_empty() }
+
   counts = failure_counts(failures, ids)
   positions = List<Size>.filled_by(reasons.size, at => at)
   reasons[try positions.max_by(at => counts.get(:listed(at)) else 0)]

@@ -12,7 +12,7 @@ import ./groups { frames_in, most_frames }
 import ./layout
 import ./matching
 import ./reading { counts_in, ends_with_totals, is_page, is_safe, lines_in, lists }
-import ./reasons { ids_of, reason_label, reasons_for }
+import ./reasons { are_apart, ids_of, is_variant_of, reason_label, reasons_for }
 import ./records { all_errors, failures_with }
 import ./stacks
 import ./tally
@@ -44,6 +44,15 @@ pub type Report {
   claim if @main_cause is some(main) { @root_causes.has(main) } else { @root_causes.is_empty() }
   claim @groups.sum(group => frames_in(group.stacks)) <= most_frames
 
+  // If there are reasons, each root cause is in exactly one, with its whole count.
+  claim are_apart(@reasons)
+  claim @reasons.is_empty() or every root in @root_causes {
+    any reason in @reasons { reason.root_causes.has(root) }
+  }
+  claim every reason in @reasons {
+    every root in reason.root_causes { @root_causes.has(root) }
+  }
+
 // Groups the failures, which may be one error with many causes or the results of many tasks.
 //
 // With `join_alike`, root causes that differ only in details, such as an id, a port or a path, are
@@ -71,6 +80,8 @@ pub fn Report.new(
   claim every root in result.root_causes { 0 < root.count <= result.root_causes[0].count }
   claim result.root_causes.sum(root => root.count)
     == all_errors(failures).count(error => error.causes.is_empty())
+
+  claim result.reasons.is_empty() == (not join_alike or failures.is_empty())
 
   // No root cause is found in more failures than the main one.
   claim if not join_alike and result.main_cause is some(main) {
@@ -107,6 +118,14 @@ pub fn Report.new(
   occurrences = walk.root_causes(entries)
   root_causes = tally.tally(occurrences)
   reasons = reasons_for(occurrences, joining)
+  prove every reason in reasons {
+    every root in reason.root_causes { root_causes.has(root) }
+  }
+
+  prove reasons.is_empty() or every root in root_causes {
+    any reason in reasons { reason.root_causes.has(root) }
+  }
+
   ids = ids_of(reasons)
   main_reason = if reasons.is_empty() { none } else { blame.main_reason(reasons, failures, ids) }
 

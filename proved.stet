@@ -2,12 +2,13 @@
 
 part proofs/proved
 
-import ./causereport { Examples, Failure, Group, Report, RootCause }
+import ./causereport { Examples, Failure, Group, Reason, Report, RootCause }
 import ./groups { are_filled }
 import ./layout
 import ./matching { are_matched }
 import ./reading { counts_in, lines_in, lists }
-import ./reasons { ids_of }
+import ./patterns { fits }
+import ./reasons { ids_of, is_variant_of }
 import ./records { ReasonId, ReasonIds, all_errors, failures_with, leads_only_to }
 import ./walk { Entry, is_forest, listed_under }
 import ./wording { label }
@@ -66,6 +67,29 @@ pub fn summary(failures: [Failure]) -> Text {
   }
 
   report.summary()
+}
+
+pub fn report_reasons(failures: [Failure], exempt_codes: [Str]) -> List<Reason> {
+  // Every root cause is in exactly one reason, has that reason's code, and fits its pattern.
+  claim every error in all_errors(failures) {
+    if error.root_cause() is some(cause) {
+      any at, reason in result {
+        reason.code == error.code
+          and fits(error.message, reason.pattern)
+          and every other in 0..result.size { is_variant_of(result[other], cause) == (other == at) }
+      }
+    }
+  }
+
+  // A reason has only root causes that occur, and its count is the sum of theirs.
+  claim every reason in result {
+    reason.count == reason.root_causes.sum(root => root.count)
+      and every root in reason.root_causes {
+        root.count == all_errors(failures).count(error => error.is_instance_of(root.value)) > 0
+      }
+  }
+
+  Report(failures, join_alike: true, exempt_codes).reasons
 }
 
 // Different root causes never have the same label, in the summary or in the report.

@@ -1,7 +1,9 @@
 // Joins alike root causes into reasons.
 
-import ./alike { Joining, Split }
-import ./patterns { pattern_of }
+part proofs/reasons
+
+import ./alike { Joining, Shape, Split }
+import ./patterns { fits, pattern_of }
 import ./records { ReasonIds, RootCause }
 import ./tally { Counted, tally }
 import ./wording { pattern_label }
@@ -13,7 +15,24 @@ pub type Reason {
   pub readonly count: Size,
   pub readonly root_causes: List<Counted<RootCause>>,  // The commonest comes first.
 }
-  claim not @root_causes.is_empty()
+  claim not @root_causes.is_empty() and @count == @root_causes.sum(root => root.count)
+  claim every root in @root_causes {
+    root.value.code == @code and fits(root.value.message, @pattern)
+  }
+  claim if @root_causes is [only] { only.value.message == @pattern and only.count == @count }
+
+pub spec fn is_variant_of(reason: Reason, cause: RootCause) -> Bool {
+  any root in reason.root_causes { root.value == cause }
+}
+
+// No root cause is in two of the reasons.
+pub spec fn are_apart(reasons: [Reason]) -> Bool {
+  every at, reason in reasons {
+    every root in reason.root_causes {
+      every other in 0..reasons.size { is_variant_of(reasons[other], root.value) == (other == at) }
+    }
+  }
+}
 
 pub fn reason_label(reason: Reason) -> Text {
   pattern_label(reason.code, reason.pattern, reason.root_causes.size)
@@ -22,23 +41,41 @@ pub fn reason_label(reason: Reason) -> Text {
 // Takes each root cause as many times as it occurs. The commonest reason comes first, and ties stay
 // in the order they were first seen. Without joining there are no reasons.
 pub fn reasons_for(occurrences: [RootCause], joining: Joining) -> List<Reason> {
+  claim result.is_empty() == (not joining.is_on or occurrences.is_empty())
+  claim if joining.is_on {
+    every cause in occurrences {
+      any reason in result { is_variant_of(reason, cause) }
+    }
+  }
+
+  claim are_apart(result)
+  claim every reason in result {
+    every root in reason.root_causes {
+      root.count == occurrences.count(cause => cause == root.value) > 0
+    }
+  }
+
   if not joining.is_on { return [] }
 
   splits = occurrences.map(cause => joining.split(cause.code, cause.message))
   by_shape = splits.group_by(split => split.shape)
-  var reasons = by_shape.entry_list().map(group => Reason.of(group.value))
-  reasons.sort_by(reason => -reason.count)
+  var groups = by_shape.entry_list()
+  groups.sort_by_int(group => -group.value.size)
+  reasons = groups.map(group => Reason.of(group.value))
+  proof shapes_make_reasons(occurrences, splits, groups, reasons)
   reasons
 }
 
 fn Reason.of(splits: [Split]) -> Reason {
   proved require not splits.is_empty() and every split in splits { split.shape == splits[0].shape }
+  claim stands_for(result, splits)
 
+  root_causes = tally(splits.map(split => cause_of(split)))
   Reason {
     code: splits[0].shape.code,
-    pattern: pattern_of(splits),
+    pattern: if root_causes is [only] { only.value.message } else { pattern_of(splits) },
     count: splits.size,
-    root_causes: tally(splits.map(split => cause_of(split))),
+    root_causes,
   }
 }
 
@@ -46,10 +83,46 @@ fn cause_of(split: Split) -> RootCause {
   RootCause { code: split.shape.code, message: split.message }
 }
 
+// A root cause's id is the position of the reason that it's in. Any other stands alone.
+pub spec fn are_ids_for(ids: ReasonIds, reasons: [Reason]) -> Bool {
+  every cause: RootCause {
+    match ids.of(cause) {
+      :listed(found) => found < reasons.size
+        and every at, reason in reasons { is_variant_of(reason, cause) == (at == found) }
+      :alone(only) => only == cause and every reason in reasons { not is_variant_of(reason, cause) }
+    }
+  }
+}
+
 pub fn ids_of(reasons: [Reason]) -> ReasonIds {
+  proved require are_apart(reasons)
+  claim are_ids_for(result, reasons)
+
   var positions = Map<RootCause, Size>()
   for at, reason in reasons {
-    for root in reason.root_causes { positions[root.value] = at }
+    invariant every cause: RootCause {
+      if positions.get(cause) is some(found) { found < at and is_variant_of(reasons[found], cause) }
+    }
+
+    invariant every done in reasons[..at] {
+      every root in done.root_causes { positions.has(root.value) }
+    }
+
+    for next, root in reason.root_causes {
+      invariant every cause: RootCause {
+        if positions.get(cause) is some(found) {
+          found <= at and is_variant_of(reasons[found], cause)
+        }
+      }
+
+      invariant every done in reasons[..at] {
+        every other in done.root_causes { positions.has(other.value) }
+      }
+
+      invariant every other in reason.root_causes[..next] { positions.has(other.value) }
+
+      positions[root.value] = at
+    }
   }
 
   ReasonIds { positions }
