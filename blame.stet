@@ -1,6 +1,6 @@
 // Chooses the root cause or the reason that the summary names.
 
-import ./reasons { Reason }
+import ./reasons { Reason, are_ids_for, failures_with_reason }
 import ./records {
   Failure, ReasonId, ReasonIds, RootCause, failures_for, failures_with, is_in_reason,
 }
@@ -22,9 +22,19 @@ pub fn main_cause(roots: [Counted<RootCause>], failures: [Failure]) -> Counted<R
 
 // Returns the reason that's found in the most failures. The earliest wins a tie.
 pub fn main_reason(reasons: [Reason], failures: [Failure], ids: ReasonIds) -> Reason? {
+  proved require are_ids_for(ids, reasons)
   claim if result is some(main) { reasons.has(main) } else { reasons.is_empty() }
+  claim if result is some(main) {
+    every reason in reasons {
+      failures_with_reason(reason, failures) <= failures_with_reason(main, failures)
+    }
+  }
 
   counts = failure_counts(failures, ids)
+  prove every at, reason in reasons {
+    failures_with_reason(reason, failures) == failures_for(:listed(at), failures, ids)
+  }
+
   positions = List<Size>.filled_by(reasons.size, at => at)
   reasons[try positions.max_by(at => counts.get(:listed(at)) else 0)]
 }

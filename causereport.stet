@@ -12,7 +12,7 @@ import ./groups { frames_in, most_frames }
 import ./layout
 import ./matching
 import ./reading { counts_in, ends_with_totals, is_page, is_safe, lines_in, lists }
-import ./reasons { are_apart, ids_of, is_variant_of, reason_label, reasons_for }
+import ./reasons { are_apart, failures_with_reason, ids_of, reason_label, reasons_for }
 import ./records { all_errors, failures_with }
 import ./stacks
 import ./tally
@@ -42,6 +42,11 @@ pub type Report {
 }
   claim @root_causes.is_empty() == @groups.is_empty()
   claim if @main_cause is some(main) { @root_causes.has(main) } else { @root_causes.is_empty() }
+  claim if @main_reason is some(main) {
+    @reasons.has(main) and @main_cause == main.root_causes[0]
+  } else {
+    @reasons.is_empty()
+  }
   claim @groups.sum(group => frames_in(group.stacks)) <= most_frames
 
   // If there are reasons, each root cause is in exactly one, with its whole count.
@@ -87,6 +92,13 @@ pub fn Report.new(
   claim if not join_alike and result.main_cause is some(main) {
     every root in result.root_causes {
       failures_with(root.value, failures) <= failures_with(main.value, failures)
+    }
+  }
+
+  // Nor is any reason found in more failures than the main one.
+  claim if result.main_reason is some(main) {
+    every reason in result.reasons {
+      failures_with_reason(reason, failures) <= failures_with_reason(main, failures)
     }
   }
 
@@ -164,6 +176,19 @@ pub fn Report.summary(self) -> Text {
         + decimal_with_commas(main.count)
         + " x "
         + label(main.value.code, main.value.message)
+        + ", and "
+    )
+  }
+
+  // With `join_alike`, the same goes for the main reason.
+  claim if @main_reason is some(main) { result.contains(reason_label(main)) }
+  claim if @main_reason is some(main) and @failure_count > 1 and @reasons.size > 1 {
+    result.starts_with(
+      decimal_with_commas(@failure_count)
+        + " failures, caused by "
+        + decimal_with_commas(main.count)
+        + " x "
+        + reason_label(main)
         + ", and "
     )
   }

@@ -8,7 +8,7 @@ import ./layout
 import ./matching { are_matched }
 import ./reading { counts_in, lines_in, lists }
 import ./patterns { fits }
-import ./reasons { ids_of, is_variant_of }
+import ./reasons { failures_with_reason, ids_of, reason_label, is_variant_of }
 import ./records { ReasonId, ReasonIds, all_errors, failures_with, leads_only_to }
 import ./walk { Entry, is_forest, listed_under }
 import ./wording { label }
@@ -66,6 +66,21 @@ pub fn summary(failures: [Failure]) -> Text {
     prove any named in all_errors(failures) { named.root_cause() == main.value }
   }
 
+  report.summary()
+}
+
+pub fn joined_summary(failures: [Failure], exempt_codes: [Str]) -> Text {
+  // The summary names a reason, and no other is found in more of the failures.
+  spec reasons = Report(failures, join_alike: true, exempt_codes).reasons
+  claim failures.is_empty() or any named in reasons {
+    result.contains(reason_label(named)) and every reason in reasons {
+      failures_with_reason(reason, failures) <= failures_with_reason(named, failures)
+    }
+  }
+
+  report = Report(failures, join_alike: true, exempt_codes)
+  prove identical(report.reasons, reasons)
+  prove failures.is_empty() or report.main_reason is not none
   report.summary()
 }
 

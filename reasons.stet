@@ -4,7 +4,7 @@ part proofs/reasons
 
 import ./alike { Joining, Shape, Split }
 import ./patterns { fits, pattern_of }
-import ./records { ReasonIds, RootCause }
+import ./records { Failure, ReasonIds, RootCause }
 import ./tally { Counted, tally }
 import ./wording { pattern_label }
 
@@ -23,6 +23,13 @@ pub type Reason {
 
 pub spec fn is_variant_of(reason: Reason, cause: RootCause) -> Bool {
   any root in reason.root_causes { root.value == cause }
+}
+
+// How many of these failures have any of the reason's root causes at or beneath them.
+pub spec fn failures_with_reason(reason: Reason, failures: [Failure]) -> Int {
+  failures.count(failure => any error in failure.with_causes() {
+    error.root_cause() is some(cause) and is_variant_of(reason, cause)
+  })
 }
 
 // No root cause is in two of the reasons.

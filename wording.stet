@@ -22,6 +22,11 @@ pub fn label(code: Str, message: Str) -> Text {
 // A pattern with its code, and the number of different messages that it stands for. The pattern of
 // just one message is that message.
 pub fn pattern_label(code: Str, pattern: Str, variants: Size) -> Text {
+  claim not result.has('\n') and is_safe(result)
+  claim result
+    == label(code, pattern)
+      + if variants == 1 { "" } else { " (" + numeral(variants) + " variants)" }
+
   shown = label(code, pattern)
   if variants == 1 { shown } else { "{shown} ({variants.with_commas()} variants)" }
 }
