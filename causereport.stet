@@ -235,7 +235,11 @@ pub fn Report.full(self, examples: Examples = 3) -> Text {
   claim every root in @root_causes { result.contains(label(root.value.code, root.value.message)) }
   claim is_page(result)
 
-  // Each root cause has a line to itself, with its count, just below the first.
+  // Each root cause has a line to itself, with its count. Without reasons, they follow the first.
+  claim every root in @root_causes {
+    any line in lines_in(result) { lists(line.words, root.count, root.value) }
+  }
+
   claim if @reasons.is_empty() {
     every at, root in @root_causes {
       lines_in(result).get(1 + at) is some(line) and lists(line.words, root.count, root.value)

@@ -8,12 +8,17 @@ import ./layout
 import ./matching { are_matched }
 import ./reading { counts_in, lines_in, lists }
 import ./patterns { fits }
-import ./reasons { failures_with_reason, ids_of, reason_label, is_variant_of }
+import ./reasons { are_ids_for, failures_with_reason, ids_of, reason_label, is_variant_of }
 import ./records { ReasonId, ReasonIds, all_errors, failures_with, leads_only_to }
 import ./walk { Entry, is_forest, listed_under }
 import ./wording { label }
 
-pub fn full_report(failures: [Failure], examples: Examples) -> Text {
+pub fn full_report(
+  failures: [Failure],
+  join_alike: Bool,
+  exempt_codes: [Str],
+  examples: Examples,
+) -> Text {
   // Every root cause appears in the full report, with its code and its message.
   claim every error in all_errors(failures) {
     if error.causes.is_empty() { result.contains(label(error.code, error.message)) }
@@ -37,7 +42,7 @@ pub fn full_report(failures: [Failure], examples: Examples) -> Text {
   // The frames that are printed, plus those that the text says are folded, are the frames supplied.
   claim counts.shown + counts.folded == all_errors(failures).sum(error => error.frames.size)
 
-  report = Report(failures)
+  report = Report(failures, join_alike, exempt_codes)
   prove report.groups.map(group => layout.heading_for(group)).sum(heading => heading.count)
     == report.groups.sum(group => group.count)
   report.full(examples)
@@ -116,12 +121,17 @@ pub proof fn labels_differ(a: RootCause, b: RootCause) {
   }
 }
 
-pub fn report_details(failures: [Failure], examples: Examples) -> layout.Details {
+pub fn report_details(
+  failures: [Failure],
+  join_alike: Bool,
+  exempt_codes: [Str],
+  examples: Examples,
+) -> layout.Details {
   // Frames shown plus frames reported as folded equal the original number.
   claim result.frames_shown + result.frames_folded
     == all_errors(failures).sum(error => error.frames.size)
 
-  layout.details(Report(failures).groups, examples)
+  layout.details(Report(failures, join_alike, exempt_codes).groups, examples)
 }
 
 pub fn report_groups(failures: [Failure], join_alike: Bool, exempt_codes: [Str]) -> List<Group> {
@@ -132,6 +142,12 @@ pub fn report_groups(failures: [Failure], join_alike: Bool, exempt_codes: [Str])
 
   claim is_forest(entries) and listed_under(entries, none) == failures
   claim are_filled(result, entries, places)
+
+  // Root causes share an id just if they're in one reason. Without the option, none do.
+  claim are_ids_for(ids, Report(failures, join_alike, exempt_codes).reasons)
+  claim if not join_alike {
+    every cause: RootCause { ids.of(cause) is :alone(only) and only == cause }
+  }
 
   // At every depth, the errors with one code and one reason have a group to themselves.
   claim are_matched(entries, places, ids)
