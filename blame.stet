@@ -22,17 +22,20 @@ pub fn main_cause(roots: [Counted<RootCause>], failures: [Failure]) -> Counted<R
 
 // Returns the reason that's found in the most failures. The earliest wins a tie.
 pub fn main_reason(reasons: [Reason], failures: [Failure], ids: ReasonIds) -> Reason? {
-  proved require are_ids_for(ids, reasons)
   claim if result is some(main) { reasons.has(main) } else { reasons.is_empty() }
-  claim if result is some(main) {
+
+  // As a `proved require`, this condition keeps an importer from proving its own `must not panic`.
+  claim if are_ids_for(ids, reasons) and result is some(main) {
     every reason in reasons {
       failures_with_reason(reason, failures) <= failures_with_reason(main, failures)
     }
   }
 
   counts = failure_counts(failures, ids)
-  prove every at, reason in reasons {
-    failures_with_reason(reason, failures) == failures_for(:listed(at), failures, ids)
+  prove if are_ids_for(ids, reasons) {
+    every at, reason in reasons {
+      failures_with_reason(reason, failures) == failures_for(:listed(at), failures, ids)
+    }
   }
 
   positions = List<Size>.filled_by(reasons.size, at => at)

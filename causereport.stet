@@ -12,7 +12,9 @@ import ./groups { frames_in, most_frames }
 import ./layout
 import ./matching
 import ./reading { counts_in, ends_with_totals, is_page, is_safe, lines_in, lists }
-import ./reasons { are_apart, failures_with_reason, ids_of, reason_label, reasons_for }
+import ./reasons {
+  are_apart, are_made_of, counts_agree, failures_with_reason, ids_of, reason_label, reasons_for,
+}
 import ./records { all_errors, failures_with }
 import ./stacks
 import ./tally
@@ -34,11 +36,10 @@ pub type Counted<T: Owned> = tally.Counted<T>
 pub type Report {
   pub readonly failure_count: Size,
   pub readonly root_causes: List<Counted<RootCause>>,  // The commonest comes first.
-  // The one that the summary names, or its reason's first.
-  pub readonly main_cause: Counted<RootCause>?,
-  pub readonly reasons: List<Reason>,  // Commonest first. Empty without `join_alike`.
-  pub readonly main_reason: Reason?,   // The one that the summary names, with `join_alike`.
-  pub readonly groups: List<Group>,    // In the order of the full report.
+  pub readonly main_cause: Counted<RootCause>?,        // The summary's, or its reason's first.
+  pub readonly reasons: List<Reason>,                  // Empty without `join_alike`.
+  pub readonly main_reason: Reason?,                   // The summary's, with `join_alike`.
+  pub readonly groups: List<Group>,                    // In the order of the full report.
 }
   claim @root_causes.is_empty() == @groups.is_empty()
   claim if @main_cause is some(main) { @root_causes.has(main) } else { @root_causes.is_empty() }
@@ -51,12 +52,7 @@ pub type Report {
 
   // If there are reasons, each root cause is in exactly one, with its whole count.
   claim are_apart(@reasons)
-  claim @reasons.is_empty() or every root in @root_causes {
-    any reason in @reasons { reason.root_causes.has(root) }
-  }
-  claim every reason in @reasons {
-    every root in reason.root_causes { @root_causes.has(root) }
-  }
+  claim @reasons.is_empty() or are_made_of(@reasons, @root_causes)
 
 // Groups the failures, which may be one error with many causes or the results of many tasks.
 //
@@ -130,12 +126,9 @@ pub fn Report.new(
   occurrences = walk.root_causes(entries)
   root_causes = tally.tally(occurrences)
   reasons = reasons_for(occurrences, joining)
-  prove every reason in reasons {
-    every root in reason.root_causes { root_causes.has(root) }
-  }
-
-  prove reasons.is_empty() or every root in root_causes {
-    any reason in reasons { reason.root_causes.has(root) }
+  if join_alike {
+    // The proof in a program that imports this one needs this step.
+    proof counts_agree(occurrences, root_causes, reasons)
   }
 
   ids = ids_of(reasons)

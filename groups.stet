@@ -99,7 +99,9 @@ pub fn merge(
   by_slot = members.group_by(member => member.slot())
   var slots = by_slot.entry_list()
   slots.sort_by_int(slot => slot.key.place)
-  groups = slots.map(slot => Group.of(slot.key, slot.value, joining))
+
+  // With `map`, a program that imports this one can't prove its own `must not panic`.
+  groups = List.filled_by(slots.size, at => Group.of(slots[at].key, slots[at].value, joining))
   proof totals_hold(entries, members, by_slot, slots, groups)
   proof slots_are_places(entries, places, members, by_slot, slots, ids)
   proof groups_are_filled(entries, places, members, by_slot, slots, groups, ids)
@@ -127,7 +129,7 @@ fn Group.of(slot: Slot, members: [Member], joining: Joining) -> Group {
   claim result.stands_for(slot, members)
 
   messages = tally(members.map(member => member.entry.error.message))
-  pattern = common_pattern(slot.code, messages.map(message => message.value[..]), joining)
+  pattern = common_pattern(slot.code, messages, joining)
   Group {
     depth: slot.depth,
     code: slot.code,

@@ -3,6 +3,7 @@
 part proofs/patterns
 
 import ./alike { Joining, Split, woven }
+import ./tally { Counted }
 
 // Whether the text is the pattern, with some text or none for each `*`.
 pub spec fn fits(text: [u8], pattern: [u8]) -> Bool {
@@ -20,22 +21,22 @@ pub spec fn fits(text: [u8], pattern: [u8]) -> Bool {
 }
 
 // Returns the pattern of these messages, or none unless they differ and are all alike.
-pub fn common_pattern(code: Str, messages: [Str], joining: Joining) -> Text? {
+pub fn common_pattern(code: Str, messages: [Counted<Text>], joining: Joining) -> Text? {
   claim if result is some(pattern) {
-    joining.is_on and every message in messages { fits(message, pattern) }
+    joining.is_on and every message in messages { fits(message.value, pattern) }
   }
 
   if not joining.is_on or messages.size < 2 { return none }
 
-  first = joining.split(code, messages[0])
+  first = joining.split(code, messages[0].value)
   var splits = List<Split>()
   for at, message in messages {
     invariant splits.size == at
     invariant every done, split in splits {
-      split.message == messages[done] and split.shape == first.shape
+      split.message == messages[done].value and split.shape == first.shape
     }
 
-    split = joining.split(code, message)
+    split = joining.split(code, message.value)
     if split.shape != first.shape { return none }
     splits.push(split)
   }

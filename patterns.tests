@@ -1,7 +1,10 @@
 import ./plain_alike { Options, plain_alike, plain_pattern }
 import ./samples { similar_messages, texts_of }
+import ./tally { tally }
 
-fn joined(messages: [Str]) -> Text? { common_pattern("", messages, Joining(true)) }
+fn joined(messages: [Str]) -> Text? {
+  common_pattern("", tally(messages.map(message => copy message)), Joining(true))
+}
 
 test joined {
   ["can't open 'my notes.txt'", "can't open 'b.txt'"] => "can't open '*.txt'"

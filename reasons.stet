@@ -41,6 +41,17 @@ pub spec fn are_apart(reasons: [Reason]) -> Bool {
   }
 }
 
+// Between them, the reasons have just these root causes, with these counts.
+pub spec fn are_made_of(reasons: [Reason], roots: [Counted<RootCause>]) -> Bool {
+  opaque
+  (every root in roots {
+    any reason in reasons { reason.root_causes.has(root) }
+  })
+    and every reason in reasons {
+      every root in reason.root_causes { roots.has(root) }
+    }
+}
+
 pub fn reason_label(reason: Reason) -> Text {
   pattern_label(reason.code, reason.pattern, reason.root_causes.size)
 }
@@ -64,10 +75,15 @@ pub fn reasons_for(occurrences: [RootCause], joining: Joining) -> List<Reason> {
 
   if not joining.is_on { return [] }
 
-  splits = occurrences.map(cause => joining.split(cause.code, cause.message))
+  // With `map`, a program that imports this one can't prove its own `must not panic`.
+  splits = List.filled_by(
+    occurrences.size,
+    at => joining.split(occurrences[at].code, occurrences[at].message),
+  )
   by_shape = splits.group_by(split => split.shape)
   var groups = by_shape.entry_list()
   groups.sort_by_int(group => -group.value.size)
+  proof shapes_stay_distinct(by_shape, groups)
   reasons = groups.map(group => Reason.of(group.value))
   proof shapes_make_reasons(occurrences, splits, groups, reasons)
   reasons

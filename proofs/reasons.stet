@@ -9,6 +9,16 @@ spec fn stands_for(reason: Reason, splits: [Split]) -> Bool {
     }
 }
 
+proof fn shapes_stay_distinct(
+  by_shape: Map<Shape, List<Split>>,
+  groups: [MapEntry<Shape, List<Split>>],
+) {
+  require is_permutation(groups, by_shape.entry_list())
+  claim every at, group in groups {
+    every earlier in 0..at { groups[earlier].key != group.key }
+  }
+}
+
 proof fn shapes_make_reasons(
   occurrences: [RootCause],
   splits: [Split],
@@ -80,4 +90,30 @@ proof fn group_has_them_all(
   prove has_shape(cause, shape, splits)
   prove group.count(split => cause_of(split) == cause)
     == splits.count(split => cause_of(split) == cause)
+}
+
+pub proof fn counts_agree(
+  occurrences: [RootCause],
+  roots: [Counted<RootCause>],
+  reasons: [Reason],
+) {
+  require every cause in occurrences {
+    any root in roots { root.value == cause }
+  }
+
+  require every root in roots {
+    root.count == occurrences.count(cause => cause == root.value) > 0
+  }
+
+  require every cause in occurrences {
+    any reason in reasons { is_variant_of(reason, cause) }
+  }
+
+  require every reason in reasons {
+    every root in reason.root_causes {
+      root.count == occurrences.count(cause => cause == root.value) > 0
+    }
+  }
+
+  claim are_made_of(reasons, roots)
 }

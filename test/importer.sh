@@ -27,6 +27,11 @@ fn main() {
   for group in report.groups {
     for stack in group.stacks { Console.print("{stack.value.all_frames().size} frames") }
   }
+
+  joined = Report([Failure { message: "port 80 refused" }], join_alike: true, exempt_codes: ["HTTP"])
+  Console.print(joined.summary())
+  Console.print(joined.full())
+  if joined.main_reason is some(reason) { Console.print(reason.pattern) }
 }
 END
 
