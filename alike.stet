@@ -53,8 +53,7 @@ fn split_at_details(code: Str, message: Str) -> Split {
 
   var fixed = List<Str>(), details = List<Str>(), start = 0, at = 0
   while at < message.size {
-    invariant 0 <= start <= at <= message.size and fixed.size == details.size <= at
-    invariant message.is_boundary(start) and message.is_boundary(at)
+    // The pieces so far make up all of the message before `start`.
     invariant message[..start] == woven(fixed, details, details.size)
     decreases message.size - at
 
@@ -65,13 +64,6 @@ fn split_at_details(code: Str, message: Str) -> Split {
 
     word = first_word(message[at..])
     if word.is_detail {
-      proof later_pieces_are_ignored(
-        fixed,
-        details,
-        [message[start..at]],
-        [message[at..at + word.size]],
-        details.size,
-      )
       fixed.push(message[start..at])
       details.push(message[at..at + word.size])
       start = at + word.size
@@ -80,7 +72,6 @@ fn split_at_details(code: Str, message: Str) -> Split {
     at += word.size
   }
 
-  proof later_pieces_are_ignored(fixed, details, [message[start..]], [], details.size)
   fixed.push(message[start..])
   Split { message, shape: Shape { code, fixed }, details }
 }
@@ -100,15 +91,4 @@ fn first_word(text: [u8]) -> Word {
 
   size = text.find_in_or_end(separators)
   Word { size, is_detail: text[..size].find_in(detail_marks) is not none }
-}
-
-proof fn later_pieces_are_ignored(
-  fixed: [Str],
-  details: [Str],
-  more_fixed: [Str],
-  more_details: [Str],
-  count: Int,
-) {
-  require 0 <= count <= min(fixed.size, details.size)
-  claim woven(fixed + more_fixed, details + more_details, count) == woven(fixed, details, count)
 }

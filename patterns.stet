@@ -51,7 +51,6 @@ pub fn pattern_of(splits: [Split]) -> Text {
 
   fixed = splits[0].shape.fixed
   var pattern: Text = fixed[0]
-  proof fits_itself(pattern)
   for at in 1..fixed.size {
     invariant every split in splits {
       fits(woven(fixed, split.details, at - 1) + fixed[at - 1], pattern)
@@ -72,7 +71,6 @@ pub fn pattern_of(splits: [Split]) -> Text {
         word,
       )
       fits_itself(fixed[at])
-      fits_join(woven(fixed, split.details, at), pattern + word, fixed[at], fixed[at])
     }
 
     pattern.add(word)
@@ -89,7 +87,6 @@ fn word_pattern(words: [Str]) -> Text {
   claim every word in words { fits(word, result) }
   claim if every word in words { word == words[0] } { result == words[0] }
 
-  proof fits_itself(words[0])
   if words.all(word => word == words[0]) { return words[0] }
 
   var start = words[0]

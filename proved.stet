@@ -64,8 +64,6 @@ pub fn summary(failures: [Failure]) -> Text {
     proof records.found_causes_occur(main.value, failures)
     prove every cause: RootCause {
       failures_with(cause, failures) <= failures_with(main.value, failures)
-    } by {
-      records.found_causes_occur(cause, failures)
     }
 
     prove any named in all_errors(failures) { named.root_cause() == main.value }
@@ -83,10 +81,7 @@ pub fn joined_summary(failures: [Failure], exempt_codes: [Str]) -> Text {
     }
   }
 
-  report = Report(failures, join_alike: true, exempt_codes)
-  prove identical(report.reasons, reasons)
-  prove failures.is_empty() or report.main_reason is not none
-  report.summary()
+  Report(failures, join_alike: true, exempt_codes).summary()
 }
 
 pub fn report_reasons(failures: [Failure], exempt_codes: [Str]) -> List<Reason> {

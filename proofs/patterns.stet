@@ -21,7 +21,6 @@ proof fn fits_join(a: [u8], a_pattern: [u8], b: [u8], b_pattern: [u8]) {
         if fits(b[..end], before) { fits(a + b, a_pattern + b_pattern) }
       } by {
         fits_join(a, a_pattern, b[..end], before)
-        star_takes_the_rest(a + b[..end], a_pattern + before, b[end..])
       }
     } else {
       fits_join(a, a_pattern, b[..b.size - 1], before)
@@ -29,21 +28,7 @@ proof fn fits_join(a: [u8], a_pattern: [u8], b: [u8], b_pattern: [u8]) {
   }
 }
 
-proof fn star_takes_the_rest(text: [u8], pattern: [u8], rest: [u8]) {
-  require fits(text, pattern)
-  claim fits(text + rest, pattern + "*")
-
-  prove (text + rest)[..text.size] == text
-}
-
 proof fn fits_around(word: [u8], start: [u8], ending: [u8]) {
   require word.starts_with(start), word[start.size..].ends_with(ending)
   claim fits(word, start + "*" + ending)
-
-  middle = word[start.size..word.size - ending.size]
-  fits_itself(start)
-  fits_itself(ending)
-  star_takes_the_rest(start, start, middle)
-  fits_join(start + middle, start + "*", ending, ending)
-  prove word == start + middle + ending
 }

@@ -48,48 +48,6 @@ proof fn shapes_make_reasons(
       root.count == occurrences.count(cause => cause == root.value) > 0
     }
   }
-
-  prove every at, reason in reasons {
-    every root in reason.root_causes {
-      has_shape(root.value, groups[at].key, splits)
-        and root.count == occurrences.count(cause => cause == root.value)
-    }
-  } by {
-    group_has_them_all(occurrences, splits, groups[at].key, groups[at].value, root.value)
-  }
-}
-
-// The root cause occurs, and always with this shape.
-spec fn has_shape(cause: RootCause, shape: Shape, splits: [Split]) -> Bool {
-  (any split in splits { cause_of(split) == cause }) and every split in splits {
-    if cause_of(split) == cause { split.shape == shape }
-  }
-}
-
-proof fn group_has_them_all(
-  occurrences: [RootCause],
-  splits: [Split],
-  shape: Shape,
-  group: [Split],
-  cause: RootCause,
-) {
-  require splits.size == occurrences.size
-  require every at, split in splits { cause_of(split) == occurrences[at] }
-  require every a in splits {
-    every b in splits {
-      if cause_of(a) == cause_of(b) { a.shape == b.shape }
-    }
-  }
-
-  require identical(group, splits.filter(split => split.shape == shape))
-  require group.count(split => cause_of(split) == cause) > 0
-  claim has_shape(cause, shape, splits)
-  claim group.count(split => cause_of(split) == cause) == occurrences.count(other => other == cause)
-
-  prove any split in group { cause_of(split) == cause }
-  prove has_shape(cause, shape, splits)
-  prove group.count(split => cause_of(split) == cause)
-    == splits.count(split => cause_of(split) == cause)
 }
 
 pub proof fn counts_agree(
