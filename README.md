@@ -62,14 +62,16 @@ demo/main.stet is a longer program, which converts the errors of real parallel t
 |-|-|
 | `Failure` | A `message`, and optionally a `code`, `fields`, `frames` (innermost first), `hints` and `causes`. One with no causes is a root cause. |
 | `Report(failures)` | Groups a list of failures. For a single error, pass `[error]`. |
+| `Report(failures, join_alike: true, exempt_codes: ["HTTP"])` | Also [joins alike messages](#joining-alike-messages). The exempt codes are optional. |
 | `report.summary()` | One line that names the root cause found in the most failures. `"{report}"` gives the same. |
 | `report.full(examples: 3)` | Every root cause, and then the indented groups. |
 | `report.root_causes`, `report.main_cause`, `report.groups` | The same as data, with nothing abbreviated, for a format of your own. |
+| `report.reasons`, `report.main_reason` | With `join_alike`, each `Reason`'s `code`, `pattern`, `count` and `root_causes`, and the one that the summary names. Without it they're empty and none. |
 | `Stack` | One of a group's `stacks`. It has an error's own `frames`, and then the `shared_frames` that its enclosing error has too, of which there are `shared_count`. `all_frames()` joins the two. |
 
 ## How it groups and folds
 - A root cause is its code and its message. So put what varies from task to task, such as an id or a
-  time, in a field.
+  time, in a field. If the messages aren't yours, see `join_alike` below.
 - The summary counts each failure in your list once, however often it has a root cause. Tasks that
   are wrapped in one error count as one failure, so supply them separately if each should count.
 - Sibling errors are grouped if they have the same code and lead to the same root causes, whatever
@@ -89,18 +91,64 @@ demo/main.stet is a longer program, which converts the errors of real parallel t
 There's no limit on the number of failures, the depth of causes or the size of a stack. A report of
 100,000 failures with 30 frames each takes under a second.
 
+## Joining alike messages
+Libraries put ids, ports and paths in their messages, so one problem can show up as hundreds of root
+causes. `Report(failures, join_alike: true)` joins those into one *reason*. It then groups errors by
+their reasons, and its summary names the reason found in the most failures.
+
+```text
+2 failures, caused by 3 x shard * lost (2 variants)
+2 failures, 1 reason, 2 root causes:
+  3 x shard * lost (2 variants)
+
+error (x2): 2 different messages
+  message (x1): sync failed
+  message (x1): copy failed
+  root cause (x3): shard * lost (2 variants)
+    message (x2): shard 2 lost
+    message (x1): shard 1 lost
+
+variants of shard * lost:
+  2 x shard 2 lost
+  1 x shard 1 lost
+```
+
+- A word is a *detail* if it has an ASCII digit, `/` or `\`, or if it starts with `'`, `"` or a
+  backtick that's closed later. A quoted word may have spaces in it.
+- Two messages are alike if they have the same code, details in the same places, and all else equal,
+  spacing included. A message with no word but details, or with one of the `exempt_codes`, is alike
+  only to an equal one.
+- A pattern has a `*` in each word that differs. It keeps what those words share at either end, as
+  far as a punctuation mark, as in `no space: /out/part-*.csv`.
+- Any group whose messages differ but are all alike has their pattern in its heading, and in
+  `group.pattern`. That includes groups of wrappers.
+- Each reason with several root causes has a section that lists them all, whatever `examples` is.
+- `root_causes` is the same as without the option. `main_cause` is the main reason's first listed root
+  cause, so it may not be the root cause that's in the most failures.
+
+This is a guess from the text, and it has limits:
+- Bare names aren't details, so `user ann not found` and `user bob not found` stay apart.
+- It can't tell which numbers matter. `status 404` joins `status 500` unless their code is exempt.
+- A message's own `*` isn't escaped, so in a pattern it looks like one that stands for a detail.
+
+Joining 100,000 failures that each have a root cause of their own takes under a second.
+
 ## What's proved
-These hold for any input. proved.stet and causereport.stet have the main claims, and reading.stet says
-what they mean by reading the text.
+These hold for any input, with or without `join_alike`, unless they say otherwise. proved.stet and
+causereport.stet have the main claims, and reading.stet says what they mean by reading the text.
 - **No crash.** Making a report, its summary and its full text never panics, overflows the call stack
   or loops forever. Running out of memory isn't covered, and nor is the time that it takes.
 - **Root causes.** Each has a whole line to itself in the full report, with the number of times that
   it occurs and its label. A label holds all of the code and the message, as they are or quoted, and
   different root causes never have the same one, byte for byte. `root_causes` has the same counts.
+- **Reasons.** With `join_alike`, every root cause is in exactly one of `reasons`, has that reason's
+  code, and fits its pattern, with some text or none for each `*`. A reason's count is the sum of its
+  root causes' counts. Which root causes are joined, and how much a pattern keeps, are only tested.
+  Without the option there are no reasons.
 - **Grouping.** Failures that have one code and are caused by one root cause are in one group, however
   they're worded, and no others are in it. Failures that are themselves one root cause have a group
   of their own. The same goes at every depth, for the causes of one group's errors. No group mixes
-  codes.
+  codes. With `join_alike`, all the root causes of one reason count as one here.
 - **Nesting.** In `groups`, an error's group is beneath the group of the error that it caused. The
   text has a heading for each group, in that order, with its count and indented by its depth (up to
   16 levels).
@@ -117,9 +165,10 @@ what they mean by reading the text.
   group's stacks to point to, are only tested.
 - **Unsafe text.** The summary is one line. No error's text can end or start a line of the full report,
   or put a control character or a change of direction in either.
-- **The summary** has the label of `main_cause`, and no root cause is found in more of the failures
-  than that one. With several failures and root causes, it starts by blaming that one, with the number
-  of times that it occurs.
+- **The summary.** Without `join_alike`, it has the label of `main_cause`, and no root cause is found
+  in more of the failures than that one. With several failures and root causes, it starts by blaming
+  that one, with the number of times that it occurs. With the option, the same goes for `main_reason`
+  among the reasons, and `main_cause` is its first listed root cause.
 
 The proofs assume that Stet's own library does what it says.
 
@@ -132,13 +181,17 @@ summary and the report. That and the examples cover:
 - That a cause points to the stack that ends in the most of its shared frames, and the first on a tie.
   call_paths.tests also follows each stack in the printed text back to the errors that it counts.
 - Which hints are shown.
+- Which messages are alike, that exempt codes are left alone, the exact text of a pattern, and which
+  groups have one in their heading.
+- The order of the reasons and of their variants, the lines for reasons with several root causes, and
+  which section a variant's line is in.
 - What a line says, apart from the above. That includes the words in a heading, each message's own
   count, the fields, the hints, the frames' names, places and order, and the numbers in "stack 2
   (x3)", "3 more messages", "3 more stacks", "3 more hints" and "repeats 3 more times".
-- The rest of the summary, including which root cause wins a tie.
+- The rest of the summary, including which root cause or reason wins a tie.
 - Which text is quoted when it would be safe without.
 
-test/large.stet runs large and deep inputs through a built program, and test/stack_time.stet checks
-that recurring frames don't make a deep stack slow. test/importer.sh checks that a project with
-`must not panic` and `must terminate` can add the package and use it. `stet test --scripts` runs all
-three.
+test/large.stet runs large and deep inputs through a built program, and test/joining.stet does the
+same with `join_alike`. test/stack_time.stet checks that recurring frames don't make a deep stack slow.
+test/importer.sh checks that a project with `must not panic` and `must terminate` can add the package
+and use it. `stet test --scripts` runs all four.
