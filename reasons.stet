@@ -6,7 +6,7 @@ import ./alike { Joining, Shape, Split }
 import ./patterns { fits, pattern_of }
 import ./records { Failure, ReasonIds, RootCause }
 import ./tally { Counted, tally }
-import ./wording { pattern_label }
+import ./wording { label, pattern_label }
 
 // A root cause with all those that are alike to it.
 pub type Reason {
@@ -53,6 +53,8 @@ pub spec fn are_made_of(reasons: [Reason], roots: [Counted<RootCause>]) -> Bool 
 }
 
 pub fn reason_label(reason: Reason) -> Text {
+  claim result.starts_with(label(reason.code, reason.pattern))
+
   pattern_label(reason.code, reason.pattern, reason.root_causes.size)
 }
 
