@@ -1,7 +1,11 @@
 # Notes
 
 ## Open questions about the spec
-None.
+- With `multiline`, should a later line such as `at main (app.js:3)` or `error: no such file` be shown
+  bare? The ticket for that option lays out every line, but these would forge a frame or a heading,
+  and so break rule 6 and the counts in rules 2 and 3. The rules win, so just those lines are quoted.
+  A mark before every later line, such as `| `, would let them all be bare, but the ticket's cases
+  have none.
 
 ## Rules that must always hold
 1. Every distinct root cause has its own line in the full report, with its count.
@@ -20,6 +24,9 @@ None.
 11. With `join_alike`, every root cause is in exactly one reason, has that reason's code, and fits
     its pattern, with some text or none for each `*`.
 12. Without `join_alike`, no root causes are joined, and no answer has a pattern or a reason.
+13. With `multiline`, a message that's laid out loses none of its lines, and keeps them in order.
+14. Without `multiline`, every message is on one line. The option makes no difference to a report in
+    which no message has a line feed.
 
 ## Other rules
 - Root causes are distinct if their codes or their messages differ. Fields and frames don't count.
@@ -75,3 +82,15 @@ None.
   reason's.
 - The counts in a section of variants are aligned with each other, and not with other sections'.
 - The pattern of a reason with one root cause is that root cause's message.
+
+## Other rules with `multiline`
+- A later line is quoted only if it's unsafe to print, or has the form of one of the report's own
+  lines, at any indent and with any kind of space around it. The quotes start after its leading spaces.
+- A tab is unsafe to print, and so is a carriage return that isn't just before a line feed.
+- Sharing a first word with the report's lines isn't enough, so `error[E0308]: bad type`,
+  `message = f(x)` and `with open(path):` are bare.
+- A later line isn't quoted for starting with `"` or `[`, or for ending in spaces. So a line that has
+  quotes of its own can look like one that was quoted.
+- An empty later line is just its indent, so it's never the empty line that comes before a group.
+- A byte order mark is kept, on any line.
+- Messages that differ only in their line endings are still different, though they're shown alike.
