@@ -73,7 +73,7 @@ pub fn printable(text: Str, punctuation: Str = "") -> Text {
   if is_plain { text } else { quoted(text) }
 }
 
-fn is_safe_to_print(text: Str) -> Bool {
+pub fn is_safe_to_print(text: Str) -> Bool {
   claim if result { not text.has('\n') and is_safe(text) }
 
   for c in text.chars {
@@ -83,7 +83,7 @@ fn is_safe_to_print(text: Str) -> Bool {
   true
 }
 
-fn quoted(text: Str) -> Text {
+pub fn quoted(text: Str) -> Text {
   claim not result.has('\n') and is_safe(result)
   claim result == in_quotes(text)
 
