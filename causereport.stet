@@ -224,7 +224,10 @@ fn Report.blaming(self, blamed: Str, count: Size, others: Size, noun: Str) -> Te
 // Where a group's errors differ in their messages, their stacks or a field's value, it shows the
 // commonest `examples` of those, and counts the rest. The same goes for hints, apart from those
 // that all its errors have.
-pub fn Report.full(self, examples: Examples = 3) -> Text {
+//
+// With `multiline`, a message of several lines is shown on several lines in the groups. A later
+// line is quoted if it's unsafe to print, or could pass for one of the report's own.
+pub fn Report.full(self, examples: Examples = 3, multiline: Bool = false) -> Text {
   claim every root in @root_causes { result.contains(label(root.value.code, root.value.message)) }
   claim is_page(result)
 
@@ -250,7 +253,7 @@ pub fn Report.full(self, examples: Examples = 3) -> Text {
 
   if @root_causes.is_empty() { return layout.empty_report() }
 
-  details = layout.details(@groups, examples)
+  details = layout.details(@groups, examples, multiline)
   overview = if @reasons.is_empty() {
     layout.overview(@failure_count, @root_causes)
   } else {

@@ -2,6 +2,7 @@
 
 import ./enclosing { Enclosing }
 import ./groups { FieldValues, Group, frames_in, most_frames }
+import ./multiline { first_line, later_lines, later_words }
 import ./reading {
   Counts, Heading, Line, are_words, count_reads_back, counts_in, counts_on, is_page, is_safe,
   lines_in, lists, meaning, messages_on, no_counts, numeral,
@@ -187,7 +188,7 @@ pub spec fn heading_for(group: Group) -> Heading {
 }
 
 // Puts each group beneath the one that it caused.
-pub fn details(groups: [Group], examples: Examples) -> Details {
+pub fn details(groups: [Group], examples: Examples, multiline: Bool) -> Details {
   proved require groups.sum(group => frames_in(group.stacks)) <= most_frames
   claim result.accounts_for(groups)
   claim result.frames_shown >= 0 and result.frames_folded >= 0
@@ -219,7 +220,7 @@ pub fn details(groups: [Group], examples: Examples) -> Details {
       <= frames_in(group.stacks)
     out.frames_shown += stacks.count(line => line is :shown(_))
     out.frames_folded += stacks.sum(line => if line is :folded(_, frames) { frames } else { 0 })
-    text = group_text(group, stacks, examples)
+    text = group_text(group, stacks, examples, multiline)
     proof reading.pages_join(out.text, text)
     out.text.add(text)
   }
@@ -253,7 +254,7 @@ pub spec fn listed_count(group: Group) -> Int {
   if group.messages.size == 1 { 0 } else { group.count }
 }
 
-fn group_text(group: Group, stacks: [StackLine], examples: Examples) -> Text {
+fn group_text(group: Group, stacks: [StackLine], examples: Examples, multiline: Bool) -> Text {
   proved require every line in stacks { line.frame_count() >= 0 }
   claim is_page(result)
   claim counts_in(result) == Counts {
@@ -266,15 +267,13 @@ fn group_text(group: Group, stacks: [StackLine], examples: Examples) -> Text {
   indent = 2 * min(group.depth, deepest_indent)
   var out = ""
   if group.depth == 0 { add_line(edit out, 0, "") }
-  add_line(edit out, indent, heading(group))
+  add_line(edit out, indent, heading(group, multiline))
 
-  spec headed = counts_in(out)
-  messages = message_lines(group, examples)
-  for at, line in messages {
-    invariant counts_in(out)
-      == Counts { ..headed, messages: messages[..at].sum(done => messages_on(done)) }
-
-    add_line(edit out, indent + 2, line)
+  // A group with only one message has it in its heading.
+  if group.messages is [only] {
+    add_later_lines(edit out, indent, only.value, multiline)
+  } else {
+    add_messages(edit out, indent + 2, group, examples, multiline)
   }
 
   spec listed = counts_in(out)
@@ -304,7 +303,7 @@ fn group_text(group: Group, stacks: [StackLine], examples: Examples) -> Text {
   out
 }
 
-fn heading(group: Group) -> Text {
+fn heading(group: Group, multiline: Bool) -> Text {
   claim are_words(result) and meaning(result) == :heading(group.count)
 
   var title: Text = if group.depth == 0 {
@@ -320,15 +319,15 @@ fn heading(group: Group) -> Text {
   spec kind = title
   if group.count > 1 { title.add(" {times(group.count)}") }
 
-  subject = subject_of(group)
+  subject = subject_of(group, multiline)
   proof reading.heading_reads_back(kind, group.count, title, subject)
   "{title}: {subject}"
 }
 
-fn subject_of(group: Group) -> Text {
+fn subject_of(group: Group, multiline: Bool) -> Text {
   claim is_safe(result)
 
-  if group.messages is [only] { return label(group.code, only.value) }
+  if group.messages is [only] { return label(group.code, first_line(only.value, multiline)) }
   if group.pattern is some(pattern) {
     return pattern_label(group.code, pattern, group.messages.size)
   }
@@ -337,18 +336,20 @@ fn subject_of(group: Group) -> Text {
   "{tag}{group.messages.size.with_commas()} different messages"
 }
 
-// A group with only one message has it in its heading.
-fn message_lines(group: Group, examples: Examples) -> List<Text> {
-  claim every line in result { are_words(line) and meaning(line) is :messages(_) }
-  claim result.sum(line => messages_on(line)) == listed_count(group)
-
-  if group.messages.size == 1 { return [] }
+fn add_messages(edit page: Text, indent: Int, group: Group, examples: Examples, multiline: Bool) {
+  proved require is_page(page), 0 <= indent <= 2 * deepest_indent + 2
+  claim is_page(page)
+  claim counts_in(page)
+    == Counts { ..counts_in(old page), messages: counts_in(old page).messages + group.count }
 
   shown = group.messages.first_items(examples)
+  for message in shown {
+    add_line(edit page, indent, message_line(message.count, first_line(message.value, multiline)))
+    add_later_lines(edit page, indent, message.value, multiline)
+  }
+
   rest = group.messages[shown.size..]
-  var lines = shown.map(message => message_line(message))
-  prove lines.sum(line => messages_on(line)) == shown.sum(message => message.count)
-  if rest.is_empty() { return lines }
+  if rest.is_empty() { return }
 
   // With `sum`, a program that imports this one can't prove that the total fits.
   var errors = 0
@@ -360,21 +361,30 @@ fn message_lines(group: Group, examples: Examples) -> List<Text> {
     errors += message.count
   }
 
-  lines.push(more_messages_line(rest.size, errors))
-  lines
+  add_line(edit page, indent, more_messages_line(rest.size, errors))
 }
 
-fn message_line(message: Counted<Text>) -> Text {
-  claim are_words(result) and meaning(result) == :messages(message.count)
+// Adds the rest of a message, whose first line was added with this indent.
+fn add_later_lines(edit page: Text, indent: Int, message: Str, multiline: Bool) {
+  proved require is_page(page), 0 <= indent <= 2 * deepest_indent + 2
+  claim is_page(page) and counts_in(page) == counts_in(old page)
+
+  for line in later_lines(message, multiline) {
+    spaces = line.bytes.skip(0, " ")
+    add_line(edit page, indent + 4 + spaces, later_words(line[spaces..]))
+  }
+}
+
+fn message_line(count: Size, message: Str) -> Text {
+  claim are_words(result) and meaning(result) == :messages(count)
 
   // All of the message follows its count, and none of it reads as a code.
-  spec start = "message (x" + numeral(message.count) + "): "
-  claim result.starts_with(start)
-    and reading.is_label(result.bytes[start.size..], "", message.value)
+  spec start = "message (x" + numeral(count) + "): "
+  claim result.starts_with(start) and reading.is_label(result.bytes[start.size..], "", message)
 
-  text = label("", message.value)  // The code is in the group's heading.
-  proof count_reads_back("message ", "x", message.count, "", ": " + text)
-  "message {times(message.count)}: {text}"
+  text = label("", message)  // The code is in the group's heading.
+  proof count_reads_back("message ", "x", count, "", ": " + text)
+  "message {times(count)}: {text}"
 }
 
 fn more_messages_line(messages: Size, errors: Size) -> Text {

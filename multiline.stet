@@ -3,6 +3,16 @@
 import unicode
 import ./wording { is_safe_to_print, quoted }
 
+// What goes in a heading or on a `message` line. Without the option, that's the whole message.
+pub fn first_line(message: Str, multiline: Bool) -> Str {
+  // `lines` would drop a byte order mark from this one.
+  if multiline and message.cut('\n') is (line, some(_)) { line.trim_suffix("\r") } else { message }
+}
+
+pub fn later_lines(message: Str, multiline: Bool) -> List<Str> {
+  if multiline and message.has('\n') { message.lines()[1..] } else { [] }
+}
+
 // What's shown for a line after a message's first, apart from its leading spaces. Nothing marks
 // such a line as part of a message, so it's quoted if it could be taken for anything else.
 pub fn later_words(words: Str) -> Text {

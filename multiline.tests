@@ -1,5 +1,5 @@
-import ./causereport { Report }
-import ./samples { Sketch, call_trees, chain, crowded_forest, detailed_forest }
+import ./causereport { Failure, Field, Frame, Report }
+import ./samples { Sketch, call_trees, caused_by, chain, crowded_forest, detailed_forest }
 
 test "a later line is bare if it can't be taken for one of the report's" {
   words = each(
@@ -64,4 +64,132 @@ test "so is one that copies a line of an empty, a deep or a large report" {
   expect_all_quoted(Report([]))
   expect_all_quoted(Report([chain(20)]))
   expect_all_quoted(Report(List.filled(1200, chain(20))))
+}
+
+test "a caret still points at the mistake" {
+  cause = Failure {
+    message: "syntax error at or near \"FORM\"\nLINE 1: SELECT * FORM jobs\n{" ".repeat(17)}^",
+    code: "SQL",
+    fields: [Field { name: "host", value: "db1" }],
+    frames: [Frame { function: "query" }],
+  }
+
+  report = Report([Failure { message: "export failed", causes: [cause] }])
+  expect report.full(multiline: true).lines() == [
+    "1 failure, 1 root cause:",
+    `  1 x [SQL] "syntax error at or near \"FORM\"\nLINE 1: SELECT * FORM jobs\n                 ^"`,
+    "",
+    "error: export failed",
+    `  root cause: [SQL] syntax error at or near "FORM"`,
+    "      LINE 1: SELECT * FORM jobs",
+    "                       ^",
+    "    with host = db1",
+    "    at query",
+    "",
+    "1 frame: 1 shown, 0 folded",
+  ]
+}
+
+test "listed messages are laid out, and examples counts whole messages" {
+  report = Report([3, 5, 5].map(count => {
+    caused_by("check failed\nexpected: {count}\nactual: {count + 1}", ["stale cache"])
+  }))
+
+  expect report.full(multiline: true) == """
+    3 failures, 1 root cause:
+      3 x stale cache
+
+    error (x3): 2 different messages
+      message (x2): check failed
+          expected: 5
+          actual: 6
+      message (x1): check failed
+          expected: 3
+          actual: 4
+      root cause (x3): stale cache
+
+    """
+
+  expect report.full(examples: 1, multiline: true) == """
+    3 failures, 1 root cause:
+      3 x stale cache
+
+    error (x3): 2 different messages
+      message (x2): check failed
+          expected: 5
+          actual: 6
+      ... 1 more message (x1)
+      root cause (x3): stale cache
+
+    """
+}
+
+// The group of a lone failure with this message. What comes before it doesn't depend on the option.
+fn laid_out(message: Str) -> List<Text> {
+  report = Report([Failure { message }])
+  text = report.full(multiline: true)
+  expect text.lines()[..3] == report.full().lines()[..3]
+  text.lines()[3..].map(line => copy line)
+}
+
+test laid_out {
+  "disk full\n"               => ["error: disk full"]
+  "no route\r\ntry later\r\n" => ["error: no route", "    try later"]
+  "[db] down\nsince noon"     => [`error: "[db] down"`, "    since noon"]
+  "\n"                        => [`error: ""`]
+  "\r\nb"                     => [`error: ""`, "    b"]
+  " a \n b "                  => [`error: " a "`, "     b "]
+  "a\n\n  \nb\n\n"            => ["error: a", "    ", "      ", "    b", "    "]
+  "a\r"                       => [`error: "a\r"`]
+  "a\r\r\nb\r\r\nc\r"         => [`error: "a\r"`, `    "b\r"`, `    "c\r"`]
+  "\u{feff}a\n\u{feff}b"      => ["error: \u{feff}a", "    \u{feff}b"]
+  "a\n  at f (a.js:1)\nb"     => ["error: a", `      "at f (a.js:1)"`, "    b"]
+  "a\nroot cause: forged"     => ["error: a", `    "root cause: forged"`]
+  "a\n \tb\u{1b}[2J"          => ["error: a", `     "\tb\u{1b}[2J"`]
+}
+
+test "patterns and the lists of reasons and variants stay on one line" {
+  failures = [3, 4].map(line => Failure { message: "line {line}\nbad token" })
+  expect Report(failures, join_alike: true).full(multiline: true).lines() == [
+    "2 failures, 1 reason, 2 root causes:",
+    `  2 x "line *\nbad token" (2 variants)`,
+    "",
+    `error (x2): "line *\nbad token" (2 variants)`,
+    "  message (x1): line 3",
+    "      bad token",
+    "  message (x1): line 4",
+    "      bad token",
+    "",
+    `variants of "line *\nbad token":`,
+    `  1 x "line 3\nbad token"`,
+    `  1 x "line 4\nbad token"`,
+  ]
+}
+
+test "fields and hints stay on one line" {
+  failure = Failure {
+    message: "bad query\nnear FORM",
+    fields: [Field { name: "sql", value: "SELECT *\nFORM jobs" }],
+    hints: ["check it\nand retry"],
+  }
+
+  expect Report([failure, failure]).full(multiline: true).lines() == [
+    "2 failures, 1 root cause:",
+    `  2 x "bad query\nnear FORM"`,
+    "",
+    "error (x2): bad query",
+    "    near FORM",
+    `  with sql = "SELECT *\nFORM jobs"`,
+    `  hint: "check it\nand retry"`,
+  ]
+}
+
+test "later lines stop moving right when headings do" {
+  var failure = Failure { message: "a\nb" }
+  for _ in 0..20 {
+    failure = Failure { message: "retry failed", causes: [failure] }
+  }
+
+  expect Report([failure]).full(multiline: true).lines().last_items(2)
+    == ["{" ".repeat(32)}root cause at depth 20: a", "{" ".repeat(36)}b"]
 }

@@ -18,6 +18,7 @@ pub fn full_report(
   join_alike: Bool,
   exempt_codes: [Str],
   examples: Examples,
+  multiline: Bool,
 ) -> Text {
   // Every root cause appears in the full report, with its code and its message.
   claim every error in all_errors(failures) {
@@ -45,7 +46,7 @@ pub fn full_report(
   report = Report(failures, join_alike, exempt_codes)
   prove report.groups.map(group => layout.heading_for(group)).sum(heading => heading.count)
     == report.groups.sum(group => group.count)
-  report.full(examples)
+  report.full(examples, multiline)
 }
 
 pub fn summary(failures: [Failure]) -> Text {
@@ -121,12 +122,13 @@ pub fn report_details(
   join_alike: Bool,
   exempt_codes: [Str],
   examples: Examples,
+  multiline: Bool,
 ) -> layout.Details {
   // Frames shown plus frames reported as folded equal the original number.
   claim result.frames_shown + result.frames_folded
     == all_errors(failures).sum(error => error.frames.size)
 
-  layout.details(Report(failures, join_alike, exempt_codes).groups, examples)
+  layout.details(Report(failures, join_alike, exempt_codes).groups, examples, multiline)
 }
 
 pub fn report_groups(failures: [Failure], join_alike: Bool, exempt_codes: [Str]) -> List<Group> {
