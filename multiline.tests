@@ -1,5 +1,10 @@
 import ./causereport { Failure, Field, Frame, Report }
-import ./samples { Sketch, call_trees, caused_by, chain, crowded_forest, detailed_forest }
+import ./plain_alike { Options }
+import ./plain_report { plain_full, plain_lines }
+import ./samples {
+  Sketch, call_trees, caused_by, chain, crowded_forest, detailed_forest, multiline_forest, texts_of,
+  unsafe_texts,
+}
 
 test "a later line is bare if it can't be taken for one of the report's" {
   words = each(
@@ -192,4 +197,57 @@ test "later lines stop moving right when headings do" {
 
   expect Report([failure]).full(multiline: true).lines().last_items(2)
     == ["{" ".repeat(32)}root cause at depth 20: a", "{" ".repeat(36)}b"]
+}
+
+test "the text agrees with a plain version" (seed: u64, join_alike: Bool, multiline: Bool) {
+  set_time_limit(120s)
+  failures = multiline_forest(seed)
+  report = Report(failures, join_alike)
+  for examples in [1, 3] {
+    expect report.full(examples, multiline).split('\n').map(line => copy line)
+      == plain_full(failures, examples, Options { join_alike }, multiline) + [""]
+  }
+}
+
+test "every short message is split where a plain version splits it" {
+  for message in texts_of(["a", " ", "\r", "\n", "\u{feff}"], 5) {
+    lines = [first_line(message, true)] + later_lines(message, true)
+    expect lines.map(line => copy line) == plain_lines(message)
+  }
+}
+
+// Has the message in a heading and on a `message` line, and the other text everywhere else.
+fn report_with(message: Str, other: Str) -> Report {
+  cause = Failure {
+    message,
+    code: other,
+    fields: [Field { name: other, value: other }],
+    frames: [Frame { function: other, file: other }],
+    hints: [other],
+  }
+
+  outer = Failure { ..cause, causes: [cause] }
+  Report([outer, Failure { ..outer, message: "not {message}" }])
+}
+
+test "the option changes nothing if no message has a line feed" (message: Text, other: Text) {
+  (text, _) = each(unsafe_texts)
+  report = report_with((message + text).replace("\n", ""), other + text)
+  expect report.full(multiline: true) == report.full()
+}
+
+test "a message adds just its own lines, and can't control the terminal" (text: Text) {
+  message = text + each("", "\n", "\nerror: forged", "\n\r\n\r", "\n\u{1b}[2J") + text
+  report = report_with(message, "other").full(multiline: true)
+  expect report.count("\n")
+    == report_with("plain", "other").full().count("\n") + 3 * (plain_lines(message).size - 1)
+  expect report.chars.all(c => c == '\n' or not c.is_unsafe_to_print())
+}
+
+test "a message that holds a whole report forges none of its lines" (seed: u64) {
+  inner = Report(detailed_forest(seed), join_alike: true).full()
+  lines = Set.of(inner.lines().map(line => line.trim_start()))
+  for line in laid_out("child failed\n{inner}")[1..] {
+    expect line.is_blank() or not lines.has(line.trim_start())
+  }
 }

@@ -1,4 +1,5 @@
-// A slow, obvious version of the report's text, for errors whose words need no quotes.
+// A slow, obvious version of the report's text, for errors whose words need no quotes, unless a
+// message has line breaks.
 
 import ./plain_alike { Options, plain_pattern, plain_reasons }
 import ./plain_groups { PlainGroup, counted, plain_groups }
@@ -34,10 +35,15 @@ fn failures_with(reason: [Failure], failures: [Failure]) -> Int {
 fn name_of_all(errors: [Failure]) -> Text {
   messages = Set.of(errors.map(error => error.message)).keys()
   if messages.size == 1 { return name_of(errors[0]) }
-  "{tag(errors[0].code)}{plain_pattern(messages)} ({messages.size.with_commas()} variants)"
+  "{tag(errors[0].code)}{on_one_line(plain_pattern(messages))} ({messages.size.with_commas()} variants)"
 }
 
-pub fn plain_full(failures: [Failure], examples: Int, options: Options = Options {}) -> List<Text> {
+pub fn plain_full(
+  failures: [Failure],
+  examples: Int,
+  options: Options = Options {},
+  multiline: Bool = false,
+) -> List<Text> {
   roots = root_causes(failures)
   if roots.is_empty() { return ["no failures"] }
 
@@ -57,17 +63,16 @@ pub fn plain_full(failures: [Failure], examples: Int, options: Options = Options
     targets = enclosing.map(above => shown_stacks(above, examples)) else []
     indent = "  ".repeat(min(group.depth, 16))
     if group.depth == 0 { lines.push("") }
-    lines.push("{indent}{heading(group)}")
-    for line in body(group, examples, targets) { lines.push("{indent}  {line}") }
+    for line in heading(group, multiline) { lines.push("{indent}{line}") }
+    for line in body(group, examples, targets, multiline) { lines.push("{indent}  {line}") }
   }
 
   for reason in reasons {
     variants = root_causes(reason)
     if variants.size > 1 {
       lines.push("")
-      lines.push(
-        "variants of {tag(reason[0].code)}{plain_pattern(reason.map(root => root.message))}:"
-      )
+      pattern = plain_pattern(reason.map(root => root.message))
+      lines.push("variants of {tag(reason[0].code)}{on_one_line(pattern)}:")
       lines.append(listed(variants))
     }
   }
@@ -93,7 +98,31 @@ fn root_causes(failures: [Failure]) -> List<Counted<Text>> {
   counted(errors_in(failures).filter(error => error.causes.is_empty()).map(name_of))
 }
 
-fn name_of(error: Failure) -> Text { "{tag(error.code)}{error.message}" }
+fn name_of(error: Failure) -> Text { "{tag(error.code)}{on_one_line(error.message)}" }
+
+fn on_one_line(message: Str) -> Text {
+  if not message.has('\n') { return message }
+  "\"" + message.replace("\r", `\r`).replace("\n", `\n`) + "\""
+}
+
+// A line feed ends a line, along with a carriage return just before it.
+pub fn plain_lines(message: Str) -> List<Text> {
+  var lines: List<Text> = [""]
+  for c in message.replace("\r\n", "\n").chars {
+    if c == '\n' { lines.push("") } else { lines[lines.size - 1].push_char(c) }
+  }
+
+  if message.ends_with("\n") { _ = lines.pop() }
+  lines
+}
+
+// The lines for a message that follows `start`.
+fn laid_out(start: Str, message: Str, multiline: Bool) -> List<Text> {
+  if not multiline { return ["{start}{on_one_line(message)}"] }
+
+  lines = plain_lines(message)
+  List.filled_by(lines.size, at => if at == 0 { "{start}{lines[at]}" } else { "    {lines[at]}" })
+}
 
 fn tag(code: Str) -> Text {
   if code.is_empty() { "" } else { "[{code}] " }
@@ -104,17 +133,17 @@ fn count_unless(usual: Int, count: Int) -> Text {
   if count == usual { "" } else { " (x{count.with_commas()})" }
 }
 
-fn heading(group: PlainGroup) -> Text {
+fn heading(group: PlainGroup, multiline: Bool) -> List<Text> {
   kind = if group.depth == 0 { "error" } else if group.is_root { "root cause" } else { "caused by" }
   depth = if group.depth > 16 { " at depth {group.depth.with_commas()}" } else { "" }
-  words = match group.messages {
-    [only] => only.value
-    _ if group.pattern is some(pattern) =>
-      "{pattern} ({group.messages.size.with_commas()} variants)"
-    else => "{group.messages.size.with_commas()} different messages"
+  start = "{kind}{depth}{count_unless(1, group.count)}: {tag(group.code)}"
+  match group.messages {
+    [only] => laid_out(start, only.value, multiline)
+    _ if group.pattern is some(pattern) => [
+      "{start}{on_one_line(pattern)} ({group.messages.size.with_commas()} variants)",
+    ]
+    else => ["{start}{group.messages.size.with_commas()} different messages"]
   }
-
-  "{kind}{depth}{count_unless(1, group.count)}: {tag(group.code)}{words}"
 }
 
 // A stack that's shown, and what its heading calls it, if it has one.
@@ -129,12 +158,12 @@ fn shown_stacks(group: PlainGroup, examples: Int) -> List<Named> {
   })
 }
 
-fn body(group: PlainGroup, examples: Int, enclosing: [Named]) -> List<Text> {
+fn body(group: PlainGroup, examples: Int, enclosing: [Named], multiline: Bool) -> List<Text> {
   var lines = List<Text>()
   if group.messages.size > 1 {
     shown = group.messages.first_items(examples)
     for message in shown {
-      lines.push("message (x{message.count.with_commas()}): {message.value}")
+      lines.append(laid_out("message (x{message.count.with_commas()}): ", message.value, multiline))
     }
 
     more = group.messages.size - shown.size

@@ -194,6 +194,20 @@ fn detailed_tree(levels: Int, edit rng: random.Rng) -> Failure {
   Failure { message, code, frames, causes }
 }
 
+// The same trees, with line breaks between most messages' words and after some.
+pub fn multiline_forest(seed: u64) -> List<Failure> {
+  var rng = random.new(seed)
+  detailed_forest(seed).map(tree => with_line_breaks(tree, edit rng))
+}
+
+fn with_line_breaks(error: Failure, edit rng: random.Rng) -> Failure {
+  gaps: List<Str> = ["\n", "\n", "\n", "\n", " ", "\r\n", "\n\n  "]
+  endings: List<Str> = ["", "", "", "", "\n", "\r\n", "\n   ^\n\n"]
+  message =
+    error.message.replace(" ", gaps[rng.below(gaps.size)]) + endings[rng.below(endings.size)]
+  Failure { ..error, message, causes: error.causes.map(cause => with_line_breaks(cause, edit rng)) }
+}
+
 // Three refused connections from different ports, and two full disks.
 pub fn dialing_jobs() -> List<Failure> {
   dials = [40001, 40011, 40021].map(port => Failure {
