@@ -11,7 +11,7 @@ import ./blame
 import ./groups { frames_in, most_frames }
 import ./layout
 import ./matching
-import ./reading { counts_in, ends_with_totals, is_page, is_safe, lines_in, lists }
+import ./reading { are_shown_for, counts_in, ends_with_totals, is_page, is_safe, lines_in, lists }
 import ./reasons {
   are_apart, are_made_of, counts_agree, failures_with_reason, ids_of, reason_label, reasons_for,
 }
@@ -246,6 +246,14 @@ pub fn Report.full(self, examples: Examples = 3, multiline: Bool = false) -> Tex
   spec counts = counts_in(result)
   claim counts.headings == @groups.map(group => layout.heading_for(group))
   claim counts.messages == @groups.sum(group => layout.listed_count(group))
+
+  // The lines that aren't the report's own are the later lines of the messages shown, in order. So
+  // none of those is lost or reads as the report's, and without `multiline` there are none.
+  claim are_shown_for(
+    counts.foreign,
+    @groups.flat_map(group => layout.later_lines_for(group, examples, multiline)),
+  )
+  claim multiline or counts.foreign.is_empty()
 
   // Every frame is on a line, shown or folded, and the last line has those two totals.
   claim counts.shown + counts.folded == @groups.sum(group => frames_in(group.stacks))

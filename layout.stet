@@ -4,8 +4,8 @@ import ./enclosing { Enclosing }
 import ./groups { FieldValues, Group, frames_in, most_frames }
 import ./multiline { first_line, later_lines, later_words }
 import ./reading {
-  Counts, Heading, Line, are_words, count_reads_back, counts_in, counts_on, is_page, is_safe,
-  lines_in, lists, meaning, messages_on, no_counts, numeral,
+  Counts, Heading, Line, are_shown_for, later_lines_in, are_words, count_reads_back, counts_in,
+  counts_on, is_page, is_safe, lines_in, lists, meaning, messages_on, no_counts, numeral,
 }
 import ./reasons { Reason, reason_label }
 import ./records { RootCause }
@@ -53,11 +53,9 @@ pub fn overview(failure_count: Size, roots: [Counted<RootCause>]) -> Text {
   }
 
   var out = ""
-  add_line(
-    edit out,
-    0,
-    "{failure_count.with_noun("failure")}, {roots.size.with_noun("root cause")}:",
-  )
+  title = "{failure_count.with_noun("failure")}, {roots.size.with_noun("root cause")}:"
+  proof reading.numbers_are_not_counts(failure_count, title)
+  add_line(edit out, 0, title)
   add_root_causes(edit out, roots)
   out
 }
@@ -70,11 +68,9 @@ pub fn reasons_overview(failure_count: Size, reasons: [Reason], root_count: Size
   }
 
   var out = ""
-  add_line(
-    edit out,
-    0,
-    "{failure_count.with_noun("failure")}, {reasons.size.with_noun("reason")}, {root_count.with_noun("root cause")}:",
-  )
+  title = "{failure_count.with_noun("failure")}, {reasons.size.with_noun("reason")}, {root_count.with_noun("root cause")}:"
+  proof reading.numbers_are_not_counts(failure_count, title)
+  add_line(edit out, 0, title)
   for at, reason in reasons {
     invariant is_page(out) and counts_in(out) == no_counts()
     invariant every done in reasons[..at] {
@@ -109,7 +105,10 @@ pub fn variants(reasons: [Reason]) -> Text {
     if reason.root_causes.size == 1 { continue }
 
     add_line(edit out, 0, "")
-    add_line(edit out, 0, "variants of {label(reason.code, reason.pattern)}:")
+    title = "variants of {label(reason.code, reason.pattern)}:"
+    prove reading.is_own_line(title)
+    prove meaning(title) is :no_count
+    add_line(edit out, 0, title)
     add_root_causes(edit out, reason.root_causes)
   }
 
@@ -147,6 +146,7 @@ fn add_counted(edit page: Text, count: Size, largest: Size, words: Str) {
   claim page.contains(words)
 
   digits = count.with_commas()
+  proof reading.numbers_are_not_counts(count, digits + " x " + words)
   add_line(edit page, 2 + max(largest.with_commas().size - digits.size, 0), "{digits} x {words}")
 }
 
@@ -180,6 +180,7 @@ pub spec fn Details.accounts_for(self, groups: [Group]) -> Bool {
       messages: groups.sum(group => listed_count(group)),
       shown: @frames_shown,
       folded: @frames_folded,
+      foreign: counts_in(@text).foreign,
     }
 }
 
@@ -187,10 +188,24 @@ pub spec fn heading_for(group: Group) -> Heading {
   Heading { indent: 2 * min(group.depth, deepest_indent), count: group.count }
 }
 
+// The lines that continue the messages in a group's heading or on its `message` lines.
+pub spec fn later_lines_for(group: Group, examples: Examples, multiline: Bool) -> [Line] {
+  if not multiline { return [] }
+
+  indent = heading_for(group).indent + if group.messages.size == 1 { 4 } else { 6 }
+  group.messages[..min(examples, group.messages.size)].flat_map(
+    message => later_lines_in(message.value, indent)
+  )
+}
+
 // Puts each group beneath the one that it caused.
 pub fn details(groups: [Group], examples: Examples, multiline: Bool) -> Details {
   proved require groups.sum(group => frames_in(group.stacks)) <= most_frames
   claim result.accounts_for(groups)
+  claim are_shown_for(
+    counts_in(result.text).foreign,
+    groups.flat_map(group => later_lines_for(group, examples, multiline)),
+  )
   claim result.frames_shown >= 0 and result.frames_folded >= 0
   claim result.frames_shown + result.frames_folded == groups.sum(group => frames_in(group.stacks))
 
@@ -202,6 +217,10 @@ pub fn details(groups: [Group], examples: Examples, multiline: Bool) -> Details 
   proof reading.empty_page()
   for at, group in groups {
     invariant out.accounts_for(groups[..at])
+    invariant are_shown_for(
+      counts_in(out.text).foreign,
+      groups[..at].flat_map(done => later_lines_for(done, examples, multiline)),
+    )
     invariant out.frames_shown >= 0 and out.frames_folded >= 0
     invariant out.frames_shown + out.frames_folded
       == groups[..at].sum(done => frames_in(done.stacks))
@@ -222,6 +241,12 @@ pub fn details(groups: [Group], examples: Examples, multiline: Bool) -> Details 
     out.frames_folded += stacks.sum(line => if line is :folded(_, frames) { frames } else { 0 })
     text = group_text(group, stacks, examples, multiline)
     proof reading.pages_join(out.text, text)
+    proof reading.shown_lines_join(
+      counts_in(out.text).foreign,
+      groups[..at].flat_map(done => later_lines_for(done, examples, multiline)),
+      counts_in(text).foreign,
+      later_lines_for(group, examples, multiline),
+    )
     out.text.add(text)
   }
 
@@ -245,6 +270,10 @@ pub fn Details.footer(self) -> Text {
   shown = wide_with_commas(@frames_shown)
   folded = wide_with_commas(@frames_folded)
   add_line(edit out, 0, "")
+  proof reading.numbers_are_not_counts(
+    total,
+    frames_text(total) + ": " + shown + " shown, " + folded + " folded",
+  )
   add_line(edit out, 0, "{frames_text(total)}: {shown} shown, {folded} folded")
   out
 }
@@ -262,7 +291,10 @@ fn group_text(group: Group, stacks: [StackLine], examples: Examples, multiline: 
     messages: listed_count(group),
     shown: stacks.count(line => line is :shown(_)),
     folded: stacks.sum(line => if line is :folded(_, frames) { frames } else { 0 }),
+    foreign: counts_in(result).foreign,
   }
+
+  claim are_shown_for(counts_in(result).foreign, later_lines_for(group, examples, multiline))
 
   indent = 2 * min(group.depth, deepest_indent)
   var out = ""
@@ -277,6 +309,7 @@ fn group_text(group: Group, stacks: [StackLine], examples: Examples, multiline: 
   }
 
   spec listed = counts_in(out)
+  prove are_shown_for(listed.foreign, later_lines_for(group, examples, multiline))
   for field in group.fields {
     invariant counts_in(out) == listed
 
@@ -326,6 +359,9 @@ fn heading(group: Group, multiline: Bool) -> Text {
 
 fn subject_of(group: Group, multiline: Bool) -> Text {
   claim is_safe(result)
+  claim if group.messages is [only] {
+    reading.is_label(result, group.code, first_line(only.value, multiline))
+  }
 
   if group.messages is [only] { return label(group.code, first_line(only.value, multiline)) }
   if group.pattern is some(pattern) {
@@ -338,12 +374,43 @@ fn subject_of(group: Group, multiline: Bool) -> Text {
 
 fn add_messages(edit page: Text, indent: Int, group: Group, examples: Examples, multiline: Bool) {
   proved require is_page(page), 0 <= indent <= 2 * deepest_indent + 2
+  proved require counts_in(page).foreign.is_empty()
   claim is_page(page)
-  claim counts_in(page)
-    == Counts { ..counts_in(old page), messages: counts_in(old page).messages + group.count }
+  claim counts_in(page) == Counts {
+    ..counts_in(old page),
+    messages: counts_in(old page).messages + group.count,
+    foreign: counts_in(page).foreign,
+  }
+
+  claim are_shown_for(
+    counts_in(page).foreign,
+    if multiline {
+      group.messages[..min(examples, group.messages.size)].flat_map(
+        message => later_lines_in(message.value, indent + 4)
+      )
+    } else {
+      []
+    },
+  )
 
   shown = group.messages.first_items(examples)
-  for message in shown {
+  for at, message in shown {
+    invariant is_page(page)
+    invariant counts_in(page) == Counts {
+      ..counts_in(old page),
+      messages: counts_in(old page).messages + shown[..at].sum(done => done.count),
+      foreign: counts_in(page).foreign,
+    }
+
+    invariant are_shown_for(
+      counts_in(page).foreign,
+      if multiline {
+        shown[..at].flat_map(done => later_lines_in(done.value, indent + 4))
+      } else {
+        []
+      },
+    )
+
     add_line(edit page, indent, message_line(message.count, first_line(message.value, multiline)))
     add_later_lines(edit page, indent, message.value, multiline)
   }
@@ -367,9 +434,18 @@ fn add_messages(edit page: Text, indent: Int, group: Group, examples: Examples, 
 // Adds the rest of a message, whose first line was added with this indent.
 fn add_later_lines(edit page: Text, indent: Int, message: Str, multiline: Bool) {
   proved require is_page(page), 0 <= indent <= 2 * deepest_indent + 2
-  claim is_page(page) and counts_in(page) == counts_in(old page)
+  spec wanted = if multiline { later_lines_in(message, indent + 4) } else { [] }
+  spec before = counts_in(old page)
+  claim is_page(page) and counts_in(page) == Counts { ..before, foreign: counts_in(page).foreign }
+  claim before.foreign.is_prefix_of(counts_in(page).foreign)
+    and are_shown_for(counts_in(page).foreign[before.foreign.size..], wanted)
 
-  for line in later_lines(message, multiline) {
+  for at, line in later_lines(message, multiline) {
+    invariant is_page(page)
+      and counts_in(page) == Counts { ..before, foreign: counts_in(page).foreign }
+    invariant before.foreign.is_prefix_of(counts_in(page).foreign)
+      and are_shown_for(counts_in(page).foreign[before.foreign.size..], wanted[..at])
+
     spaces = line.bytes.skip(0, " ")
     add_line(edit page, indent + 4 + spaces, later_words(line[spaces..]))
   }
@@ -393,6 +469,13 @@ fn more_messages_line(messages: Size, errors: Size) -> Text {
   more = messages.with_noun("more message")
   proof count_reads_back("... " + more + " ", "x", errors, "", "")
   words = "... {more} {times(errors)}"
+  proof reading.holds_its_middle(
+    "... " + numeral(messages),
+    " more message",
+    (if messages == 1 { "" } else { "s" }) + " " + times(errors),
+  )
+  prove words.contains(" more message")
+  prove reading.is_own_line(words)
   prove words[words.size - 2] == numeral(errors)[numeral(errors).size - 1]
   words
 }
@@ -420,8 +503,22 @@ fn hint_lines(group: Group, examples: Examples) -> List<Text> {
   others = group.hints.count(hint => hint.count < group.count)
   left_out = max(others - examples, 0)
   var lines = group.hints[..group.hints.size - left_out].map(hint => hint_line(hint, group.count))
-  if left_out > 0 { lines.push("... {left_out.with_noun("more hint")}") }
+  if left_out > 0 { lines.push(more_hints_line(left_out)) }
   lines
+}
+
+fn more_hints_line(hints: Size) -> Text {
+  claim are_words(result) and meaning(result) is :no_count
+
+  words = "... {hints.with_noun("more hint")}"
+  proof reading.holds_its_middle(
+    "... " + numeral(hints),
+    " more hint",
+    if hints == 1 { "" } else { "s" },
+  )
+  prove words.contains(" more hint")
+  prove reading.is_own_line(words)
+  words
 }
 
 fn hint_line(hint: Counted<Text>, group_count: Size) -> Text {

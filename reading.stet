@@ -96,11 +96,53 @@ pub spec fn lists(words: [u8], count: Int, cause: RootCause) -> Bool {
 // These can follow the indent, and will be read as just one line.
 pub spec fn are_words(words: [u8]) -> Bool { is_safe(words) and not words.starts_with(" ") }
 
-// What a line counts.
-pub spec type Meaning = heading(Int) | messages(Int) | frame | folded(Int) | no_count
+// The words have the form of one of the lines that the report writes for itself.
+pub spec fn is_own_line(words: [u8]) -> Bool {
+  opaque
+  is_titled(words, "error")
+    or is_titled(words, "caused by")
+    or is_titled(words, "root cause")
+    or is_titled(words, "hint")
+    or words.starts_with("message (x")
+    or words.starts_with("at ")
+    or is_between(words, "stack ", "):")
+    or is_between(words, "variants of ", ":")
+    or is_between(words, "... ", " folded)")
+    or (words.starts_with("... ") and words.contains(" more message"))
+    or (words.starts_with("... ") and words.contains(" more hint"))
+    or (words.starts_with("with ") and words.contains(" = "))
+    or is_tally(words)
+    or words == "no failures"
+}
+
+pub spec fn is_titled(words: [u8], title: [u8]) -> Bool {
+  words.starts_with(title + ": ")
+    or words.starts_with(title + " (x")
+    or words.starts_with(title + " at depth ")
+}
+
+// The lines at the top and the bottom of the report start with a number.
+pub spec fn is_tally(words: [u8]) -> Bool {
+  end = words.skip(0, ascii_set("0123456789,"))
+  end > 0 and is_tallied(words[end..])
+}
+
+pub spec fn is_tallied(rest: [u8]) -> Bool {
+  rest.starts_with(" x ")
+    or is_between(rest, " failure", ":")
+    or is_between(rest, " frame", " folded")
+}
+
+pub spec fn is_between(words: [u8], start: [u8], end: [u8]) -> Bool {
+  words.starts_with(start) and words.ends_with(end)
+}
+
+// What a line counts. It's `foreign` if it isn't one of the report's own.
+pub spec type Meaning = heading(Int) | messages(Int) | frame | folded(Int) | no_count | foreign
 
 pub spec fn meaning(words: [u8]) -> Meaning {
   opaque
+  if not is_own_line(words) { return :foreign }
   if words.starts_with("at ") { return :frame }
   if words.starts_with("message ") { return :messages(bracketed(words)) }
   if words.starts_with("... ") and words.ends_with(")") {
@@ -129,8 +171,15 @@ pub spec fn bracketed(words: [u8]) -> Int {
 pub spec fn digits_in(text: [u8]) -> [u8] { text.filter(byte => '0' <= byte <= '9') }
 
 // What a reader gets by going through a page and adding up its counts. `messages` is the number of
-// errors that the lines about messages stand for.
-pub spec data Counts { headings: List<Heading>, messages: Int, shown: Int, folded: Int }
+// errors that the lines about messages stand for. `foreign` has the lines that aren't the report's
+// own, apart from the empty ones between its parts.
+pub spec data Counts {
+  headings: List<Heading>,
+  messages: Int,
+  shown: Int,
+  folded: Int,
+  foreign: List<Line>,
+}
 
 pub spec data Heading { indent: Int, count: Int }
 
@@ -142,6 +191,7 @@ pub spec fn counts_in(page: [u8]) -> Counts {
     messages: lines.sum(line => messages_on(line.words)),
     shown: lines.sum(line => shown_on(line.words)),
     folded: lines.sum(line => folded_on(line.words)),
+    foreign: lines.flat_map(line => foreign_on(line)),
   }
 }
 
@@ -159,6 +209,30 @@ pub spec fn shown_on(words: [u8]) -> Int {
 
 pub spec fn folded_on(words: [u8]) -> Int {
   if meaning(words) is :folded(count) { count } else { 0 }
+}
+
+pub spec fn foreign_on(line: Line) -> [Line] {
+  is_gap = line.indent == 0 and line.words.is_empty()
+  if meaning(line.words) is :foreign and not is_gap { [line] } else { [] }
+}
+
+// A message's lines after its first, each with this much more indent than it has itself.
+pub spec fn later_lines_in(message: [u8], indent: Int) -> [Line] {
+  lines = message.line_list()
+  lines[min(1, lines.size)..].map(line => indented(line, indent))
+}
+
+pub spec fn indented(line: [u8], indent: Int) -> Line {
+  spaces = line.skip(0, ascii_set(" "))
+  Line { indent: indent + spaces, words: line[spaces..] }
+}
+
+// Just these lines are shown, in order, each with its indent and its words, as they are or quoted.
+pub spec fn are_shown_for(shown: [Line], lines: [Line]) -> Bool {
+  shown.size == lines.size and every at, line in lines {
+    shown[at].indent == line.indent
+      and (shown[at].words == line.words or shown[at].words == in_quotes(line.words))
+  }
 }
 
 pub spec fn ends_with_totals(page: [u8], shown: Int, folded: Int) -> Bool {

@@ -113,7 +113,9 @@ proof fn escapes_differ(a: Int, after_a: [u8], b: Int, after_b: [u8]) {
   prove a == b
 }
 
-pub spec fn no_counts() -> Counts { Counts { headings: [], messages: 0, shown: 0, folded: 0 } }
+pub spec fn no_counts() -> Counts {
+  Counts { headings: [], messages: 0, shown: 0, folded: 0, foreign: [] }
+}
 
 pub spec fn counts_on(line: Line) -> Counts {
   Counts {
@@ -121,6 +123,7 @@ pub spec fn counts_on(line: Line) -> Counts {
     messages: messages_on(line.words),
     shown: shown_on(line.words),
     folded: folded_on(line.words),
+    foreign: foreign_on(line),
   }
 }
 
@@ -130,6 +133,7 @@ pub spec fn Counts.plus(self, other: Counts) -> Counts {
     messages: @messages + other.messages,
     shown: @shown + other.shown,
     folded: @folded + other.folded,
+    foreign: @foreign + other.foreign,
   }
 }
 
@@ -178,9 +182,13 @@ pub proof fn count_reads_back(before: [u8], prefix: [u8], count: Int, suffix: [u
 
 // How a heading starts, up to its count.
 pub spec fn is_kind(kind: [u8]) -> Bool {
-  (kind.starts_with("error") or kind.starts_with("caused by") or kind.starts_with("root cause"))
+  (is_named(kind, "error") or is_named(kind, "caused by") or is_named(kind, "root cause"))
     and not kind.has(':')
     and not kind.has('(')
+}
+
+pub spec fn is_named(kind: [u8], name: [u8]) -> Bool {
+  kind == name or kind.starts_with(name + " at depth ")
 }
 
 pub proof fn heading_reads_back(kind: [u8], count: Int, title: [u8], subject: [u8]) {
@@ -191,13 +199,39 @@ pub proof fn heading_reads_back(kind: [u8], count: Int, title: [u8], subject: [u
   words = title + ": " + subject
   count_reads_back(kind + " ", "x", count, "", "")
   prove words.cut(':').0 == title
+  prove is_titled(words, "error") or is_titled(words, "caused by") or is_titled(words, "root cause")
+  prove is_own_line(words)
   prove words.starts_with("error")
     or words.starts_with("caused by")
     or words.starts_with("root cause")
 }
 
 // The lines at the top and the bottom of the report start with a number, so they aren't added in.
-pub proof fn numbers_are_not_counts(words: [u8]) {
+pub proof fn numbers_are_not_counts(count: Int, words: [u8]) {
+  require count >= 0, words.starts_with(numeral(count)), is_tallied(words[numeral(count).size..])
+  claim meaning(words) is :no_count
+
+  prove words[numeral(count).size] == ' '
+  prove words.skip(0, ascii_set("0123456789,")) == numeral(count).size
+  prove is_own_line(words)
+}
+
+pub proof fn gaps_are_not_counts(words: [u8]) {
   about meaning(words)
-  claim if words.is_empty() or words[0] <= '9' and words[0] != '.' { meaning(words) is :no_count }
+  claim if words.is_empty() { meaning(words) is :foreign }
+}
+
+pub proof fn quoted_words_are_foreign(words: [u8]) {
+  claim if words.starts_with("\"") { meaning(words) is :foreign }
+
+  prove if words.starts_with("\"") { not is_own_line(words) }
+}
+
+pub proof fn holds_its_middle(start: [u8], middle: [u8], end: [u8]) {
+  claim (start + middle + end).contains(middle)
+}
+
+pub proof fn shown_lines_join(a: [Line], for_a: [Line], b: [Line], for_b: [Line]) {
+  require are_shown_for(a, for_a), are_shown_for(b, for_b)
+  claim are_shown_for(a + b, for_a + for_b)
 }
