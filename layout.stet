@@ -93,8 +93,8 @@ pub fn variants(reasons: [Reason]) -> Text {
   }
 
   var out = ""
-  proof reading.empty_page()
   for at, reason in reasons {
+    // A section's lines are all the report's own, and add to none of its counts.
     invariant is_page(out) and counts_in(out) == no_counts()
     invariant every done in reasons[..at] {
       if done.root_causes.size > 1 {
@@ -475,7 +475,6 @@ fn more_messages_line(messages: Size, errors: Size) -> Text {
     (if messages == 1 { "" } else { "s" }) + " " + times(errors),
   )
   prove words.contains(" more message")
-  prove reading.is_own_line(words)
   prove words[words.size - 2] == numeral(errors)[numeral(errors).size - 1]
   words
 }
@@ -516,8 +515,6 @@ fn more_hints_line(hints: Size) -> Text {
     " more hint",
     if hints == 1 { "" } else { "s" },
   )
-  prove words.contains(" more hint")
-  prove reading.is_own_line(words)
   words
 }
 

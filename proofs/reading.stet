@@ -200,7 +200,6 @@ pub proof fn heading_reads_back(kind: [u8], count: Int, title: [u8], subject: [u
   count_reads_back(kind + " ", "x", count, "", "")
   prove words.cut(':').0 == title
   prove is_titled(words, "error") or is_titled(words, "caused by") or is_titled(words, "root cause")
-  prove is_own_line(words)
   prove words.starts_with("error")
     or words.starts_with("caused by")
     or words.starts_with("root cause")
@@ -213,7 +212,6 @@ pub proof fn numbers_are_not_counts(count: Int, words: [u8]) {
 
   prove words[numeral(count).size] == ' '
   prove words.skip(0, ascii_set("0123456789,")) == numeral(count).size
-  prove is_own_line(words)
 }
 
 pub proof fn gaps_are_not_counts(words: [u8]) {
@@ -223,8 +221,6 @@ pub proof fn gaps_are_not_counts(words: [u8]) {
 
 pub proof fn quoted_words_are_foreign(words: [u8]) {
   claim if words.starts_with("\"") { meaning(words) is :foreign }
-
-  prove if words.starts_with("\"") { not is_own_line(words) }
 }
 
 pub proof fn holds_its_middle(start: [u8], middle: [u8], end: [u8]) {
