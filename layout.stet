@@ -4,8 +4,8 @@ import ./enclosing { Enclosing }
 import ./groups { FieldValues, Group, frames_in, most_frames }
 import ./multiline { first_line, later_lines, later_words }
 import ./reading {
-  Counts, Heading, Line, are_shown_for, later_lines_in, are_words, count_reads_back, counts_in,
-  counts_on, is_page, is_safe, lines_in, lists, meaning, messages_on, no_counts, numeral,
+  Counts, Heading, Line, are_shown_for, are_words, count_reads_back, counts_in, counts_on, is_page,
+  is_safe, later_lines_in, lines_in, lists, meaning, no_counts, numeral,
 }
 import ./reasons { Reason, reason_label }
 import ./records { RootCause }
@@ -190,12 +190,16 @@ pub spec fn heading_for(group: Group) -> Heading {
 
 // The lines that continue the messages in a group's heading or on its `message` lines.
 pub spec fn later_lines_for(group: Group, examples: Examples, multiline: Bool) -> [Line] {
-  if not multiline { return [] }
-
   indent = heading_for(group).indent + if group.messages.size == 1 { 4 } else { 6 }
-  group.messages[..min(examples, group.messages.size)].flat_map(
-    message => later_lines_in(message.value, indent)
-  )
+  later_lines_of(group.messages[..min(examples, group.messages.size)], indent, multiline)
+}
+
+pub spec fn later_lines_of(messages: [Counted<Text>], indent: Int, multiline: Bool) -> [Line] {
+  if multiline {
+    messages.flat_map(message => later_lines_in(message.value, indent))
+  } else {
+    []
+  }
 }
 
 // Puts each group beneath the one that it caused.
@@ -304,6 +308,9 @@ fn group_text(group: Group, stacks: [StackLine], examples: Examples, multiline: 
   // A group with only one message has it in its heading.
   if group.messages is [only] {
     add_later_lines(edit out, indent, only.value, multiline)
+    prove group.messages[..min(examples, group.messages.size)] == [only]
+    prove later_lines_for(group, examples, multiline)
+      == if multiline { later_lines_in(only.value, indent + 4) } else { [] }
   } else {
     add_messages(edit out, indent + 2, group, examples, multiline)
   }
@@ -372,47 +379,40 @@ fn subject_of(group: Group, multiline: Bool) -> Text {
   "{tag}{group.messages.size.with_commas()} different messages"
 }
 
+// The page has an earlier one's counts, and also messages for this many errors, with these later
+// lines.
+spec fn adds_messages(page: [u8], earlier: [u8], errors: Int, later: [Line]) -> Bool {
+  before = counts_in(earlier)
+  foreign = counts_in(page).foreign
+  is_page(page)
+    and counts_in(page) == Counts { ..before, messages: before.messages + errors, foreign }
+    and before.foreign.is_prefix_of(foreign)
+    and are_shown_for(foreign[before.foreign.size..], later)
+}
+
 fn add_messages(edit page: Text, indent: Int, group: Group, examples: Examples, multiline: Bool) {
   proved require is_page(page), 0 <= indent <= 2 * deepest_indent + 2
-  proved require counts_in(page).foreign.is_empty()
-  claim is_page(page)
-  claim counts_in(page) == Counts {
-    ..counts_in(old page),
-    messages: counts_in(old page).messages + group.count,
-    foreign: counts_in(page).foreign,
-  }
-
-  claim are_shown_for(
-    counts_in(page).foreign,
-    if multiline {
-      group.messages[..min(examples, group.messages.size)].flat_map(
-        message => later_lines_in(message.value, indent + 4)
-      )
-    } else {
-      []
-    },
-  )
+  spec listed = group.messages[..min(examples, group.messages.size)]
+  claim adds_messages(page, old page, group.count, later_lines_of(listed, indent + 4, multiline))
 
   shown = group.messages.first_items(examples)
   for at, message in shown {
-    invariant is_page(page)
-    invariant counts_in(page) == Counts {
-      ..counts_in(old page),
-      messages: counts_in(old page).messages + shown[..at].sum(done => done.count),
-      foreign: counts_in(page).foreign,
-    }
-
-    invariant are_shown_for(
-      counts_in(page).foreign,
-      if multiline {
-        shown[..at].flat_map(done => later_lines_in(done.value, indent + 4))
-      } else {
-        []
-      },
+    invariant adds_messages(
+      page,
+      old page,
+      shown[..at].sum(done => done.count),
+      later_lines_of(shown[..at], indent + 4, multiline),
     )
 
+    spec before = counts_in(page).foreign
     add_line(edit page, indent, message_line(message.count, first_line(message.value, multiline)))
     add_later_lines(edit page, indent, message.value, multiline)
+    proof reading.shown_lines_join(
+      before[counts_in(old page).foreign.size..],
+      later_lines_of(shown[..at], indent + 4, multiline),
+      counts_in(page).foreign[before.size..],
+      if multiline { later_lines_in(message.value, indent + 4) } else { [] },
+    )
   }
 
   rest = group.messages[shown.size..]
@@ -435,16 +435,10 @@ fn add_messages(edit page: Text, indent: Int, group: Group, examples: Examples, 
 fn add_later_lines(edit page: Text, indent: Int, message: Str, multiline: Bool) {
   proved require is_page(page), 0 <= indent <= 2 * deepest_indent + 2
   spec wanted = if multiline { later_lines_in(message, indent + 4) } else { [] }
-  spec before = counts_in(old page)
-  claim is_page(page) and counts_in(page) == Counts { ..before, foreign: counts_in(page).foreign }
-  claim before.foreign.is_prefix_of(counts_in(page).foreign)
-    and are_shown_for(counts_in(page).foreign[before.foreign.size..], wanted)
+  claim adds_messages(page, old page, 0, wanted)
 
   for at, line in later_lines(message, multiline) {
-    invariant is_page(page)
-      and counts_in(page) == Counts { ..before, foreign: counts_in(page).foreign }
-    invariant before.foreign.is_prefix_of(counts_in(page).foreign)
-      and are_shown_for(counts_in(page).foreign[before.foreign.size..], wanted[..at])
+    invariant adds_messages(page, old page, 0, wanted[..at])
 
     spaces = line.bytes.skip(0, " ")
     add_line(edit page, indent + 4 + spaces, later_words(line[spaces..]))

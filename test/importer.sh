@@ -24,6 +24,7 @@ fn main() {
   report = Report([Failure { message: "can't save", causes: [Failure { message: "disk full" }] }])
   Console.print(report.summary())
   Console.print(report.full())
+  Console.print(report.full(multiline: true))
   for group in report.groups {
     for stack in group.stacks { Console.print("{stack.value.all_frames().size} frames") }
   }
