@@ -65,6 +65,7 @@ demo/main.stet is a longer program, which converts the errors of real parallel t
 | `Report(failures, join_alike: true, exempt_codes: ["HTTP"])` | Also [joins alike messages](#joining-alike-messages). The exempt codes are optional. |
 | `report.summary()` | One line that names the root cause found in the most failures. `"{report}"` gives the same. |
 | `report.full(examples: 3)` | Every root cause, and then the indented groups. |
+| `report.full(multiline: true)` | Also [shows a message of several lines](#messages-of-several-lines) on several lines. |
 | `report.root_causes`, `report.main_cause`, `report.groups` | The same as data, with nothing abbreviated, for a format of your own. |
 | `report.reasons`, `report.main_reason` | With `join_alike`, each `Reason`'s `code`, `pattern`, `count` and `root_causes`, and the one that the summary names. Without it they're empty and none. |
 | `Stack` | One of a group's `stacks`. It has an error's own `frames`, and then the `shared_frames` that its enclosing error has too, of which there are `shared_count`. `all_frames()` joins the two. |
@@ -83,10 +84,10 @@ demo/main.stet is a longer program, which converts the errors of real parallel t
   from a stack that's shown above it. Where that group's stacks are numbered, it says which one, as in
   `... shared with stack 2 of the enclosing error (2 frames folded)`.
 - A recursive run is shown once, with a count. Its cycle may have any number of frames.
-- Text with a line break or a control character is quoted and escaped. Text that only looks like
-  something else isn't. So a zero-width character can make two root causes look the same, a function
-  named `f (a.stet:1)` can pass for a function and its place, and a message can copy the report's own
-  words, such as "3 different messages".
+- Text with a control character is quoted and escaped, and so is text with a line break, unless
+  `multiline` lays it out. Text that only looks like something else isn't. So a zero-width character
+  can make two root causes look the same, a function named `f (a.stet:1)` can pass for a function and
+  its place, and a message can copy the report's own words, such as "3 different messages".
 
 There's no limit on the number of failures, the depth of causes or the size of a stack. A report of
 100,000 failures with 30 frames each takes under a second.
@@ -133,9 +134,42 @@ This is a guess from the text, and it has limits:
 
 Joining 100,000 failures that each have a root cause of their own takes under a second.
 
+## Messages of several lines
+Compilers and databases give messages of several lines, often with a caret under the mistake.
+`report.full(multiline: true)` lays those out in the groups' headings and on their `message` lines.
+
+```text
+1 failure, 1 root cause:
+  1 x [SQL] "syntax error at or near \"FORM\"\nLINE 1: SELECT * FORM jobs\n                 ^"
+
+error: export failed
+  root cause: [SQL] syntax error at or near "FORM"
+      LINE 1: SELECT * FORM jobs
+                       ^
+    with host = db1
+    at query
+
+1 frame: 1 shown, 0 folded
+```
+
+- A line ends with a line feed, or a carriage return and a line feed. An ending at the very end of
+  the message starts no further line.
+- The first line is shown as a message of just that line would be. Each later one is indented four
+  spaces more than the heading or `message` line, and keeps its own leading spaces.
+- A message can't forge a line of the report. So a later line that has the form of one, such as
+  `at main (app.js:3)`, `error: no such file` or `hint: retry`, is quoted after its leading spaces. So
+  is one with a tab or another control character. Quoting shifts that line's text, so a caret under it
+  is off by a column or more.
+- `examples` counts messages, and never shortens one.
+- The summary, the lists of root causes, reasons and variants, patterns, fields and hints stay on one
+  line each.
+
+A message of 100,000 lines takes under a second.
+
 ## What's proved
-These hold for any input, with or without `join_alike`, unless they say otherwise. proved.stet and
-causereport.stet have the main claims, and reading.stet says what they mean by reading the text.
+These hold for any input, with or without `join_alike` and `multiline`, unless they say otherwise.
+proved.stet and causereport.stet have the main claims, and reading.stet says what they mean by
+reading the text.
 - **No crash.** Making a report, its summary and its full text never panics, overflows the call stack
   or loops forever. Running out of memory isn't covered, and nor is the time that it takes.
 - **Root causes.** Each has a whole line to itself in the full report, with the number of times that
@@ -163,8 +197,14 @@ causereport.stet have the main claims, and reading.stet says what they mean by r
   exactly the frames and the count of each stack that's shown. That's proved of the lines before
   they're put into words (paths.stet). Their wording, and that they're given the right enclosing
   group's stacks to point to, are only tested.
-- **Unsafe text.** The summary is one line. No error's text can end or start a line of the full report,
-  or put a control character or a change of direction in either.
+- **Unsafe text.** The summary is one line. No error's text can put a control character or a change
+  of direction in it or in the full report. Nor can it end or start a line of the full report, apart
+  from the later lines that `multiline` lays out, and none of those has the form of one of the
+  report's own lines.
+- **Later lines.** With `multiline`, the lines that aren't the report's own are exactly the later
+  lines of the messages that the groups show, in order. Each has the right indent and all its words,
+  as they are or quoted. Without the option there are no such lines. That a message's first line is
+  directly above its later ones is only tested.
 - **The summary.** Without `join_alike`, it has the label of `main_cause`, and no root cause is found
   in more of the failures than that one. With several failures and root causes, it starts by blaming
   that one, with the number of times that it occurs. With the option, the same goes for `main_reason`
@@ -189,9 +229,11 @@ summary and the report. That and the examples cover:
   count, the fields, the hints, the frames' names, places and order, and the numbers in "stack 2
   (x3)", "3 more messages", "3 more stacks", "3 more hints" and "repeats 3 more times".
 - The rest of the summary, including which root cause or reason wins a tie.
-- Which text is quoted when it would be safe without.
+- Which text is quoted when it would be safe without. That includes a message's later lines, and that
+  other kinds of space around one don't hide a forged line.
+- That `multiline` changes nothing else, and nothing at all if no message has a line feed.
 
-test/large.stet runs large and deep inputs through a built program, and test/joining.stet does the
-same with `join_alike`. test/stack_time.stet checks that recurring frames don't make a deep stack slow.
-test/importer.sh checks that a project with `must not panic` and `must terminate` can add the package
-and use it. `stet test --scripts` runs all four.
+test/large.stet runs large and deep inputs through a built program. test/joining.stet does the same
+with `join_alike`, and test/multiline.stet with `multiline`. test/stack_time.stet checks that recurring
+frames don't make a deep stack slow. test/importer.sh checks that a project with `must not panic` and
+`must terminate` can add the package and use it. `stet test --scripts` runs all five.
