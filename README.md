@@ -172,43 +172,47 @@ proved.stet and causereport.stet have the main claims, and reading.stet says wha
 reading the text.
 - **No crash.** Making a report, its summary and its full text never panics, overflows the call stack
   or loops forever. Running out of memory isn't covered, and nor is the time that it takes.
-- **Root causes.** Each has a whole line to itself in the full report, with the number of times that
-  it occurs and its label. A label holds all of the code and the message, as they are or quoted, and
-  different root causes never have the same one, byte for byte. `root_causes` has the same counts.
+- **Root causes.** Each has its own line in the full report, with the number of times that it occurs,
+  and all of its code and message, as they are or quoted. Different root causes are never written the
+  same way. `root_causes` has the same counts.
 - **Reasons.** With `join_alike`, every root cause is in exactly one of `reasons`, has that reason's
   code, and fits its pattern, with some text or none for each `*`. A reason's count is the sum of its
   root causes' counts. Which root causes are joined, and how much a pattern keeps, are only tested.
   Without the option there are no reasons.
-- **Grouping.** Failures that have one code and are caused by one root cause are in one group, however
-  they're worded, and no others are in it. Failures that are themselves one root cause have a group
-  of their own. The same goes at every depth, for the causes of one group's errors. No group mixes
-  codes. With `join_alike`, all the root causes of one reason count as one here.
+- **Grouping.** In `groups`, failures with the same code and the same single root cause have a group
+  to themselves, however they're worded. Those with no causes are kept apart from those with causes.
+  The causes of each group's errors are grouped in the same way, and no group mixes codes. With
+  `join_alike`, all the root causes of one reason count as the same here.
 - **Nesting.** In `groups`, an error's group is beneath the group of the error that it caused. The
   text has a heading for each group, in that order, with its count and indented by its depth (up to
   16 levels).
-- **Counts.** The counts in the outermost headings add up to the failures supplied, and those in all
-  the headings to the errors. Where a group lists its messages, the counts printed on those lines add
-  up to the group's. In `groups`, so do the counts of its stacks.
+- **Counts.** The counts in the outermost headings add up to the failures supplied. Those in all the
+  headings add up to the failures and all their causes. Where a group lists its messages, their counts
+  add up to the group's. In `groups`, so do the counts of its stacks.
 - **Frames.** The `at` lines in the text, plus the numbers that it says are folded, equal the frames
   supplied, and if there are any, the last line has those totals. A run is only folded if its frames
-  repeat exactly.
-- **Call paths.** In `groups`, each error's group has a stack with just its frames, and a stack counts
-  no errors that have others. Following a group's lines, through the stacks that they point to, gives
-  exactly the frames and the count of each stack that's shown. That's proved of the lines before
-  they're put into words (paths.stet). Their wording, and that they're given the right enclosing
-  group's stacks to point to, are only tested.
+  repeat exactly. It isn't proved that every such run is folded.
+- **Call paths.** In `groups`, each error's exact frames are one of its group's stacks, and a stack
+  counts only errors with those frames. A stack that's chosen to be shown gives back those frames and
+  that count, once you unfold its repeats and follow it into the enclosing stack. That's proved before
+  it's put into text (paths.stet). The printed lines, and that they point into the right enclosing
+  group, are only tested.
 - **Unsafe text.** The summary is one line. No error's text can put a control character or a change
-  of direction in it or in the full report. Nor can it end or start a line of the full report, apart
-  from the later lines that `multiline` lays out, and none of those has the form of one of the
-  report's own lines.
-- **Later lines.** With `multiline`, the lines that aren't the report's own are exactly the later
-  lines of the messages that the groups show, in order. Each has the right indent and all its words,
-  as they are or quoted. Without the option there are no such lines. That a message's first line is
-  directly above its later ones is only tested.
-- **The summary.** Without `join_alike`, it has the label of `main_cause`, and no root cause is found
-  in more of the failures than that one. With several failures and root causes, it starts by blaming
-  that one, with the number of times that it occurs. With the option, the same goes for `main_reason`
-  among the reasons, and `main_cause` is its first listed root cause.
+  of direction in it or in the full report. Nor can it add a line to the full report, apart from the
+  later lines that `multiline` lays out. None of those has the exact form of one of the report's own
+  lines.
+- **Later lines.** With `multiline`, each message that a group shows keeps all its lines after the
+  first, in order, with the right indent, as they are or quoted. Every other line is the report's own,
+  and without the option they all are. That the first line is shown, directly above the rest, is only
+  tested.
+- **The summary.** Without `join_alike`, it names `main_cause`, and no root cause is found in more of
+  the failures than that one. With several failures and root causes, it also gives the number of times
+  that it occurs. With the option, the same goes for `main_reason` among the reasons, and `main_cause`
+  is that reason's first listed root cause.
+
+These rules are about bytes, and not about how text looks. With a zero-width character or a no-break
+space, two root causes can look the same, and a later line of a message can look just like a frame, a
+hint or a heading.
 
 The proofs assume that Stet's own library does what it says.
 
