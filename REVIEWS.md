@@ -50,7 +50,7 @@ These follow README.md or NOTES.md, but could mislead someone. `\n` and `\t` are
   a tab is quoted too, so a caret under the `x` of `\tf("a", "b") x` is four columns out. The open
   question in NOTES.md doesn't cover tabs. Ordinary prose, such as `at least one item is required`,
   is also quoted. Should these lines be bare, or the caret move with them?
-- **A caret under a message's first line is always out,** by the width of the heading. In
+- **A caret under a message's first line is always out,** since the heading shifts that line. In
   `SELECT * FORM jobs\n         ^` it lands three columns to the left of `FORM`. That's the ticket's
   layout, but README.md doesn't warn of it.
 - **With `multiline`, a message can fake a whole line to the eye.** A later line
