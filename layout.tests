@@ -82,6 +82,21 @@ test "the caller can ask for every example" {
   expect text.count("can't upload photo") == 200 and not text.contains("more")
 }
 
+test "asking for no examples gives the report with one" {
+  setting = each("0", "-5", "1")
+  report = Report(["a", "b", "c"].map(name => caused_by("save {name}", ["disk full"])))
+  expect report.full(examples: try setting.to_int()) == """
+    3 failures, 1 root cause:
+      3 x disk full
+
+    error (x3): 3 different messages
+      message (x1): save a
+      ... 2 more messages (x2)
+      root cause (x3): disk full
+
+    """
+}
+
 test "no failures make a report too" { expect Report([]).full() == "no failures\n" }
 
 test "what only some of a group's errors have is counted" {
