@@ -3,7 +3,8 @@ import ./plain_alike { Options }
 import ./plain_report { plain_full }
 import ./samples {
   Sketch, call_trees, caused_by, chain, crowded_forest, detailed_forest, dialing_jobs, lost_shards,
-  noisy_jobs, statuses, errors_in, forest, refused, too_large, unsafe_texts, upload,
+  multiline_forest, noisy_jobs, statuses, errors_in, forest, refused, too_large, unsafe_texts,
+  upload,
 }
 
 fn uploads() -> List<Failure> {
@@ -95,6 +96,22 @@ test "asking for no examples gives the report with one" {
       root cause (x3): disk full
 
     """
+}
+
+test "any options give a report, with at least one example" (
+  seed: u64,
+  join_alike: Bool,
+  exempt_codes: List<Text>,
+  examples: Int,
+  multiline: Bool,
+) {
+  set_time_limit(120s)
+  failures = multiline_forest(seed)
+  report = Report(failures, join_alike, exempt_codes.map(code => code[..]))
+  for asked in [examples, Int.min_value()] {
+    expect report.full(asked, multiline).split('\n').map(line => copy line)
+      == plain_full(failures, max(asked, 1), Options { join_alike, exempt_codes }, multiline) + [""]
+  }
 }
 
 test "no failures make a report too" { expect Report([]).full() == "no failures\n" }

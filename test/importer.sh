@@ -20,7 +20,24 @@ must terminate
 
 import my/causereport { Failure, Report }
 
+// Nothing is known about these, so no option can have a value that stops the caller.
+pub fn print_with(
+  failures: [Failure],
+  join_alike: Bool,
+  exempt_codes: [Str],
+  examples: Int,
+  multiline: Bool,
+) {
+  report = Report(failures, join_alike, exempt_codes)
+  Console.print(report.summary())
+  Console.print(report.full(examples, multiline))
+}
+
 fn main() {
+  if Env.args() is [setting] and setting.to_int() is some(examples) {
+    print_with([Failure { message: "disk full" }], false, [], examples, true)
+  }
+
   report = Report([Failure { message: "can't save", causes: [Failure { message: "disk full" }] }])
   Console.print(report.summary())
   Console.print(report.full())
