@@ -15,7 +15,8 @@
 5. Parallel failures with the same code, caused by the same root cause, are in one group, however
    they're worded.
 6. The summary is one line, and nothing in an error's text can forge a line of the report.
-7. Reporting an error never crashes my program, however deep its causes or its stack go.
+7. Reporting an error never crashes my program, whatever options I pass, and however deep its causes
+   or its stack go.
 8. No root cause is found in more failures than the one that the summary names. With `join_alike`,
    it names a reason, and no reason is found in more failures than that one.
 9. A program with `must not panic` and `must terminate` can use the package.

@@ -64,7 +64,7 @@ demo/main.stet is a longer program, which converts the errors of real parallel t
 | `Report(failures)` | Groups a list of failures. For a single error, pass `[error]`. |
 | `Report(failures, join_alike: true, exempt_codes: ["HTTP"])` | Also [joins alike messages](#joining-alike-messages). The exempt codes are optional. |
 | `report.summary()` | One line that names the root cause found in the most failures. `"{report}"` gives the same. |
-| `report.full(examples: 3)` | Every root cause, and then the indented groups. |
+| `report.full(examples: 3)` | Every root cause, and then the indented groups. `examples` may be any whole number, and one below 1 gives the same report as 1. |
 | `report.full(multiline: true)` | Also [shows a message of several lines](#messages-of-several-lines) on several lines. |
 | `report.root_causes`, `report.main_cause`, `report.groups` | The same as data, with nothing abbreviated, for a format of your own. |
 | `report.reasons`, `report.main_reason` | With `join_alike`, each `Reason`'s `code`, `pattern`, `count` and `root_causes`, and the one that the summary names. Without it they're empty and none. |
@@ -240,4 +240,4 @@ summary and the report. That and the examples cover:
 test/large.stet runs large and deep inputs through a built program. test/joining.stet does the same
 with `join_alike`, and test/multiline.stet with `multiline`. test/stack_time.stet checks that recurring
 frames don't make a deep stack slow. test/importer.sh checks that a project with `must not panic` and
-`must terminate` can add the package and use it. `stet test --scripts` runs all five.
+`must terminate` can add the package and use it with any options. `stet test --scripts` runs all five.

@@ -29,7 +29,7 @@ pub type Reason = reasons.Reason
 pub type Group = groups.Group
 pub type FieldValues = groups.FieldValues
 pub type Stack = stacks.Stack
-pub type Examples = layout.Examples
+pub type Examples = Int  // This has no range, since testing one could stop the caller.
 pub type Counted<T: Owned> = tally.Counted<T>
 
 // What's known about some failures, ready to be printed.
@@ -223,7 +223,7 @@ fn Report.blaming(self, blamed: Str, count: Size, others: Size, noun: Str) -> Te
 //
 // Where a group's errors differ in their messages, their stacks or a field's value, it shows the
 // commonest `examples` of those, and counts the rest. The same goes for hints, apart from those
-// that all its errors have.
+// that all its errors have. A number below 1 gives the same report as 1.
 //
 // With `multiline`, a message of several lines is shown on several lines in the groups. A later
 // line is quoted if it's unsafe to print, or could pass for one of the report's own.
@@ -251,7 +251,7 @@ pub fn Report.full(self, examples: Examples = 3, multiline: Bool = false) -> Tex
   // none of those is lost or reads as the report's, and without `multiline` there are none.
   claim are_shown_for(
     counts.foreign,
-    @groups.flat_map(group => layout.later_lines_for(group, examples, multiline)),
+    @groups.flat_map(group => layout.later_lines_for(group, max(examples, 1), multiline)),
   )
   claim multiline or counts.foreign.is_empty()
 
@@ -261,7 +261,7 @@ pub fn Report.full(self, examples: Examples = 3, multiline: Bool = false) -> Tex
 
   if @root_causes.is_empty() { return layout.empty_report() }
 
-  details = layout.details(@groups, examples, multiline)
+  details = layout.details(@groups, max(examples, 1), multiline)
   overview = if @reasons.is_empty() {
     layout.overview(@failure_count, @root_causes)
   } else {

@@ -121,7 +121,7 @@ pub fn report_details(
   failures: [Failure],
   join_alike: Bool,
   exempt_codes: [Str],
-  examples: Examples,
+  examples: layout.Examples,
   multiline: Bool,
 ) -> layout.Details {
   // Frames shown plus frames reported as folded equal the original number.
