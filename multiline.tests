@@ -251,3 +251,35 @@ test "a message that holds a whole report forges none of its lines" (seed: u64) 
     expect line.is_blank() or not lines.has(line.trim_start())
   }
 }
+
+test "a line that starts as one of the report's does keeps its caret in place" {
+  cause = Failure {
+    message: "syntax error\nwith t as (select 1) select \"a\" = = 1\n{" ".repeat(34)}^",
+    code: "SQL",
+    fields: [Field { name: "host", value: "db1" }],
+    frames: [Frame { function: "query" }],
+  }
+
+  report = Report([Failure { message: "export failed", causes: [cause] }])
+  expect report.full(multiline: true).lines()[3..] == [
+    "error: export failed",
+    "  root cause: [SQL] syntax error",
+    `    | with t as (select 1) select "a" = = 1`,
+    "    |                                   ^",
+    "    with host = db1",
+    "    at query",
+    "",
+    "1 frame: 1 shown, 0 folded",
+  ]
+}
+
+test "so does a line with tabs" {
+  message = "cannot find symbol\n\tf(\"a\", \"b\") x\n\t{" ".repeat(12)}^\nwant\t3\n\tat run"
+  expect laid_out(message) == [
+    "error: cannot find symbol",
+    `  |         f("a", "b") x`,
+    "  |                     ^",
+    "  | want    3",
+    "  |         at run",
+  ]
+}
