@@ -1,3 +1,4 @@
+import random
 import ./causereport { Failure, Field, Frame, Report }
 import ./plain_alike { Options }
 import ./plain_report { plain_full, plain_lines }
@@ -282,4 +283,38 @@ test "so does a line with tabs" {
     "  | want    3",
     "  |         at run",
   ]
+}
+
+// A compiler's way to point at a character: a blank for each one before it, with the same tabs.
+fn caret_after(start: Str) -> Text {
+  start.char_list().map(c => if c == '\t' { "\t" } else { " " }).join("") + "^"
+}
+
+test "a caret stays under its character, whatever printable line that's in" (seed: u64) {
+  pieces: List<Str> = [
+    "\t",
+    "\t",
+    " ",
+    "x",
+    "é",
+    "語",
+    "\u{a0}",
+    "\"",
+    "\\",
+    "|",
+    "at ",
+    "with ",
+    " = ",
+    "error: ",
+    "3 x ",
+  ]
+
+  var rng = random.new(seed)
+  for _ in 0..20 {
+    parts = List.filled_by(rng.below(12), _ => pieces[rng.below(pieces.size)])
+    at = rng.below(parts.size + 1)
+    start = parts[..at].join("")
+    lines = laid_out("bad\n{start}#{parts[at..].join("")}\n{caret_after(start)}")
+    expect lines[1].char_list().find('#') == try lines[2].char_list().find('^')
+  }
 }
