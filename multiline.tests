@@ -318,3 +318,38 @@ test "a caret stays under its character, whatever printable line that's in" (see
     expect lines[1].char_list().find('#') == try lines[2].char_list().find('^')
   }
 }
+
+test "a line that looks like a heading or a frame is marked as part of its message" {
+  space = each("\u{a0}", " ")
+  failure = Failure {
+    message: "bad input\nroot{space}cause: disk full\nat admin\n\n  \u{1b}[31mred\tx",
+    frames: [Frame { function: "main" }],
+  }
+
+  expect Report([failure]).full(multiline: true).lines()[3..].map(line => copy line) == [
+    "error: bad input",
+    "  | root{space}cause: disk full",
+    "  | at admin",
+    "  |",
+    `  |   "\u{1b}[31mred\tx"`,
+    "  at main",
+    "",
+    "1 frame: 1 shown, 0 folded",
+  ]
+}
+
+test "so is one that follows a `message` line" {
+  messages = ["check failed\nexpected: 3", "check failed\nhint: retry", "check failed\nhint: retry"]
+  expect Report(messages.map(text => caused_by(text, ["stale cache"]))).full(multiline: true) == """
+    3 failures, 1 root cause:
+      3 x stale cache
+
+    error (x3): 2 different messages
+      message (x2): check failed
+        | hint: retry
+      message (x1): check failed
+        | expected: 3
+      root cause (x3): stale cache
+
+    """
+}
