@@ -255,6 +255,9 @@ pub fn Report.full(self, examples: Examples = 3, multiline: Bool = false) -> Tex
   )
   claim multiline or counts.foreign.is_empty()
 
+  // Whatever a message says, its later lines start with the mark, and no other line does.
+  claim lines_in(result).filter(line => line.words.starts_with("|")) == counts.foreign
+
   // Every frame is on a line, shown or folded, and the last line has those two totals.
   claim counts.shown + counts.folded == @groups.sum(group => frames_in(group.stacks))
   claim counts.shown + counts.folded == 0 or ends_with_totals(result, counts.shown, counts.folded)

@@ -353,3 +353,14 @@ test "so is one that follows a `message` line" {
 
     """
 }
+
+test "whatever the errors say, just their messages' later lines start with the mark" (text: Text) {
+  other = each("", "|", "| x", " |", "\n| x") + text
+  message = "{other}\n{other}\n\u{200b}at admin{text}"
+  lines = report_with(message, other).full(multiline: true).lines()
+
+  // The message is shown three times, and the report has as many lines of its own as ever.
+  marked = lines.count(line => line.trim_start().starts_with("|"))
+  expect marked == 3 * (plain_lines(message).size - 1)
+  expect lines.size - marked == report_with("plain", "other").full().lines().size
+}
