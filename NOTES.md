@@ -1,11 +1,7 @@
 # Notes
 
 ## Open questions about the spec
-- With `multiline`, should a later line such as `at main (app.js:3)` or `error: no such file` be shown
-  bare? The ticket for that option lays out every line, but these would forge a frame or a heading,
-  and so break rule 6 and the counts in rules 2 and 3. The rules win, so just those lines are quoted.
-  A mark before every later line, such as `| `, would let them all be bare, but the ticket's cases
-  have none.
+None.
 
 ## Rules that must always hold
 1. Every distinct root cause has its own line in the full report, with its count.
@@ -28,6 +24,8 @@
 13. With `multiline`, a message that's laid out loses none of its lines, and keeps them in order.
 14. Without `multiline`, every message is on one line. The option makes no difference to a report in
     which no message has a line feed.
+15. With `multiline`, every later line that's shown starts with the mark `|` after its indent, and no
+    other line of the report does.
 
 ## Other rules
 - Root causes are distinct if their codes or their messages differ. Fields and frames don't count.
@@ -85,13 +83,10 @@
 - The pattern of a reason with one root cause is that root cause's message.
 
 ## Other rules with `multiline`
-- A later line is quoted only if it's unsafe to print, or has the form of one of the report's own
-  lines, at any indent and with any kind of space around it. The quotes start after its leading spaces.
-- A tab is unsafe to print, and so is a carriage return that isn't just before a line feed.
-- Sharing a first word with the report's lines isn't enough, so `error[E0308]: bad type`,
-  `message = f(x)` and `with open(path):` are bare.
+- A carriage return that isn't just before a line feed is unsafe to print.
+- A quoted line's leading spaces stop at its first tab, which goes inside the quotes.
 - A later line isn't quoted for starting with `"` or `[`, or for ending in spaces. So a line that has
   quotes of its own can look like one that was quoted.
-- An empty later line is just its indent, so it's never the empty line that comes before a group.
+- A later line that has only spaces isn't empty, so it keeps them after its mark.
 - A byte order mark is kept, on any line.
 - Messages that differ only in their line endings are still different, though they're shown alike.

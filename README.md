@@ -144,8 +144,8 @@ Compilers and databases give messages of several lines, often with a caret under
 
 error: export failed
   root cause: [SQL] syntax error at or near "FORM"
-      LINE 1: SELECT * FORM jobs
-                       ^
+    | LINE 1: SELECT * FORM jobs
+    |                  ^
     with host = db1
     at query
 
@@ -154,12 +154,16 @@ error: export failed
 
 - A line ends with a line feed, or a carriage return and a line feed. An ending at the very end of
   the message starts no further line.
-- The first line is shown as a message of just that line would be. Each later one is indented four
-  spaces more than the heading or `message` line, and keeps its own leading spaces.
-- A message can't forge a line of the report. So a later line that has the form of one, such as
-  `at main (app.js:3)`, `error: no such file` or `hint: retry`, is quoted after its leading spaces. So
-  is one with a tab or another control character. Quoting shifts that line's text, so a caret under it
-  is off by a column or more.
+- The first line is shown as a message of just that line would be.
+- Each later line is indented two spaces more than the heading or `message` line. It then has `|`, a
+  space, and the line with its leading spaces. An empty one has just the `|`. No other line of the
+  report starts with that mark, so a message can't pass for a heading, a frame or a hint.
+- A tab in a later line becomes one to eight spaces, up to the next multiple of eight columns. Each
+  character counts as one column, from the start of that line of the message.
+- A later line with any other character that's unsafe to print is quoted and escaped, tabs included,
+  after its mark and its leading spaces.
+- A caret is out under a message's first line, which the heading shifts, and under a line that's
+  quoted.
 - `examples` counts messages, and never shortens one.
 - The summary, the lists of root causes, reasons and variants, patterns, fields and hints stay on one
   line each.

@@ -11,7 +11,7 @@ import ./blame
 import ./groups { frames_in, most_frames }
 import ./layout
 import ./matching
-import ./reading { are_shown_for, counts_in, ends_with_totals, is_page, is_safe, lines_in, lists }
+import ./reading { counts_in, ends_with_totals, is_page, is_safe, lines_in, lists }
 import ./reasons {
   are_apart, are_made_of, counts_agree, failures_with_reason, ids_of, reason_label, reasons_for,
 }
@@ -225,8 +225,8 @@ fn Report.blaming(self, blamed: Str, count: Size, others: Size, noun: Str) -> Te
 // commonest `examples` of those, and counts the rest. The same goes for hints, apart from those
 // that all its errors have. A number below 1 gives the same report as 1.
 //
-// With `multiline`, a message of several lines is shown on several lines in the groups. A later
-// line is quoted if it's unsafe to print, or could pass for one of the report's own.
+// With `multiline`, a message of several lines is shown on several lines in the groups. Each later
+// line is marked with `|`, and has spaces for its tabs, unless it has to be quoted to be safe.
 pub fn Report.full(self, examples: Examples = 3, multiline: Bool = false) -> Text {
   claim every root in @root_causes { result.contains(label(root.value.code, root.value.message)) }
   claim is_page(result)
@@ -249,10 +249,8 @@ pub fn Report.full(self, examples: Examples = 3, multiline: Bool = false) -> Tex
 
   // The lines that aren't the report's own are the later lines of the messages shown, in order. So
   // none of those is lost or reads as the report's, and without `multiline` there are none.
-  claim are_shown_for(
-    counts.foreign,
-    @groups.flat_map(group => layout.later_lines_for(group, max(examples, 1), multiline)),
-  )
+  claim counts.foreign
+    == @groups.flat_map(group => layout.later_lines_for(group, max(examples, 1), multiline))
   claim multiline or counts.foreign.is_empty()
 
   // Whatever a message says, its later lines start with the mark, and no other line does.

@@ -2,10 +2,10 @@
 
 import ./enclosing { Enclosing }
 import ./groups { FieldValues, Group, frames_in, most_frames }
-import ./multiline { first_line, later_lines, later_words }
+import ./multiline { first_line, later_lines, marked }
 import ./reading {
-  Counts, Heading, Line, are_shown_for, are_words, count_reads_back, counts_in, counts_on, is_page,
-  is_safe, later_lines_in, lines_in, lists, meaning, no_counts, numeral,
+  Counts, Heading, Line, are_words, count_reads_back, counts_in, counts_on, is_page, is_safe,
+  later_lines_in, lines_in, lists, meaning, no_counts, numeral,
 }
 import ./reasons { Reason, reason_label }
 import ./records { RootCause }
@@ -190,7 +190,7 @@ pub spec fn heading_for(group: Group) -> Heading {
 
 // The lines that continue the messages in a group's heading or on its `message` lines.
 pub spec fn later_lines_for(group: Group, examples: Examples, multiline: Bool) -> [Line] {
-  indent = heading_for(group).indent + if group.messages.size == 1 { 4 } else { 6 }
+  indent = heading_for(group).indent + if group.messages.size == 1 { 2 } else { 4 }
   later_lines_of(group.messages[..min(examples, group.messages.size)], indent, multiline)
 }
 
@@ -206,10 +206,8 @@ pub spec fn later_lines_of(messages: [Counted<Text>], indent: Int, multiline: Bo
 pub fn details(groups: [Group], examples: Examples, multiline: Bool) -> Details {
   proved require groups.sum(group => frames_in(group.stacks)) <= most_frames
   claim result.accounts_for(groups)
-  claim are_shown_for(
-    counts_in(result.text).foreign,
-    groups.flat_map(group => later_lines_for(group, examples, multiline)),
-  )
+  claim counts_in(result.text).foreign
+    == groups.flat_map(group => later_lines_for(group, examples, multiline))
   claim result.frames_shown >= 0 and result.frames_folded >= 0
   claim result.frames_shown + result.frames_folded == groups.sum(group => frames_in(group.stacks))
 
@@ -221,10 +219,8 @@ pub fn details(groups: [Group], examples: Examples, multiline: Bool) -> Details 
   proof reading.empty_page()
   for at, group in groups {
     invariant out.accounts_for(groups[..at])
-    invariant are_shown_for(
-      counts_in(out.text).foreign,
-      groups[..at].flat_map(done => later_lines_for(done, examples, multiline)),
-    )
+    invariant counts_in(out.text).foreign
+      == groups[..at].flat_map(done => later_lines_for(done, examples, multiline))
     invariant out.frames_shown >= 0 and out.frames_folded >= 0
     invariant out.frames_shown + out.frames_folded
       == groups[..at].sum(done => frames_in(done.stacks))
@@ -245,12 +241,6 @@ pub fn details(groups: [Group], examples: Examples, multiline: Bool) -> Details 
     out.frames_folded += stacks.sum(line => if line is :folded(_, frames) { frames } else { 0 })
     text = group_text(group, stacks, examples, multiline)
     proof reading.pages_join(out.text, text)
-    proof reading.shown_lines_join(
-      counts_in(out.text).foreign,
-      groups[..at].flat_map(done => later_lines_for(done, examples, multiline)),
-      counts_in(text).foreign,
-      later_lines_for(group, examples, multiline),
-    )
     out.text.add(text)
   }
 
@@ -295,10 +285,8 @@ fn group_text(group: Group, stacks: [StackLine], examples: Examples, multiline: 
     messages: listed_count(group),
     shown: stacks.count(line => line is :shown(_)),
     folded: stacks.sum(line => if line is :folded(_, frames) { frames } else { 0 }),
-    foreign: counts_in(result).foreign,
+    foreign: later_lines_for(group, examples, multiline),
   }
-
-  claim are_shown_for(counts_in(result).foreign, later_lines_for(group, examples, multiline))
 
   indent = 2 * min(group.depth, deepest_indent)
   var out = ""
@@ -310,13 +298,13 @@ fn group_text(group: Group, stacks: [StackLine], examples: Examples, multiline: 
     add_later_lines(edit out, indent, only.value, multiline)
     prove group.messages[..min(examples, group.messages.size)] == [only]
     prove later_lines_for(group, examples, multiline)
-      == if multiline { later_lines_in(only.value, indent + 4) } else { [] }
+      == if multiline { later_lines_in(only.value, indent + 2) } else { [] }
   } else {
     add_messages(edit out, indent + 2, group, examples, multiline)
   }
 
   spec listed = counts_in(out)
-  prove are_shown_for(listed.foreign, later_lines_for(group, examples, multiline))
+  prove listed.foreign == later_lines_for(group, examples, multiline)
   for field in group.fields {
     invariant counts_in(out) == listed
 
@@ -383,17 +371,15 @@ fn subject_of(group: Group, multiline: Bool) -> Text {
 // lines.
 spec fn adds_messages(page: [u8], earlier: [u8], errors: Int, later: [Line]) -> Bool {
   before = counts_in(earlier)
-  foreign = counts_in(page).foreign
   is_page(page)
-    and counts_in(page) == Counts { ..before, messages: before.messages + errors, foreign }
-    and before.foreign.is_prefix_of(foreign)
-    and are_shown_for(foreign[before.foreign.size..], later)
+    and counts_in(page)
+      == Counts { ..before, messages: before.messages + errors, foreign: before.foreign + later }
 }
 
 fn add_messages(edit page: Text, indent: Int, group: Group, examples: Examples, multiline: Bool) {
   proved require is_page(page), 0 <= indent <= 2 * deepest_indent + 2
   spec listed = group.messages[..min(examples, group.messages.size)]
-  claim adds_messages(page, old page, group.count, later_lines_of(listed, indent + 4, multiline))
+  claim adds_messages(page, old page, group.count, later_lines_of(listed, indent + 2, multiline))
 
   shown = group.messages.first_items(examples)
   for at, message in shown {
@@ -401,18 +387,11 @@ fn add_messages(edit page: Text, indent: Int, group: Group, examples: Examples, 
       page,
       old page,
       shown[..at].sum(done => done.count),
-      later_lines_of(shown[..at], indent + 4, multiline),
+      later_lines_of(shown[..at], indent + 2, multiline),
     )
 
-    spec before = counts_in(page).foreign
     add_line(edit page, indent, message_line(message.count, first_line(message.value, multiline)))
     add_later_lines(edit page, indent, message.value, multiline)
-    proof reading.shown_lines_join(
-      before[counts_in(old page).foreign.size..],
-      later_lines_of(shown[..at], indent + 4, multiline),
-      counts_in(page).foreign[before.size..],
-      if multiline { later_lines_in(message.value, indent + 4) } else { [] },
-    )
   }
 
   rest = group.messages[shown.size..]
@@ -434,14 +413,13 @@ fn add_messages(edit page: Text, indent: Int, group: Group, examples: Examples, 
 // Adds the rest of a message, whose first line was added with this indent.
 fn add_later_lines(edit page: Text, indent: Int, message: Str, multiline: Bool) {
   proved require is_page(page), 0 <= indent <= 2 * deepest_indent + 2
-  spec wanted = if multiline { later_lines_in(message, indent + 4) } else { [] }
+  spec wanted = if multiline { later_lines_in(message, indent + 2) } else { [] }
   claim adds_messages(page, old page, 0, wanted)
 
   for at, line in later_lines(message, multiline) {
     invariant adds_messages(page, old page, 0, wanted[..at])
 
-    spaces = line.bytes.skip(0, " ")
-    add_line(edit page, indent + 4 + spaces, later_words(line[spaces..]))
+    add_line(edit page, indent + 2, marked(line))
   }
 }
 

@@ -1,8 +1,9 @@
 // Shows a message of several lines on several lines, none of which can pass for the report's own.
 
-import unicode
-import ./reading { are_words, in_quotes, is_own_line, is_titled, meaning }
-import ./wording { is_safe_to_print, quoted }
+import ./reading { are_words, expanded, is_printable, is_safe, meaning, with_mark }
+import ./wording { quoted }
+
+const tab_width = 8
 
 // What goes in a heading or on a `message` line. Without the option, that's the whole message.
 pub fn first_line(message: Str, multiline: Bool) -> Str {
@@ -19,55 +20,43 @@ pub fn later_lines(message: Str, multiline: Bool) -> List<Str> {
   if multiline and message.has('\n') { message.lines()[1..] } else { [] }
 }
 
-// What's shown for a line after a message's first, apart from its leading spaces. Nothing marks
-// such a line as part of a message, so it's quoted if it could be taken for anything else.
-pub fn later_words(words: Str) -> Text {
-  proved require not words.starts_with(" ")
+// What's shown for a line after a message's first. The mark is all that tells it from the report's
+// own lines, so none of those may start with it.
+pub fn marked(line: Str) -> Text {
+  claim result == with_mark(line)
   claim are_words(result) and meaning(result) is :foreign
-  claim result == words or result == in_quotes(words)
 
-  is_plain = is_safe_to_print(words)
-    and not has_report_form(words)
-    and not has_report_form(unicode.trim(words))
+  proof reading.marked_words_are_foreign(with_mark(line))
+  if line.is_empty() { return "|" }
+  if as_written(line) is some(text) { return "| {text}" }
 
-  proof reading.quoted_words_are_foreign(in_quotes(words))
-  if is_plain { words } else { quoted(words) }
+  spaces = line.bytes.skip(0, " ")
+  "| {line[..spaces]}{quoted(line[spaces..])}"
 }
 
-// Every kind of line that the report writes has to be here, or a message could forge it.
-fn has_report_form(words: Str) -> Bool {
-  claim result == is_own_line(words)
+// Turns each tab into spaces, since the indent and the mark would move a terminal's own tab stops.
+// Returns none if any other character is unsafe to print.
+fn as_written(line: Str) -> Text? {
+  claim (result is not none) == is_printable(utf8_chars(line))
+  claim if result is some(text) { is_safe(text) and text == expanded(utf8_chars(line), 0) }
 
-  if words.starts_with("... ") {
-    return words.ends_with(" folded)")
-      or words.contains(" more message")
-      or words.contains(" more hint")
+  var out = "", past_stop = 0
+  for c in line.chars {
+    invariant 0 <= past_stop < tab_width and is_safe(out)
+    invariant is_printable(utf8_chars(_rest)) == is_printable(utf8_chars(line))
+    invariant out.bytes + expanded(utf8_chars(_rest), past_stop) == expanded(utf8_chars(line), 0)
+
+    prove c.is_unsafe_to_print() == (reading.is_control(Int(c)) or reading.is_raw_byte(Int(c)))
+    if c == '\t' {
+      out.add(" ".repeat(tab_width - past_stop))
+      past_stop = 0
+    } else if c.is_unsafe_to_print() {
+      return none
+    } else {
+      out.push_char(c)
+      past_stop = (past_stop + 1) % tab_width
+    }
   }
 
-  number_size = words.bytes.skip(0, ascii_set("0123456789,"))
-  if number_size > 0 {
-    rest = words.bytes[number_size..]
-    return rest.starts_with(" x ")
-      or (rest.starts_with(" failure") and rest.ends_with(":"))
-      or (rest.starts_with(" frame") and rest.ends_with(" folded"))
-  }
-
-  has_title(words, "error")
-    or has_title(words, "caused by")
-    or has_title(words, "root cause")
-    or has_title(words, "hint")
-    or words.starts_with("message (x")
-    or words.starts_with("at ")
-    or (words.starts_with("with ") and words.contains(" = "))
-    or (words.starts_with("stack ") and words.ends_with("):"))
-    or (words.starts_with("variants of ") and words.ends_with(":"))
-    or words == "no failures"
-}
-
-// As in `root cause: `, `root cause (x2): ` and `root cause at depth 17: `.
-fn has_title(words: Str, title: Str) -> Bool {
-  claim result == is_titled(words, title)
-
-  rest = words.bytes.strip_prefix(title) else return false
-  rest.starts_with(": ") or rest.starts_with(" (x") or rest.starts_with(" at depth ")
+  out
 }

@@ -7,9 +7,8 @@ import ./samples {
   unsafe_texts,
 }
 
-test "a later line is bare if it can't be taken for one of the report's" {
+test "a later line is shown as it was written, whatever it says" {
   words = each(
-    "",
     "^",
     "late  ",
     `"id": "C:\tmp",`,
@@ -32,44 +31,50 @@ test "a later line is bare if it can't be taken for one of the report's" {
     "3 | let x = 1",
     "3 failures so far",
     "3 frames dropped",
+    "\u{a0}at main",
+    "\u{3000} error: forged",
+    "stack 1 (x2): ",
+    "no failures\u{a0}",
+    "| marked",
   )
 
-  expect later_words(words) == words
+  expect marked(words) == "| {words}"
 }
 
-test "a later line is quoted if it's unsafe to print" {
-  expect later_words("\tat main") == `"\tat main"`
-  expect later_words("50%\rdone") == `"50%\rdone"`
-  expect later_words("\u{1b}[2J\u{85}\u{2028}\u{202e}") == `"\u{1b}[2J\u{85}\u{2028}\u{202e}"`
+test marked {
+  ""                                => "|"
+  " "                               => "|  "
+  "\t"                              => "|         "
+  "1234567\tx"                      => "| 1234567 x"
+  "12345678\tx"                     => "| 12345678        x"
+  "  é語\t\tx"                      => "|   é語            x"
+  "50%\rdone"                       => `| "50%\rdone"`
+  " \t a\u{7}"                      => `|  "\t a\u{7}"`
+  "\u{1b}[2J\u{85}\u{2028}\u{202e}" => `| "\u{1b}[2J\u{85}\u{2028}\u{202e}"`
 }
 
-test "spaces of any kind don't hide a forged line" {
-  words = each("\u{a0}at main", "\u{3000} error: forged", "stack 1 (x2): ", "no failures\u{a0}")
-  expect later_words(words) == "\"{words}\""
-}
-
-fn expect_all_quoted(report: Report) {
+fn expect_all_marked(report: Report) {
   for line in report.full(examples: 1).lines() {
-    words = line.trim_start()
-    expect words.is_empty() or later_words(words) == "\"{words}\""
+    expect not line.trim_start().starts_with("|")
+    expect line.is_empty() or marked(line) == "| {line}"
   }
 }
 
-test "a later line that copies any line of a report is quoted" (
+test "a later line that copies any line of a report is marked, and not quoted" (
   sketches: List<Sketch>,
   more: List<Sketch>,
   seed: u64,
 ) {
   set_time_limit(120s)
-  expect_all_quoted(Report(crowded_forest(sketches, more)))
-  expect_all_quoted(Report(call_trees(seed)))
-  expect_all_quoted(Report(detailed_forest(seed), join_alike: true))
+  expect_all_marked(Report(crowded_forest(sketches, more)))
+  expect_all_marked(Report(call_trees(seed)))
+  expect_all_marked(Report(detailed_forest(seed), join_alike: true))
 }
 
 test "so is one that copies a line of an empty, a deep or a large report" {
-  expect_all_quoted(Report([]))
-  expect_all_quoted(Report([chain(20)]))
-  expect_all_quoted(Report(List.filled(1200, chain(20))))
+  expect_all_marked(Report([]))
+  expect_all_marked(Report([chain(20)]))
+  expect_all_marked(Report(List.filled(1200, chain(20))))
 }
 
 test "a caret still points at the mistake" {
@@ -87,8 +92,8 @@ test "a caret still points at the mistake" {
     "",
     "error: export failed",
     `  root cause: [SQL] syntax error at or near "FORM"`,
-    "      LINE 1: SELECT * FORM jobs",
-    "                       ^",
+    "    | LINE 1: SELECT * FORM jobs",
+    "    |                  ^",
     "    with host = db1",
     "    at query",
     "",
@@ -107,11 +112,11 @@ test "listed messages are laid out, and examples counts whole messages" {
 
     error (x3): 2 different messages
       message (x2): check failed
-          expected: 5
-          actual: 6
+        | expected: 5
+        | actual: 6
       message (x1): check failed
-          expected: 3
-          actual: 4
+        | expected: 3
+        | actual: 4
       root cause (x3): stale cache
 
     """
@@ -122,8 +127,8 @@ test "listed messages are laid out, and examples counts whole messages" {
 
     error (x3): 2 different messages
       message (x2): check failed
-          expected: 5
-          actual: 6
+        | expected: 5
+        | actual: 6
       ... 1 more message (x1)
       root cause (x3): stale cache
 
@@ -140,18 +145,19 @@ fn laid_out(message: Str) -> List<Text> {
 
 test laid_out {
   "disk full\n"               => ["error: disk full"]
-  "no route\r\ntry later\r\n" => ["error: no route", "    try later"]
-  "[db] down\nsince noon"     => [`error: "[db] down"`, "    since noon"]
+  "no route\r\ntry later\r\n" => ["error: no route", "  | try later"]
+  "[db] down\nsince noon"     => [`error: "[db] down"`, "  | since noon"]
   "\n"                        => [`error: ""`]
-  "\r\nb"                     => [`error: ""`, "    b"]
-  " a \n b "                  => [`error: " a "`, "     b "]
-  "a\n\n  \nb\n\n"            => ["error: a", "    ", "      ", "    b", "    "]
+  "\r\nb"                     => [`error: ""`, "  | b"]
+  " a \n b "                  => [`error: " a "`, "  |  b "]
+  "a\n\n  \nb\n\n"            => ["error: a", "  |", "  |   ", "  | b", "  |"]
   "a\r"                       => [`error: "a\r"`]
-  "a\r\r\nb\r\r\nc\r"         => [`error: "a\r"`, `    "b\r"`, `    "c\r"`]
-  "\u{feff}a\n\u{feff}b"      => ["error: \u{feff}a", "    \u{feff}b"]
-  "a\n  at f (a.js:1)\nb"     => ["error: a", `      "at f (a.js:1)"`, "    b"]
-  "a\nroot cause: forged"     => ["error: a", `    "root cause: forged"`]
-  "a\n \tb\u{1b}[2J"          => ["error: a", `     "\tb\u{1b}[2J"`]
+  "a\r\r\nb\r\r\nc\r"         => [`error: "a\r"`, `  | "b\r"`, `  | "c\r"`]
+  "\u{feff}a\n\u{feff}b"      => ["error: \u{feff}a", "  | \u{feff}b"]
+  "a\n  at f (a.js:1)\nb"     => ["error: a", "  |   at f (a.js:1)", "  | b"]
+  "a\nroot cause: forged"     => ["error: a", "  | root cause: forged"]
+  "a\n \tb\u{1b}[2J"          => ["error: a", `  |  "\tb\u{1b}[2J"`]
+  "a\tb\nc\td\ne\tf"          => [`error: "a\tb"`, "  | c       d", "  | e       f"]
 }
 
 test "patterns and the lists of reasons and variants stay on one line" {
@@ -162,9 +168,9 @@ test "patterns and the lists of reasons and variants stay on one line" {
     "",
     `error (x2): "line *\nbad token" (2 variants)`,
     "  message (x1): line 3",
-    "      bad token",
+    "    | bad token",
     "  message (x1): line 4",
-    "      bad token",
+    "    | bad token",
     "",
     `variants of "line *\nbad token":`,
     `  1 x "line 3\nbad token"`,
@@ -184,7 +190,7 @@ test "fields and hints stay on one line" {
     `  2 x "bad query\nnear FORM"`,
     "",
     "error (x2): bad query",
-    "    near FORM",
+    "  | near FORM",
     `  with sql = "SELECT *\nFORM jobs"`,
     `  hint: "check it\nand retry"`,
   ]
@@ -197,7 +203,7 @@ test "later lines stop moving right when headings do" {
   }
 
   expect Report([failure]).full(multiline: true).lines().last_items(2)
-    == ["{" ".repeat(32)}root cause at depth 20: a", "{" ".repeat(36)}b"]
+    == ["{" ".repeat(32)}root cause at depth 20: a", "{" ".repeat(34)}| b"]
 }
 
 test "the text agrees with a plain version" (seed: u64, join_alike: Bool, multiline: Bool) {

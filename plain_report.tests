@@ -102,7 +102,7 @@ fn name_of(error: Failure) -> Text { "{tag(error.code)}{on_one_line(error.messag
 
 fn on_one_line(message: Str) -> Text {
   if not message.has('\n') { return message }
-  "\"" + message.replace("\r", `\r`).replace("\n", `\n`) + "\""
+  "\"" + message.replace("\r", `\r`).replace("\n", `\n`).replace("\t", `\t`) + "\""
 }
 
 // A line feed ends a line, along with a carriage return just before it.
@@ -121,7 +121,21 @@ fn laid_out(start: Str, message: Str, multiline: Bool) -> List<Text> {
   if not multiline { return ["{start}{on_one_line(message)}"] }
 
   lines = plain_lines(message)
-  List.filled_by(lines.size, at => if at == 0 { "{start}{lines[at]}" } else { "    {lines[at]}" })
+  List.filled_by(lines.size, at => if at == 0 { "{start}{lines[at]}" } else { later(lines[at]) })
+}
+
+fn later(line: Str) -> Text {
+  var shown = ""
+  for c in line.chars {
+    if c == '\t' {
+      shown.push(' ')
+      while shown.char_count() % 8 != 0 { shown.push(' ') }
+    } else {
+      shown.push_char(c)
+    }
+  }
+
+  if line.is_empty() { "  |" } else { "  | {shown}" }
 }
 
 fn tag(code: Str) -> Text {

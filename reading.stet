@@ -216,23 +216,36 @@ pub spec fn foreign_on(line: Line) -> [Line] {
   if meaning(line.words) is :foreign and not is_gap { [line] } else { [] }
 }
 
-// A message's lines after its first, each with this much more indent than it has itself.
+// How a message's lines after its first are shown, with this indent.
 pub spec fn later_lines_in(message: [u8], indent: Int) -> [Line] {
   lines = message.line_list()
-  lines[min(1, lines.size)..].map(line => indented(line, indent))
+  lines[min(1, lines.size)..].map(line => Line { indent, words: with_mark(line) })
 }
 
-pub spec fn indented(line: [u8], indent: Int) -> Line {
+pub spec fn with_mark(line: [u8]) -> [u8] {
+  if line.is_empty() { return "|" }
+  if is_printable(utf8_chars(line)) { return "| " + expanded(utf8_chars(line), 0) }
+
   spaces = line.skip(0, ascii_set(" "))
-  Line { indent: indent + spaces, words: line[spaces..] }
+  "| " + line[..spaces] + in_quotes(line[spaces..])
 }
 
-// Just these lines are shown, in order, each with its indent and its words, as they are or quoted.
-pub spec fn are_shown_for(shown: [Line], lines: [Line]) -> Bool {
-  shown.size == lines.size and every at, line in lines {
-    shown[at].indent == line.indent
-      and (shown[at].words == line.words or shown[at].words == in_quotes(line.words))
+// None of the characters is unsafe to print, apart from tabs.
+pub spec fn is_printable(chars: [Int]) -> Bool {
+  every c in chars { c == '\t' or not (is_control(c) or is_raw_byte(c)) }
+}
+
+// The characters, with spaces in place of each tab, up to the next multiple of eight columns. They
+// start this many columns past one.
+pub spec fn expanded(chars: [Int], past_stop: Int) -> [u8] {
+  decreases chars.size
+
+  c = chars.first() else return []
+  if c == '\t' {
+    return repeated_byte(' ', 8 - past_stop) + expanded(chars[1..], 0)
   }
+
+  (if 0 <= c < 0x11_0000 { utf8_of(c) } else { [] }) + expanded(chars[1..], (past_stop + 1) % 8)
 }
 
 pub spec fn ends_with_totals(page: [u8], shown: Int, folded: Int) -> Bool {

@@ -201,7 +201,7 @@ pub fn multiline_forest(seed: u64) -> List<Failure> {
 }
 
 fn with_line_breaks(error: Failure, edit rng: random.Rng) -> Failure {
-  gaps: List<Str> = ["\n", "\n", "\n", "\n", " ", "\r\n", "\n\n  "]
+  gaps: List<Str> = ["\n", "\n", "\n", "\n", " ", "\r\n", "\n\n  ", "\né\t", "\n\tat "]
   endings: List<Str> = ["", "", "", "", "\n", "\r\n", "\n   ^\n\n"]
   message =
     error.message.replace(" ", gaps[rng.below(gaps.size)]) + endings[rng.below(endings.size)]

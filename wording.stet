@@ -73,7 +73,7 @@ pub fn printable(text: Str, punctuation: Str = "") -> Text {
   if is_plain { text } else { quoted(text) }
 }
 
-pub fn is_safe_to_print(text: Str) -> Bool {
+fn is_safe_to_print(text: Str) -> Bool {
   claim if result { not text.has('\n') and is_safe(text) }
 
   for c in text.chars {

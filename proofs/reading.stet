@@ -219,15 +219,10 @@ pub proof fn gaps_are_not_counts(words: [u8]) {
   claim if words.is_empty() { meaning(words) is :foreign }
 }
 
-pub proof fn quoted_words_are_foreign(words: [u8]) {
-  claim if words.starts_with("\"") { meaning(words) is :foreign }
+pub proof fn marked_words_are_foreign(words: [u8]) {
+  claim if words.starts_with("|") { meaning(words) is :foreign }
 }
 
 pub proof fn holds_its_middle(start: [u8], middle: [u8], end: [u8]) {
   claim (start + middle + end).contains(middle)
-}
-
-pub proof fn shown_lines_join(a: [Line], for_a: [Line], b: [Line], for_b: [Line]) {
-  require are_shown_for(a, for_a), are_shown_for(b, for_b)
-  claim are_shown_for(a + b, for_a + for_b)
 }

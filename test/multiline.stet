@@ -23,17 +23,20 @@ fn with_lines(line: fn(Int) -> Text) -> Failure {
 }
 
 fn main() {
-  check("many rows", [with_lines(at => "row {at}")], 100_003, "error: row 0", "    row 99999")
+  check("many rows", [with_lines(at => "row {at}")], 100_003, "error: row 0", "  | row 99999")
   check(
     "many quoted lines",
-    [with_lines(at => "at f{at}")],
+    [with_lines(at => "at\rf{at}")],
     100_003,
-    "error: at f0",
-    `    "at f99999"`,
+    `error: "at\rf0"`,
+    `  | "at\rf99999"`,
   )
 
+  tabs = Failure { message: "bad\n{"é\t".repeat(many * 10)}^" }
+  check("many tabs", [tabs], 5, "error: bad", "  | {"é       ".repeat(many * 10)}^")
+
   caret = " ".repeat(many * 10) + "^"
-  check("a distant caret", [Failure { message: "bad\n{caret}" }], 5, "error: bad", "    {caret}")
+  check("a distant caret", [Failure { message: "bad\n{caret}" }], 5, "error: bad", "  | {caret}")
 
   check(
     "many messages",
@@ -43,6 +46,6 @@ fn main() {
     }),
     200_006,
     "error (x100,000): 100,000 different messages",
-    "      b",
+    "    | b",
   )
 }
