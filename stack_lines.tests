@@ -72,6 +72,35 @@ test "a long cycle's length has commas" {
     .has("  ... the last 1,000 frames repeat 2 more times (2,000 frames folded)")
 }
 
+test "a cycle that starts and ends with the same frame is shown once" {
+  (copies, count, totals) = each(
+    (50, "49 more times (294 frames folded)", "301 frames: 7 shown, 294 folded"),
+    (2, "1 more time (6 frames folded)", "13 frames: 7 shown, 6 folded"),
+  )
+
+  frames = calls("{"eval apply call invoke eval eval ".repeat(copies)}main")
+  expect details([Failure { message: "too deep", frames }]) == """
+    error: too deep
+      at eval
+      at apply
+      at call
+      at invoke
+      at eval
+      at eval
+      ... the last 6 frames repeat {count}
+      at main
+
+    {totals}
+
+    """
+}
+
+test "so is a long one" {
+  cycle = calls("eval {List.filled_by(100, at => "f{at}").join(" ")} eval eval")
+  expect details([Failure { message: "too deep", frames: cycle + cycle }]).lines().last()
+    == "206 frames: 103 shown, 103 folded"
+}
+
 test location {
   Frame { function: "f", file: "a.stet", line: 1200 } => " (a.stet:1200)"
   Frame { function: "f", file: "a.stet" }             => " (a.stet)"
