@@ -1,6 +1,6 @@
 import random
 import ./plain_report { plain_fold }
-import ./samples { Word, frames_of }
+import ./samples { Word, frames_of, texts_of }
 
 fn letters(text: Str) -> List<Frame> {
   text.char_list().map(letter => Frame { function: "{letter}" })
@@ -58,6 +58,42 @@ test "the search finds cycles on both sides of each window's size" (seed: u64) {
   }
 
   expect fold(frames) == plain_fold(frames)
+}
+
+// Whether the copies show at most one cycle's frames, with or without other frames around them.
+fn is_shown_once(cycle: [Frame], copies: Int) -> Bool {
+  // It takes two frames to be worth a count.
+  most = if cycle.size * copies == 2 { 2 } else { cycle.size }
+  frames = List.filled_by(cycle.size * copies, at => cycle[at % cycle.size])
+  shown_count(frames) <= most and shown_count(letters("xy") + frames + letters("z")) <= most + 3
+}
+
+fn shown_count(frames: [Frame]) -> Int { fold(frames).count(piece => piece is :frame(_)) }
+
+test "every short cycle is shown once" {
+  for cycle in texts_of(["a", "b", "c"], 6)[1..] {
+    for copies in 2..=4 { expect is_shown_once(letters(cycle), copies) }
+  }
+}
+
+test "so is one with runs of its own, wherever it starts" (seed: u64) {
+  var rng = random.new(seed)
+  frames = nested_runs(4, edit rng)
+  start = rng.below(frames.size)
+  expect is_shown_once(frames[start..] + frames[..start], 2 + rng.below(3))
+}
+
+// A few stretches, each of which goes part or all of the way round a cycle that's made likewise.
+fn nested_runs(levels: Int, edit rng: random.Rng) -> List<Frame> {
+  if levels == 0 { return [Frame { function: "{rng.below(4)}" }] }
+
+  var frames = List<Frame>()
+  for _ in 0..=rng.below(3) {
+    cycle = nested_runs(rng.below(levels), edit rng)
+    for at in 0..=rng.below(4 * cycle.size) { frames.push(cycle[at % cycle.size]) }
+  }
+
+  frames
 }
 
 fn own_frames(frames: Str, enclosing: Str) -> Text {
