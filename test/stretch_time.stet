@@ -3,6 +3,7 @@
 
 import causereport { Failure, Frame, Report }
 import error
+import random
 
 const depth = 1_000_000
 
@@ -51,4 +52,21 @@ fn main() {
     [318_716, 143_656, 384_105].flat_map(size => stretch(["f0", "f1", "f2"], size, "load")),
     "846,480 frames: 13 shown, 846,467 folded",
   )
+
+  // A few stretches or many, of unequal lengths, which stop anywhere in their cycle.
+  var rng = random.new(1)
+  calls: List<Str> = ["f0", "f1", "f2", "f3", "f4"]
+  for count in [3, 4, 6, 30, 1000] {
+    for length in [1, 2, 3, 5] {
+      ends = (List.filled_by(count - 1, _ => rng.below(depth)) + [0, depth]).sorted()
+      frames =
+        List.filled_by(count, at => stretch(calls[..length], ends[at + 1] - ends[at], "load"))
+      check(
+        "{count} stretches with cycles of {length}",
+        limit,
+        frames.join([]),
+        (depth + count).with_noun("frame"),
+      )
+    }
+  }
 }
