@@ -90,7 +90,9 @@ demo/main.stet is a longer program, which converts the errors of real parallel t
   its place, and a message can copy the report's own words, such as "3 different messages".
 
 There's no limit on the number of failures, the depth of causes or the size of a stack. A report of
-100,000 failures with 30 frames each takes under a second.
+100,000 failures with 30 frames each takes under a second if they have few root causes, and about two
+if each has its own. A stack of 1,000,000 frames takes about a second, whatever its shape, and twice
+the frames take little more than twice as long.
 
 ## Joining alike messages
 Libraries put ids, ports and paths in their messages, so one problem can show up as hundreds of root
@@ -242,6 +244,7 @@ summary and the report. That and the examples cover:
 - That `multiline` changes nothing else, and nothing at all if no message has a line feed.
 
 test/large.stet runs large and deep inputs through a built program. test/joining.stet does the same
-with `join_alike`, and test/multiline.stet with `multiline`. test/stack_time.stet checks that recurring
-frames don't make a deep stack slow. test/importer.sh checks that a project with `must not panic` and
-`must terminate` can add the package and use it with any options. `stet test --scripts` runs all five.
+with `join_alike`, and test/multiline.stet with `multiline`. test/stack_time.stet and
+test/stretch_time.stet check that recurring frames don't make a deep stack slow. test/importer.sh checks
+that a project with `must not panic` and `must terminate` can add the package and use it with any
+options. `stet test --scripts` runs all six.

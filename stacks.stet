@@ -1,6 +1,7 @@
 // Shortens a stack trace, without losing track of any frame.
 
 import ./records { Frame }
+import ./runs { Run, runs_in }
 
 // An error's own frames, and then the outermost ones, which its enclosing error has too.
 pub data Stack { frames: List<Frame>, shared_frames: List<Frame>, shared_count: Size }
@@ -79,8 +80,7 @@ pub fn fold(frames: [Frame]) -> List<Piece> {
   claim unfolded(result) == frames
   claim result.sum(piece => piece.frame_count()) == frames.size
 
-  search = CycleSearch(frames)
-  var pieces = List<Piece>(), at = 0
+  var search = CycleSearch(frames), pieces = List<Piece>(), at = 0
   while at < frames.size {
     // The pieces so far stand for just the frames before `at`.
     invariant 0 <= at <= frames.size and unfolded(pieces) == frames[..at]
@@ -117,108 +117,28 @@ fn repeat_at<T: Equal>(items: [T], at: Size, length: Size) -> Repeat {
   Repeat { length, times: (end - at) / length }
 }
 
-// All the windows of `width` frames in a stack, by where they start. Equal windows get the same
-// number, and each says how far back the last one like it is.
-type Windows { width: Size, numbers: List<Int>, gaps: List<Gap?> }
-  claim @width > 0 and @gaps.size == @numbers.size
-  claim every at, link in @gaps {
-    if link is some(gap) { gap <= at }
-  }
-
-type Gap = Size where it > 0
-
-// Two windows are equal if their keys are.
-fn Windows.new<T: Key + Copy + Owned>(width: Size, keys: [T]) -> Windows {
-  require width > 0
-  claim result.width == width and result.numbers.size == keys.size
-
-  var last_seen = Map<T, Size>(), numbers = List<Int>(), gaps = List<Gap?>.filled(keys.size, none)
-  for at, key in keys {
-    invariant numbers.size == at and every _, start in last_seen { start < at }
-
-    if last_seen.put(key, at) is some(start) {
-      numbers.push(numbers[start])
-      gaps[at] = at - start
-    } else {
-      numbers.push(at)
-    }
-  }
-
-  Windows { width, numbers, gaps }
-}
-
-// The windows that are twice as wide, or none if it's plain that none of those would recur.
-fn Windows.doubled(self) -> Windows? {
-  claim if result is some(wider) { wider.numbers.size < @numbers.size }
-
-  count = @numbers.size - @width
-  if count < 2 or @gaps.all(gap => gap is none) { return none }
-
-  Windows(2 * @width, List.filled_by(count, at => (@numbers[at], @numbers[at + @width])))
-}
-
-// `numbers` stands for the frames, and `scales` has their windows of width 1, 2, 4 and so on.
-type CycleSearch { numbers: List<Int>, scales: List<Windows> }
+// Goes through a stack from its first frame. `open` has the runs that have a copy starting at the
+// current frame, and `waiting` has those that are still to come, with the next one last.
+type CycleSearch { open: List<Run>, waiting: List<Run> }
 
 fn CycleSearch.new(frames: [Frame]) -> CycleSearch {
-  claim result.numbers.size == frames.size
-
-  var windows = Windows(1, frames), scales = List<Windows>()
-  numbers = windows.numbers
-  while windows.doubled() is some(wider) {
-    decreases windows.numbers.size
-
-    scales.push(replace(edit windows, wider))
-  }
-
-  scales.push(windows)
-  CycleSearch { numbers, scales }
+  CycleSearch { open: [], waiting: runs_in(frames).sorted_by(run => -run.from) }
 }
 
-// Returns the length of the cycle that folds the most frames from `at` on, or 0 if nothing repeats
-// there. The shortest wins a tie.
-//
-// Each scale finds the cycles that are at least one window long, and less than two. Such a cycle
-// repeats if its first and last windows both do, so its frames needn't be compared, and the search
-// never looks further back than two windows.
-fn CycleSearch.best_length(self, at: Size) -> Size {
-  require at < @numbers.size
+// Moves on to `at`, and returns the length of the cycle that folds the most frames from there, or 0
+// if nothing repeats there.
+fn CycleSearch.best_length(edit self, at: Size) -> Size {
   claim result <= at
 
-  var best = Repeat { length: 0, times: 0 }
-  for scale in @scales {
-    if at >= scale.numbers.size { break }
+  while @waiting.last() is some(run) and run.from <= at {
+    decreases @waiting.size
 
-    var start: Size = at
-    while scale.gaps[start] is some(gap) and at - start + gap < 2 * scale.width {
-      decreases start
-
-      start -= gap
-      length = at - start
-      last = at - scale.width
-      if length >= scale.width and scale.numbers.get(last + length) == scale.numbers[last] {
-        best = @better(best, at, length)
-      }
-    }
+    @open.push(run)
+    _ = @waiting.pop()
   }
 
-  best.length
-}
-
-// Returns the run with this length of cycle if it folds more than `best` does, and otherwise
-// `best`.
-fn CycleSearch.better(self, best: Repeat, at: Size, length: Size) -> Repeat {
-  require 0 < length <= at <= @numbers.size, best.length * best.times <= @numbers.size
-  claim result.length <= max(best.length, length) and result.length * result.times <= @numbers.size
-
-  covered = best.length * best.times
-
-  // A better run has to get this far. Looking here first avoids walking a long run again and again.
-  furthest = at + covered
-  if furthest >= @numbers.size or @numbers[furthest] != @numbers[furthest - length] { return best }
-
-  run = repeat_at(@numbers, at, length)
-  if run.length * run.times > covered { run } else { best }
+  @open.retain(run => at + run.length <= run.end)
+  @open.max_by(run => (run.end - at) / run.length * run.length)?.length else 0
 }
 
 // The frames that a reader would get by writing out every repeat.

@@ -49,11 +49,11 @@ test "the search finds the run that folds the most" (runs: List<(List<Word>, sam
   expect fold(frames) == plain_fold(frames)
 }
 
-test "the search finds cycles on both sides of each window's size" (seed: u64) {
-  window = each(4, 8, 16, 32, 64)
+test "the search finds cycles on both sides of each block's size" (seed: u64) {
+  block = each(4, 8, 16, 32, 64)
   var rng = random.new(seed), frames = List<Frame>()
   for _ in 0..3 {
-    cycle = List.filled_by(window - 2 + rng.below(8), _ => Frame { function: "{rng.below(2)}" })
+    cycle = List.filled_by(block - 2 + rng.below(8), _ => Frame { function: "{rng.below(2)}" })
     for _ in 0..=rng.below(3) { frames.extend(cycle) }
   }
 
