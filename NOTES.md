@@ -1,7 +1,10 @@
 # Notes
 
 ## Open questions about the spec
-None.
+- Should a cycle be shown only once even if a cause's shared frames start partway through a copy of it?
+  The shared frames are left out first, and the rest is folded. So with the frames `a, b, c` 50 times,
+  under an error that has just the last `c`, a cause shows `a, b, c`, a count of 48 more, and `a, b`.
+  Counting that `c` as a repeat would avoid this, but change the number of frames said to be shared.
 
 ## Rules that must always hold
 1. Every distinct root cause has its own line in the full report, with its count.
@@ -53,6 +56,8 @@ None.
   with no frames have no heading, and don't use up a number or an example.
 - Only exact, adjacent repeats are folded, and only if that hides at least two frames. In "the last 5
   frames repeat", those five include any that were just folded.
+- If several ways to fold a stack show equally few frames, each count comes as early as it can, and
+  then folds as many as it can.
 - A stack that several errors in a group have is shown once, and the other copies count as folded.
   Stacks are the same only if all their frames are equal, shared ones included, and they share the
   same number with their enclosing errors.

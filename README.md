@@ -83,7 +83,8 @@ demo/main.stet is a longer program, which converts the errors of real parallel t
 - A cause leaves out the frames that it shares with its enclosing error, as far as they can be read
   from a stack that's shown above it. Where that group's stacks are numbered, it says which one, as in
   `... shared with stack 2 of the enclosing error (2 frames folded)`.
-- A recursive run is shown once, with a count. Its cycle may have any number of frames.
+- A recursive run is shown once, with a count. Its cycle may have any number of frames, and start and
+  end with any. Where runs overlap, they're folded so that the fewest frames are shown.
 - Text with a control character is quoted and escaped, and so is text with a line break, unless
   `multiline` lays it out. Text that only looks like something else isn't. So a zero-width character
   can make two root causes look the same, a function named `f (a.stet:1)` can pass for a function and
@@ -226,8 +227,9 @@ The proofs assume that Stet's own library does what it says.
 Generated trees are compared with a plain version, both as groups and as the exact text of the
 summary and the report. That and the examples cover:
 - Which errors with several root causes are grouped with each other, and the order of sibling groups.
-- That recursive runs are found, and that each error's frames are compared with those of its own
-  enclosing error.
+- That recursive runs are found, that a cycle is shown at most once, and that no other way to fold
+  would show fewer frames.
+- That each error's frames are compared with those of its own enclosing error.
 - That a cause points to the stack that ends in the most of its shared frames, and the first on a tie.
   call_paths.tests also follows each stack in the printed text back to the errors that it counts.
 - Which hints are shown.

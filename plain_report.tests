@@ -280,25 +280,31 @@ pub fn frame_line(frame: Frame) -> Text {
   if place.is_empty() { "at {frame.function}" } else { "at {frame.function} ({place})" }
 }
 
-// Tries every length of cycle at every position.
+// Tries every length of cycle and every count at every position, starting from the last. It shows
+// the fewest frames, and on a tie folds the most at once, with the shortest cycle.
 pub fn plain_fold(frames: [Frame]) -> List<Piece> {
-  var pieces = List<Piece>(), at = 0
-  while at < frames.size {
-    var best: Piece = :frame(frames[at]), covered = 1
+  var shown = List.filled(frames.size + 1, 0), choices = frames.map(frame => Piece.frame(frame))
+  for at in reverse 0..frames.size {
+    shown[at] = 1 + shown[at + 1]
+    var covered = 1
     for length in 1..=at {
       var times = 0
       while frames[at + times * length..].first_items(length) == frames[at - length..at] {
         times += 1
-      }
-
-      if length * times > covered {
-        best = :repeat(Repeat { length, times })
-        covered = length * times
+        folded = length * times
+        if folded >= 2 and (shown[at + folded], -folded) < (shown[at], -covered) {
+          choices[at] = :repeat(Repeat { length, times })
+          shown[at] = shown[at + folded]
+          covered = folded
+        }
       }
     }
+  }
 
-    pieces.push(best)
-    at += covered
+  var pieces = List<Piece>(), at = 0
+  while at < frames.size {
+    pieces.push(choices[at])
+    at += if choices[at] is :repeat(run) { run.length * run.times } else { 1 }
   }
 
   pieces

@@ -74,8 +74,12 @@ pub spec fn Piece.frame_count(self) -> Int {
   }
 }
 
+// A count takes a line too, so there's no point in folding just one frame.
+const least_folded = 2
+
 // Replaces each recursive run with its first cycle and a count. A cycle may be of any length, and
-// may have shorter runs inside it.
+// may have shorter runs inside it. Where runs overlap, it folds them so as to show the fewest
+// frames.
 pub fn fold(frames: [Frame]) -> List<Piece> {
   claim unfolded(result) == frames
   claim result.sum(piece => piece.frame_count()) == frames.size
@@ -86,12 +90,11 @@ pub fn fold(frames: [Frame]) -> List<Piece> {
     invariant 0 <= at <= frames.size and unfolded(pieces) == frames[..at]
     invariant pieces.sum(piece => piece.frame_count()) == at
 
-    // The search only proposes a length, so a slip there couldn't hide a frame.
-    run = repeat_at(frames, at, search.best_length(at))
+    // The search only proposes a repeat, so a slip there couldn't hide a frame.
+    (length, end) = search.best_repeat(at)
+    run = repeat_at(frames[..end], at, length)
     folded = run.length * run.times
-
-    // A count takes a line too, so there's no point in folding just one frame.
-    if folded >= 2 {
+    if folded >= least_folded {
       proof continues_as_it_repeats(frames, at, run.length, folded)
       pieces.push(:repeat(run))
       at += folded
@@ -117,18 +120,51 @@ fn repeat_at<T: Equal>(items: [T], at: Size, length: Size) -> Repeat {
   Repeat { length, times: (end - at) / length }
 }
 
-// Goes through a stack from its first frame. `open` has the runs that have a copy starting at the
-// current frame, and `waiting` has those that are still to come, with the next one last.
-type CycleSearch { open: List<Run>, waiting: List<Run> }
+// For each position, the fewest frames that have to be shown from there on.
+fn fewest_shown(runs: [Run], frame_count: Size) -> List<Size> {
+  claim result.size == frame_count + 1
 
-fn CycleSearch.new(frames: [Frame]) -> CycleSearch {
-  CycleSearch { open: [], waiting: runs_in(frames).sorted_by(run => -run.from) }
+  var fewest = List<Size>.filled(frame_count + 1, 0)
+  var open = List<Run>(), waiting = runs.sorted_by(run => run.end - run.length)
+  for at in reverse 0..frame_count {
+    while waiting.last() is some(run) and at + run.length <= run.end {
+      decreases waiting.size
+
+      open.push(run)
+      _ = waiting.pop()
+    }
+
+    open.retain(run => run.from <= at)
+    fewest[at] = 1 + fewest[at + 1]
+    for run in open {
+      // More copies than this can be folded as twos and threes, so they needn't be tried.
+      for times in 1..=3 {
+        end = at + run.length * times
+        if at + least_folded <= end <= run.end { fewest[at] = min(fewest[at], fewest[end]) }
+      }
+    }
+  }
+
+  fewest
 }
 
-// Moves on to `at`, and returns the length of the cycle that folds the most frames from there, or 0
-// if nothing repeats there.
-fn CycleSearch.best_length(edit self, at: Size) -> Size {
-  claim result <= at
+// Goes through a stack from its first frame. `open` has the runs that have a copy starting at the
+// current frame, and `waiting` has those that are still to come, with the next one last.
+type CycleSearch { fewest: List<Size>, open: List<Run>, waiting: List<Run> }
+
+fn CycleSearch.new(frames: [Frame]) -> CycleSearch {
+  runs = runs_in(frames)
+  fewest = fewest_shown(runs, frames.size)
+  CycleSearch { fewest, open: [], waiting: runs.sorted_by(run => -run.from) }
+}
+
+// Moves on to `at`, and returns the cycle's length and the end of the longest repeat from there
+// that still lets the fewest frames be shown. If there's none, the length is 0.
+//
+// It tries every copy in a run. That stays cheap, because `fold` doesn't keep stopping at one place
+// in a run's cycle, when a single repeat would get it to the last of those stops.
+fn CycleSearch.best_repeat(edit self, at: Size) -> (Size, Size) {
+  claim result.0 <= at <= result.1
 
   while @waiting.last() is some(run) and run.from <= at {
     decreases @waiting.size
@@ -138,7 +174,14 @@ fn CycleSearch.best_length(edit self, at: Size) -> Size {
   }
 
   @open.retain(run => at + run.length <= run.end)
-  @open.max_by(run => (run.end - at) / run.length * run.length)?.length else 0
+  var best: (Size, Size) = (0, at)
+  for run in @open {
+    for end in at + run.length..=run.end by run.length {
+      if end > best.1 and @fewest[end] == @fewest[at] { best = (run.length, end) }
+    }
+  }
+
+  best
 }
 
 // The frames that a reader would get by writing out every repeat.

@@ -27,6 +27,9 @@ test folded {
   "aaaabaaaabaaaab" => "a(1x3)b(5x2)"
   "aaaxbbb"         => "a(1x2)xb(1x2)"
   "abcxabc"         => "abcxabc"
+  "abaaaabaaa"      => "aba(1x2)(5x1)"
+  "abaaabaacdccdc"  => "abaa(4x1)cdc(3x1)"
+  "xabaaabaaabx"    => "xaba(1x2)(4x1)bx"
 }
 
 test "calls from different lines aren't one run" {
@@ -40,7 +43,7 @@ test "a cycle may be long" {
   expect pieces.size == 1001 and pieces[1000] == :repeat(Repeat { length: 1000, times: 2 })
 }
 
-test "the search finds the run that folds the most" (runs: List<(List<Word>, samples.Rise)>) {
+test "the search shows as few frames as a plain version" (runs: List<(List<Word>, samples.Rise)>) {
   var frames = List<Frame>()
   for (cycle, times) in runs.first_items(6) {
     for _ in 0..=times { frames.append(frames_of(cycle.first_items(6))) }
@@ -69,6 +72,12 @@ fn is_shown_once(cycle: [Frame], copies: Int) -> Bool {
 }
 
 fn shown_count(frames: [Frame]) -> Int { fold(frames).count(piece => piece is :frame(_)) }
+
+test "overlapping runs are folded as a plain version folds them" (seed: u64) {
+  var rng = random.new(seed)
+  frames = nested_runs(4, edit rng)
+  expect fold(frames.first_items(200)) == plain_fold(frames.first_items(200))
+}
 
 test "every short cycle is shown once" {
   for cycle in texts_of(["a", "b", "c"], 6)[1..] {
