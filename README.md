@@ -166,7 +166,8 @@ error: export failed
 - A later line with any other character that's unsafe to print is quoted and escaped, tabs included,
   after its mark and its leading spaces.
 - A caret is out under a message's first line, which the heading shifts, and under a line that's
-  quoted.
+  quoted. Whatever wrote the caret has to allow for a character that's wider or narrower than one
+  column, such as a Chinese one.
 - `examples` counts messages, and never shortens one.
 - The summary, the lists of root causes, reasons and variants, patterns, fields and hints stay on one
   line each.
@@ -178,7 +179,8 @@ These hold for any input, with or without `join_alike` and `multiline`, unless t
 proved.stet and causereport.stet have the main claims, and reading.stet says what they mean by
 reading the text.
 - **No crash.** Making a report, its summary and its full text never panics, overflows the call stack
-  or loops forever. Running out of memory isn't covered, and nor is the time that it takes.
+  or loops forever, whatever the options are. Running out of memory isn't covered, and nor is the time
+  that it takes.
 - **Root causes.** Each has its own line in the full report, with the number of times that it occurs,
   and all of its code and message, as they are or quoted. Different root causes are never written the
   same way. `root_causes` has the same counts.
@@ -206,20 +208,20 @@ reading the text.
   group, are only tested.
 - **Unsafe text.** The summary is one line. No error's text can put a control character or a change
   of direction in it or in the full report. Nor can it add a line to the full report, apart from the
-  later lines that `multiline` lays out. None of those has the exact form of one of the report's own
-  lines.
+  later lines that `multiline` lays out. Each of those starts with `|` after its indent, and no other
+  line does.
 - **Later lines.** With `multiline`, each message that a group shows keeps all its lines after the
-  first, in order, with the right indent, as they are or quoted. Every other line is the report's own,
-  and without the option they all are. That the first line is shown, directly above the rest, is only
-  tested.
+  first, in order, with the right indent and the mark. Each is as it was written, with spaces for its
+  tabs, or is quoted just if it has another character that's unsafe to print. Every other line is the
+  report's own, and without the option they all are. That the first line is shown, directly above the
+  rest, is only tested.
 - **The summary.** Without `join_alike`, it names `main_cause`, and no root cause is found in more of
   the failures than that one. With several failures and root causes, it also gives the number of times
   that it occurs. With the option, the same goes for `main_reason` among the reasons, and `main_cause`
   is that reason's first listed root cause.
 
 These rules are about bytes, and not about how text looks. With a zero-width character or a no-break
-space, two root causes can look the same, and a later line of a message can look just like a frame, a
-hint or a heading.
+space, two root causes can look the same.
 
 The proofs assume that Stet's own library does what it says.
 
@@ -241,8 +243,8 @@ summary and the report. That and the examples cover:
   count, the fields, the hints, the frames' names, places and order, and the numbers in "stack 2
   (x3)", "3 more messages", "3 more stacks", "3 more hints" and "repeats 3 more times".
 - The rest of the summary, including which root cause or reason wins a tie.
-- Which text is quoted when it would be safe without. That includes a message's later lines, and that
-  other kinds of space around one don't hide a forged line.
+- Which text is quoted when it would be safe without, apart from a message's later lines.
+- That `examples` below 1 gives exactly the same report as 1.
 - That `multiline` changes nothing else, and nothing at all if no message has a line feed.
 
 test/large.stet runs large and deep inputs through a built program. test/joining.stet does the same

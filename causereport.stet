@@ -249,12 +249,9 @@ pub fn Report.full(self, examples: Examples = 3, multiline: Bool = false) -> Tex
 
   // The lines that aren't the report's own are the later lines of the messages shown, in order. So
   // none of those is lost or reads as the report's, and without `multiline` there are none.
-  claim counts.foreign
-    == @groups.flat_map(group => layout.later_lines_for(group, max(examples, 1), multiline))
+  claim counts.foreign == layout.all_later_lines(@groups, max(examples, 1), multiline)
   claim multiline or counts.foreign.is_empty()
-
-  // Whatever a message says, its later lines start with the mark, and no other line does.
-  claim lines_in(result).filter(line => line.words.starts_with("|")) == counts.foreign
+  claim every line in counts.foreign { line.words.starts_with("|") }
 
   // Every frame is on a line, shown or folded, and the last line has those two totals.
   claim counts.shown + counts.folded == @groups.sum(group => frames_in(group.stacks))
@@ -263,6 +260,8 @@ pub fn Report.full(self, examples: Examples = 3, multiline: Bool = false) -> Tex
   if @root_causes.is_empty() { return layout.empty_report() }
 
   details = layout.details(@groups, max(examples, 1), multiline)
+  prove multiline or counts_in(details.text).foreign.is_empty()
+  prove every line in counts_in(details.text).foreign { line.words.starts_with("|") }
   overview = if @reasons.is_empty() {
     layout.overview(@failure_count, @root_causes)
   } else {
@@ -274,6 +273,8 @@ pub fn Report.full(self, examples: Examples = 3, multiline: Bool = false) -> Tex
   proof reading.pages_join(overview, details.text)
   proof reading.pages_join(overview + details.text, variants)
   proof reading.pages_join(overview + details.text + variants, footer)
+  prove counts_in(overview + details.text + variants + footer).foreign
+    == counts_in(details.text).foreign
   overview + details.text + variants + footer
 }
 

@@ -188,6 +188,10 @@ pub spec fn heading_for(group: Group) -> Heading {
   Heading { indent: 2 * min(group.depth, deepest_indent), count: group.count }
 }
 
+pub spec fn all_later_lines(groups: [Group], examples: Examples, multiline: Bool) -> [Line] {
+  groups.flat_map(group => later_lines_for(group, examples, multiline))
+}
+
 // The lines that continue the messages in a group's heading or on its `message` lines.
 pub spec fn later_lines_for(group: Group, examples: Examples, multiline: Bool) -> [Line] {
   indent = heading_for(group).indent + if group.messages.size == 1 { 2 } else { 4 }
@@ -206,8 +210,9 @@ pub spec fn later_lines_of(messages: [Counted<Text>], indent: Int, multiline: Bo
 pub fn details(groups: [Group], examples: Examples, multiline: Bool) -> Details {
   proved require groups.sum(group => frames_in(group.stacks)) <= most_frames
   claim result.accounts_for(groups)
-  claim counts_in(result.text).foreign
-    == groups.flat_map(group => later_lines_for(group, examples, multiline))
+  claim counts_in(result.text).foreign == all_later_lines(groups, examples, multiline)
+  claim multiline or counts_in(result.text).foreign.is_empty()
+  claim every line in counts_in(result.text).foreign { line.words.starts_with("|") }
   claim result.frames_shown >= 0 and result.frames_folded >= 0
   claim result.frames_shown + result.frames_folded == groups.sum(group => frames_in(group.stacks))
 
@@ -219,8 +224,11 @@ pub fn details(groups: [Group], examples: Examples, multiline: Bool) -> Details 
   proof reading.empty_page()
   for at, group in groups {
     invariant out.accounts_for(groups[..at])
-    invariant counts_in(out.text).foreign
-      == groups[..at].flat_map(done => later_lines_for(done, examples, multiline))
+    invariant counts_in(out.text).foreign == all_later_lines(groups[..at], examples, multiline)
+    invariant every line in counts_in(out.text).foreign {
+      multiline and line.words.starts_with("|")
+    }
+
     invariant out.frames_shown >= 0 and out.frames_folded >= 0
     invariant out.frames_shown + out.frames_folded
       == groups[..at].sum(done => frames_in(done.stacks))

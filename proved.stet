@@ -43,10 +43,15 @@ pub fn full_report(
   // The frames that are printed, plus those that the text says are folded, are the frames supplied.
   claim counts.shown + counts.folded == all_errors(failures).sum(error => error.frames.size)
 
+  // Whatever a message says, its later lines start with the mark, and no other line does.
+  claim lines_in(result).filter(line => line.words.starts_with("|")) == counts.foreign
+
   report = Report(failures, join_alike, exempt_codes)
   prove report.groups.map(group => layout.heading_for(group)).sum(heading => heading.count)
     == report.groups.sum(group => group.count)
-  report.full(examples, multiline)
+  text = report.full(examples, multiline)
+  proof reading.just_foreign_lines_are_marked(text)
+  text
 }
 
 pub fn summary(failures: [Failure]) -> Text {

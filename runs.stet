@@ -7,6 +7,9 @@ import ./records { Frame }
 pub data Run { length: Size, from: Size, end: Size }
   where 0 < length <= from and from + length <= end
 
+// Whether a whole copy of the cycle starts here, and another ends here.
+pub fn Run.repeats_at(self, at: Size) -> Bool { @from <= at <= @end - @length }
+
 // Returns each run once, as far as it goes both ways, and with its shortest cycle.
 //
 // It splits the stack into blocks of 2 frames, then of 4, and so on. A run crosses the middle of
@@ -26,9 +29,12 @@ pub fn runs_in(frames: [Frame]) -> List<Run> {
 
   var found = Map<Span, Run>(), half: Size = 1
   while half < numbers.size {
+    invariant every _, run in found { run.end <= numbers.size }
     decreases numbers.size - half
 
     for middle in half..numbers.size by 2 * half {
+      invariant every _, run in found { run.end <= numbers.size }
+
       add_runs_across(edit found, numbers, middle - half, middle, min(middle + half, numbers.size))
     }
 
@@ -51,6 +57,8 @@ fn add_runs_across(
   high: Size,
 ) {
   require low < middle < high <= numbers.size
+  proved require every _, run in found { run.end <= numbers.size }
+  claim every _, run in found { run.end <= numbers.size }
 
   ahead = match_sizes(numbers[low..high], middle - low)
   behind = match_sizes(numbers[low..high].reversed(), high - middle)
@@ -86,9 +94,16 @@ fn match_sizes(items: [Size], origin: Size) -> List<Size> {
 
   var sizes = List<Size>.filled(items.size + 1, 0)
   for (first, stop) in [(origin + 1, items.size), (0, origin)] {
+    invariant sizes.size == items.size + 1
+    invariant every done, size in sizes { max(done, origin) + size <= items.size }
+
     // The match that has reached furthest. Inside it, items match as they do just after `origin`.
     var start = first, end = first
     for at in first..stop {
+      invariant start <= at and max(start, origin) + end - start <= items.size
+      invariant sizes.size == items.size + 1
+      invariant every done, count in sizes { max(done, origin) + count <= items.size }
+
       var size = if at < end { min(sizes[origin + at - start], end - at) } else { 0 }
       while max(at, origin) + size < items.size and items[at + size] == items[origin + size] {
         size += 1

@@ -122,19 +122,23 @@ fn repeat_at<T: Equal>(items: [T], at: Size, length: Size) -> Repeat {
 
 // For each position, the fewest frames that have to be shown from there on.
 fn fewest_shown(runs: [Run], frame_count: Size) -> List<Size> {
+  proved require every run in runs { run.end <= frame_count }
   claim result.size == frame_count + 1
 
   var fewest = List<Size>.filled(frame_count + 1, 0)
   var open = List<Run>(), waiting = runs.sorted_by(run => run.end - run.length)
   for at in reverse 0..frame_count {
+    invariant every run in open + waiting { run.end <= frame_count }
+
     while waiting.last() is some(run) and at + run.length <= run.end {
+      invariant every later in open + waiting { later.end <= frame_count }
       decreases waiting.size
 
       open.push(run)
       _ = waiting.pop()
     }
 
-    open.retain(run => run.from <= at)
+    open.retain(run => run.repeats_at(at))
     fewest[at] = 1 + fewest[at + 1]
     for run in open {
       // More copies than this can be folded as twos and threes, so they needn't be tried.
@@ -151,8 +155,12 @@ fn fewest_shown(runs: [Run], frame_count: Size) -> List<Size> {
 // Goes through a stack from its first frame. `open` has the runs that have a copy starting at the
 // current frame, and `waiting` has those that are still to come, with the next one last.
 type CycleSearch { fewest: List<Size>, open: List<Run>, waiting: List<Run> }
+  claim every run in @open { run.end < @fewest.size }
+  claim every run in @waiting { run.end < @fewest.size }
 
 fn CycleSearch.new(frames: [Frame]) -> CycleSearch {
+  claim result.fewest.size == frames.size + 1
+
   runs = runs_in(frames)
   fewest = fewest_shown(runs, frames.size)
   CycleSearch { fewest, open: [], waiting: runs.sorted_by(run => -run.from) }
@@ -164,7 +172,8 @@ fn CycleSearch.new(frames: [Frame]) -> CycleSearch {
 // It tries every copy in a run. That stays cheap, because `fold` doesn't keep stopping at one place
 // in a run's cycle, when a single repeat would get it to the last of those stops.
 fn CycleSearch.best_repeat(edit self, at: Size) -> (Size, Size) {
-  claim result.0 <= at <= result.1
+  require at < @fewest.size
+  claim result.0 <= at <= result.1 < @fewest.size and @fewest == old @fewest
 
   while @waiting.last() is some(run) and run.from <= at {
     decreases @waiting.size
@@ -173,7 +182,7 @@ fn CycleSearch.best_repeat(edit self, at: Size) -> (Size, Size) {
     _ = @waiting.pop()
   }
 
-  @open.retain(run => at + run.length <= run.end)
+  @open.retain(run => run.repeats_at(at))
   var best: (Size, Size) = (0, at)
   for run in @open {
     for end in at + run.length..=run.end by run.length {

@@ -223,6 +223,29 @@ pub proof fn marked_words_are_foreign(words: [u8]) {
   claim if words.starts_with("|") { meaning(words) is :foreign }
 }
 
+// None of the report's own lines starts with the mark.
+pub proof fn just_foreign_lines_are_marked(page: [u8]) {
+  require every line in counts_in(page).foreign { line.words.starts_with("|") }
+  claim lines_in(page).filter(line => line.words.starts_with("|")) == counts_in(page).foreign
+
+  marked_lines_are_foreign(lines_in(page))
+}
+
+proof fn marked_lines_are_foreign(lines: [Line]) {
+  require every line in lines.flat_map(line => foreign_on(line)) { line.words.starts_with("|") }
+  claim lines.filter(line => line.words.starts_with("|"))
+    == lines.flat_map(line => foreign_on(line))
+  decreases lines.size
+
+  if lines.last() is some(last) {
+    rest = lines[..lines.size - 1]
+    prove lines.flat_map(line => foreign_on(line))
+      == rest.flat_map(line => foreign_on(line)) + foreign_on(last)
+    marked_words_are_foreign(last.words)
+    marked_lines_are_foreign(rest)
+  }
+}
+
 pub proof fn holds_its_middle(start: [u8], middle: [u8], end: [u8]) {
   claim (start + middle + end).contains(middle)
 }
