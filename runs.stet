@@ -19,22 +19,15 @@ pub fn runs_in(frames: [Frame]) -> List<Run> {
 
   // Equal frames get the same number.
   var seen = Map<Frame, Size>(), numbers = List<Size>()
-  for at, frame in frames {
-    invariant numbers.size == at
-
-    numbers.push(seen.get_or_insert(frame, at))
-  }
+  for at, frame in frames { numbers.push(seen.get_or_insert(frame, at)) }
 
   if seen.size == frames.size { return [] }
 
   var found = Map<Span, Run>(), half: Size = 1
   while half < numbers.size {
-    invariant every _, run in found { run.end <= numbers.size }
     decreases numbers.size - half
 
     for middle in half..numbers.size by 2 * half {
-      invariant every _, run in found { run.end <= numbers.size }
-
       add_runs_across(edit found, numbers, middle - half, middle, min(middle + half, numbers.size))
     }
 
@@ -94,15 +87,10 @@ fn match_sizes(items: [Size], origin: Size) -> List<Size> {
 
   var sizes = List<Size>.filled(items.size + 1, 0)
   for (first, stop) in [(origin + 1, items.size), (0, origin)] {
-    invariant sizes.size == items.size + 1
-    invariant every done, size in sizes { max(done, origin) + size <= items.size }
-
     // The match that has reached furthest. Inside it, items match as they do just after `origin`.
     var start = first, end = first
     for at in first..stop {
       invariant start <= at and max(start, origin) + end - start <= items.size
-      invariant sizes.size == items.size + 1
-      invariant every done, count in sizes { max(done, origin) + count <= items.size }
 
       var size = if at < end { min(sizes[origin + at - start], end - at) } else { 0 }
       while max(at, origin) + size < items.size and items[at + size] == items[origin + size] {

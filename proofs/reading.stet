@@ -239,8 +239,6 @@ proof fn marked_lines_are_foreign(lines: [Line]) {
 
   if lines.last() is some(last) {
     rest = lines[..lines.size - 1]
-    prove lines.flat_map(line => foreign_on(line))
-      == rest.flat_map(line => foreign_on(line)) + foreign_on(last)
     marked_words_are_foreign(last.words)
     marked_lines_are_foreign(rest)
   }
