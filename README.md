@@ -84,7 +84,9 @@ demo/main.stet is a longer program, which converts the errors of real parallel t
   from a stack that's shown above it. Where that group's stacks are numbered, it says which one, as in
   `... shared with stack 2 of the enclosing error (2 frames folded)`.
 - A recursive run is shown once, with a count. Its cycle may have any number of frames, and start and
-  end with any. Where runs overlap, they're folded so that the fewest frames are shown.
+  end with any. Where runs overlap, they're folded so that the fewest frames are shown. Only whole
+  copies are folded, so part of one is shown again if the stack leaves the cycle partway through, or
+  if a cause's shared frames start there.
 - Text with a control character is quoted and escaped, and so is text with a line break, unless
   `multiline` lays it out. Text that only looks like something else isn't. So a zero-width character
   can make two root causes look the same, a function named `f (a.stet:1)` can pass for a function and

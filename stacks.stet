@@ -107,16 +107,16 @@ pub fn fold(frames: [Frame]) -> List<Piece> {
   pieces
 }
 
-// Counts the whole copies of the `length` items before `at` that follow them.
-fn repeat_at<T: Equal>(items: [T], at: Size, length: Size) -> Repeat {
-  require length <= at <= items.size
-  claim result.length == length and at + length * result.times <= items.size
-  claim every i in at..at + length * result.times { items[i] == items[i - length] }
+// Counts the whole copies of the `length` frames before `at` that follow them.
+fn repeat_at(frames: [Frame], at: Size, length: Size) -> Repeat {
+  require length <= at <= frames.size
+  claim result.length == length and at + length * result.times <= frames.size
+  claim every i in at..at + length * result.times { frames[i] == frames[i - length] }
 
   if length == 0 { return Repeat { length, times: 0 } }
 
   var end = at
-  while end < items.size and items[end] == items[end - length] { end += 1 }
+  while end < frames.size and frames[end] == frames[end - length] { end += 1 }
   Repeat { length, times: (end - at) / length }
 }
 
