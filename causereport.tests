@@ -157,6 +157,32 @@ test "a pattern is quoted as a message would be" {
     == "2 failures, caused by 2 x {shown} (2 variants)"
 }
 
+test "problems that differ only in a quoted part are joined, and the full report lists both" {
+  failures =
+    ["permission denied", "disk is full"].map(why => Failure { message: "query failed: '{why}'" })
+  expect joined_summary(failures) == "2 failures, caused by 2 x query failed: '*' (2 variants)"
+  expect Report(failures, join_alike: true).full().lines().last_items(3) == [
+    "variants of query failed: '*':",
+    "  1 x query failed: 'permission denied'",
+    "  1 x query failed: 'disk is full'",
+  ]
+}
+
+test "compact JSON, text without spaces or a quote that opens with a backtick can be one detail" {
+  (first, second, shown) = each(
+    (`api: {"error":"denied","id":1}`, `api: {"error":"disk_full","id":2}`, `api: {"error":"*}`),
+    ("错误: 用户1不存在", "错误: 磁盘2已满", "错误: *"),
+    (
+      "can't stat `a': not found, see `help'",
+      "can't stat `b': denied, see `help'",
+      "can't stat `*, see `help'",
+    ),
+  )
+
+  expect joined_summary([Failure { message: first }, Failure { message: second }])
+    == "2 failures, caused by 2 x {shown} (2 variants)"
+}
+
 test "messages with an exempt code aren't joined" {
   expect Report(statuses(), join_alike: true, exempt_codes: ["HTTP"]).summary()
     == "5 failures, caused by 2 x [HTTP] status 500, and 2 other reasons"

@@ -98,6 +98,28 @@ test "asking for no examples gives the report with one" {
     """
 }
 
+test "asking for no examples still shows one value, one stack and one hint" {
+  failures = [("db1", "read"), ("db2", "write")].map(((host, function)) => Failure {
+    message: "slow",
+    fields: [Field { name: "host", value: host }],
+    frames: [Frame { function }],
+    hints: ["retry", "check {host}"],
+  })
+
+  expect Report(failures).full(examples: 0).lines()[3..] == [
+    "error (x2): slow",
+    "  with host = db1 (x1), and 1 more value",
+    "  stack 1 (x1):",
+    "  at read",
+    "  ... 1 more stack (1 frame folded)",
+    "  hint: retry",
+    "  hint (x1): check db1",
+    "  ... 1 more hint",
+    "",
+    "2 frames: 1 shown, 1 folded",
+  ]
+}
+
 test "any options give a report, with at least one example" (
   seed: u64,
   join_alike: Bool,
@@ -157,6 +179,12 @@ test "a lone error shows all its hints" {
   failure = Failure { message: "slow", hints: List.filled_by(5, at => "try {at}") }
   expect Report([failure]).full(examples: 1).lines()[4..].map(line => copy line)
     == List.filled_by(5, at => "  hint: try {at}")
+}
+
+test "even a lone error's field has its values abbreviated" {
+  fields = ["id", "name", "email", "age", "city"].map(value => Field { name: "column", value })
+  expect Report([Failure { message: "bad row", fields }]).full().lines()[3..]
+    == ["error: bad row", "  with column = id, name, email, and 2 more values"]
 }
 
 test "a field's value can't pass for a count" {
@@ -340,6 +368,21 @@ test "root causes with an exempt code are listed as reasons of their own" {
       1 x [EXIT] status 2
 
     """
+}
+
+test "an empty exempt code keeps apart the root causes that have no code" {
+  failures = [404, 500].map(status => Failure { message: "status {status}" })
+    + [1, 2].map(status => Failure { message: "status {status}", code: "EXIT" })
+
+  report = Report(failures, join_alike: true, exempt_codes: [""])
+  expect report.summary()
+    == "4 failures, caused by 2 x [EXIT] status * (2 variants), and 2 other reasons"
+  expect report.full().lines()[..4] == [
+    "4 failures, 3 reasons, 4 root causes:",
+    "  2 x [EXIT] status * (2 variants)",
+    "  1 x status 404",
+    "  1 x status 500",
+  ]
 }
 
 test "errors with different variants of one reason are in one group" {

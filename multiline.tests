@@ -160,6 +160,18 @@ test laid_out {
   "a\tb\nc\td\ne\tf"          => [`error: "a\tb"`, "  | c       d", "  | e       f"]
 }
 
+test "messages that differ only in their line endings are different, though they're shown alike" {
+  failures = ["\n", "\r\n"].map(ending => caused_by("sync failed{ending}no route", ["down"]))
+  expect Report(failures).full(multiline: true).lines()[3..] == [
+    "error (x2): 2 different messages",
+    "  message (x1): sync failed",
+    "    | no route",
+    "  message (x1): sync failed",
+    "    | no route",
+    "  root cause (x2): down",
+  ]
+}
+
 test "patterns and the lists of reasons and variants stay on one line" {
   failures = [3, 4].map(line => Failure { message: "line {line}\nbad token" })
   expect Report(failures, join_alike: true).full(multiline: true).lines() == [

@@ -101,6 +101,26 @@ test "so is a long one" {
     == "206 frames: 103 shown, 103 folded"
 }
 
+test "shared frames are left out before the rest is folded, even partway through a cycle" {
+  cause = Failure { message: "too deep", frames: calls("a b c ".repeat(50)) }
+  expect details([Failure { message: "request failed", frames: calls("c"), causes: [cause] }])
+    == """
+      error: request failed
+        at c
+        root cause: too deep
+          at a
+          at b
+          at c
+          ... the last 3 frames repeat 48 more times (144 frames folded)
+          at a
+          at b
+          ... shared with the enclosing error (1 frame folded)
+
+      151 frames: 6 shown, 145 folded
+
+      """
+}
+
 test location {
   Frame { function: "f", file: "a.stet", line: 1200 } => " (a.stet:1200)"
   Frame { function: "f", file: "a.stet" }             => " (a.stet)"
