@@ -8,6 +8,7 @@ must terminate
 
 import ./alike { Joining }
 import ./blame
+import ./cause_lists
 import ./groups { frames_in, most_frames }
 import ./layout
 import ./matching
@@ -263,12 +264,12 @@ pub fn Report.full(self, examples: Examples = 3, multiline: Bool = false) -> Tex
   prove multiline or counts_in(details.text).foreign.is_empty()
   prove every line in counts_in(details.text).foreign { line.words.starts_with("|") }
   overview = if @reasons.is_empty() {
-    layout.overview(@failure_count, @root_causes)
+    cause_lists.overview(@failure_count, @root_causes)
   } else {
-    layout.reasons_overview(@failure_count, @reasons, @root_causes.size)
+    cause_lists.reasons_overview(@failure_count, @reasons, @root_causes.size)
   }
 
-  variants = layout.variants(@reasons)
+  variants = cause_lists.variants(@reasons)
   footer = details.footer()
   proof reading.pages_join(overview, details.text)
   proof reading.pages_join(overview + details.text, variants)
