@@ -12,6 +12,7 @@ import ./cause_lists
 import ./groups { frames_in, most_frames }
 import ./layout
 import ./matching
+import ./outline
 import ./reading { counts_in, ends_with_totals, is_page, is_safe, lines_in, lists }
 import ./reasons {
   are_apart, are_made_of, counts_agree, failures_with_reason, ids_of, reason_label, reasons_for,
@@ -245,12 +246,12 @@ pub fn Report.full(self, examples: Examples = 3, multiline: Bool = false) -> Tex
 
   // The headings are the groups', in order, and the lines about messages leave no error out.
   spec counts = counts_in(result)
-  claim counts.headings == @groups.map(group => layout.heading_for(group))
-  claim counts.messages == @groups.sum(group => layout.listed_count(group))
+  claim counts.headings == @groups.map(group => outline.heading_for(group))
+  claim counts.messages == @groups.sum(group => outline.listed_count(group))
 
   // The lines that aren't the report's own are the later lines of the messages shown, in order. So
   // none of those is lost or reads as the report's, and without `multiline` there are none.
-  claim counts.foreign == layout.all_later_lines(@groups, max(examples, 1), multiline)
+  claim counts.foreign == outline.later_lines_of_report(@groups, max(examples, 1), multiline)
   claim multiline or counts.foreign.is_empty()
   claim every line in counts.foreign { line.words.starts_with("|") }
 

@@ -2,11 +2,15 @@
 
 import ./enclosing { Enclosing }
 import ./groups { FieldValues, Group, frames_in, most_frames }
-import ./multiline { first_line, later_lines, marked }
+import ./multiline { first_line, lines_after_first, marked }
+import ./outline {
+  heading_for, later_lines_of_group, later_lines_of_message, later_lines_of_report,
+  later_lines_of_shown, listed_count,
+}
 import ./page { add_line }
 import ./reading {
-  Counts, Heading, Line, are_words, count_reads_back, counts_in, is_page, is_safe, later_lines_in,
-  meaning, no_counts, numeral,
+  Counts, Line, are_words, count_reads_back, counts_in, is_page, is_safe, meaning, no_counts,
+  numeral,
 }
 import ./stack_lines { StackLine, StackLines, stack_lines }
 import ./tally { Counted }
@@ -42,33 +46,11 @@ pub spec fn Details.accounts_for(self, groups: [Group]) -> Bool {
     }
 }
 
-pub spec fn heading_for(group: Group) -> Heading {
-  Heading { indent: 2 * min(group.depth, deepest_indent), count: group.count }
-}
-
-pub spec fn all_later_lines(groups: [Group], examples: Examples, multiline: Bool) -> [Line] {
-  groups.flat_map(group => later_lines_for(group, examples, multiline))
-}
-
-// The lines that continue the messages in a group's heading or on its `message` lines.
-pub spec fn later_lines_for(group: Group, examples: Examples, multiline: Bool) -> [Line] {
-  indent = heading_for(group).indent + if group.messages.size == 1 { 2 } else { 4 }
-  later_lines_of(group.messages[..min(examples, group.messages.size)], indent, multiline)
-}
-
-pub spec fn later_lines_of(messages: [Counted<Text>], indent: Int, multiline: Bool) -> [Line] {
-  if multiline {
-    messages.flat_map(message => later_lines_in(message.value, indent))
-  } else {
-    []
-  }
-}
-
 // Puts each group beneath the one that it caused.
 pub fn details(groups: [Group], examples: Examples, multiline: Bool) -> Details {
   proved require groups.sum(group => frames_in(group.stacks)) <= most_frames
   claim result.accounts_for(groups)
-  claim counts_in(result.text).foreign == all_later_lines(groups, examples, multiline)
+  claim counts_in(result.text).foreign == later_lines_of_report(groups, examples, multiline)
   claim multiline or counts_in(result.text).foreign.is_empty()
   claim every line in counts_in(result.text).foreign { line.words.starts_with("|") }
   claim result.frames_shown >= 0 and result.frames_folded >= 0
@@ -82,7 +64,8 @@ pub fn details(groups: [Group], examples: Examples, multiline: Bool) -> Details 
   proof reading.empty_page()
   for at, group in groups {
     invariant out.accounts_for(groups[..at])
-    invariant counts_in(out.text).foreign == all_later_lines(groups[..at], examples, multiline)
+    invariant counts_in(out.text).foreign
+      == later_lines_of_report(groups[..at], examples, multiline)
     invariant every line in counts_in(out.text).foreign {
       multiline and line.words.starts_with("|")
     }
@@ -138,11 +121,6 @@ pub fn Details.footer(self) -> Text {
   out
 }
 
-// The errors that a group's lines about messages have to account for.
-pub spec fn listed_count(group: Group) -> Int {
-  if group.messages.size == 1 { 0 } else { group.count }
-}
-
 fn group_text(group: Group, stacks: [StackLine], examples: Examples, multiline: Bool) -> Text {
   proved require every line in stacks { line.frame_count() >= 0 }
   claim is_page(result)
@@ -151,7 +129,7 @@ fn group_text(group: Group, stacks: [StackLine], examples: Examples, multiline: 
     messages: listed_count(group),
     shown: stacks.count(line => line is :shown(_)),
     folded: stacks.sum(line => if line is :folded(_, frames) { frames } else { 0 }),
-    foreign: later_lines_for(group, examples, multiline),
+    foreign: later_lines_of_group(group, examples, multiline),
   }
 
   indent = 2 * min(group.depth, deepest_indent)
@@ -163,14 +141,14 @@ fn group_text(group: Group, stacks: [StackLine], examples: Examples, multiline: 
   if group.messages is [only] {
     add_later_lines(edit out, indent, only.value, multiline)
     prove group.messages[..min(examples, group.messages.size)] == [only]
-    prove later_lines_for(group, examples, multiline)
-      == if multiline { later_lines_in(only.value, indent + 2) } else { [] }
+    prove later_lines_of_group(group, examples, multiline)
+      == if multiline { later_lines_of_message(only.value, indent + 2) } else { [] }
   } else {
     add_messages(edit out, indent + 2, group, examples, multiline)
   }
 
   spec listed = counts_in(out)
-  prove listed.foreign == later_lines_for(group, examples, multiline)
+  prove listed.foreign == later_lines_of_group(group, examples, multiline)
   for field in group.fields {
     invariant counts_in(out) == listed
 
@@ -245,7 +223,12 @@ spec fn adds_messages(page: [u8], earlier: [u8], errors: Int, later: [Line]) -> 
 fn add_messages(edit page: Text, indent: Int, group: Group, examples: Examples, multiline: Bool) {
   proved require is_page(page), 0 <= indent <= 2 * deepest_indent + 2
   spec listed = group.messages[..min(examples, group.messages.size)]
-  claim adds_messages(page, old page, group.count, later_lines_of(listed, indent + 2, multiline))
+  claim adds_messages(
+    page,
+    old page,
+    group.count,
+    later_lines_of_shown(listed, indent + 2, multiline),
+  )
 
   shown = group.messages.first_items(examples)
   for at, message in shown {
@@ -253,7 +236,7 @@ fn add_messages(edit page: Text, indent: Int, group: Group, examples: Examples, 
       page,
       old page,
       shown[..at].sum(done => done.count),
-      later_lines_of(shown[..at], indent + 2, multiline),
+      later_lines_of_shown(shown[..at], indent + 2, multiline),
     )
 
     add_line(edit page, indent, message_line(message.count, first_line(message.value, multiline)))
@@ -279,10 +262,10 @@ fn add_messages(edit page: Text, indent: Int, group: Group, examples: Examples, 
 // Adds the rest of a message, whose first line was added with this indent.
 fn add_later_lines(edit page: Text, indent: Int, message: Str, multiline: Bool) {
   proved require is_page(page), 0 <= indent <= 2 * deepest_indent + 2
-  spec wanted = if multiline { later_lines_in(message, indent + 2) } else { [] }
+  spec wanted = if multiline { later_lines_of_message(message, indent + 2) } else { [] }
   claim adds_messages(page, old page, 0, wanted)
 
-  for at, line in later_lines(message, multiline) {
+  for at, line in lines_after_first(message, multiline) {
     invariant adds_messages(page, old page, 0, wanted[..at])
 
     add_line(edit page, indent + 2, marked(line))

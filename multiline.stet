@@ -13,7 +13,8 @@ pub fn first_line(message: Str, multiline: Bool) -> Str {
   if multiline and message.cut('\n') is (line, some(_)) { line.trim_suffix("\r") } else { message }
 }
 
-pub fn later_lines(message: Str, multiline: Bool) -> List<Str> {
+// The rest of the message, as it was written. Without the option, there's no more.
+pub fn lines_after_first(message: Str, multiline: Bool) -> List<Str> {
   spec all = message.line_list()
   claim result == if multiline { all[min(1, all.size)..] } else { [] }
 

@@ -230,7 +230,7 @@ test "the text agrees with a plain version" (seed: u64, join_alike: Bool, multil
 
 test "every short message is split where a plain version splits it" {
   for message in texts_of(["a", " ", "\r", "\n", "\u{feff}"], 5) {
-    lines = [first_line(message, true)] + later_lines(message, true)
+    lines = [first_line(message, true)] + lines_after_first(message, true)
     expect lines.map(line => copy line) == plain_lines(message)
   }
 }

@@ -6,9 +6,10 @@ import ./causereport { Examples, Failure, Group, Reason, Report, RootCause }
 import ./groups { are_filled }
 import ./layout
 import ./matching { are_matched }
-import ./reading { counts_in, lines_in, lists }
+import ./outline
 import ./patterns { fits }
-import ./reasons { are_ids_for, failures_with_reason, ids_of, reason_label, is_variant_of }
+import ./reading { counts_in, lines_in, lists }
+import ./reasons { are_ids_for, failures_with_reason, ids_of, is_variant_of, reason_label }
 import ./records { ReasonId, ReasonIds, all_errors, failures_with, leads_only_to }
 import ./walk { Entry, is_forest, listed_under }
 import ./wording { label }
@@ -47,7 +48,7 @@ pub fn full_report(
   claim lines_in(result).filter(line => line.words.starts_with("|")) == counts.foreign
 
   report = Report(failures, join_alike, exempt_codes)
-  prove report.groups.map(group => layout.heading_for(group)).sum(heading => heading.count)
+  prove report.groups.map(group => outline.heading_for(group)).sum(heading => heading.count)
     == report.groups.sum(group => group.count)
   text = report.full(examples, multiline)
   proof reading.just_foreign_lines_are_marked(text)

@@ -216,12 +216,6 @@ pub spec fn foreign_on(line: Line) -> [Line] {
   if meaning(line.words) is :foreign and not is_gap { [line] } else { [] }
 }
 
-// How a message's lines after its first are shown, with this indent.
-pub spec fn later_lines_in(message: [u8], indent: Int) -> [Line] {
-  lines = message.line_list()
-  lines[min(1, lines.size)..].map(line => Line { indent, words: with_mark(line) })
-}
-
 pub spec fn with_mark(line: [u8]) -> [u8] {
   if line.is_empty() { return "|" }
   if is_printable(utf8_chars(line)) { return "| " + expanded(utf8_chars(line), 0) }
