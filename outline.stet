@@ -1,8 +1,8 @@
 // What the text has to show of each group. The claims about that text are in these terms, and
 // nothing here uses the code that writes it.
 
+import ./group_text { Examples }
 import ./groups { Group }
-import ./layout { Examples }
 import ./reading { Heading, Line, with_mark }
 import ./tally { Counted }
 

@@ -3,6 +3,7 @@
 part proofs/proved
 
 import ./causereport { Examples, Failure, Group, Reason, Report, RootCause }
+import ./group_text
 import ./groups { are_filled }
 import ./layout
 import ./matching { are_matched }
@@ -127,7 +128,7 @@ pub fn report_details(
   failures: [Failure],
   join_alike: Bool,
   exempt_codes: [Str],
-  examples: layout.Examples,
+  examples: group_text.Examples,
   multiline: Bool,
 ) -> layout.Details {
   // Frames shown plus frames reported as folded equal the original number.
