@@ -7,6 +7,15 @@ import ./records { RootCause }
 import ./tally { Counted }
 import ./wording { label }
 
+// With no failures there's nothing to list, and this is the whole report.
+pub fn empty_report() -> Text {
+  claim is_page(result) and counts_in(result) == no_counts()
+
+  var out = ""
+  add_line(edit out, 0, "no failures")
+  out
+}
+
 // The root cause has a whole line of the page to itself, with its count.
 pub spec fn has_line_for(page: [u8], root: Counted<RootCause>) -> Bool {
   page.contains(label(root.value.code, root.value.message))

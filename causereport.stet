@@ -259,7 +259,7 @@ pub fn Report.full(self, examples: Examples = 3, multiline: Bool = false) -> Tex
   claim counts.shown + counts.folded == @groups.sum(group => frames_in(group.stacks))
   claim counts.shown + counts.folded == 0 or ends_with_totals(result, counts.shown, counts.folded)
 
-  if @root_causes.is_empty() { return layout.empty_report() }
+  if @root_causes.is_empty() { return cause_lists.empty_report() }
 
   details = layout.details(@groups, max(examples, 1), multiline)
   prove multiline or counts_in(details.text).foreign.is_empty()
@@ -271,7 +271,7 @@ pub fn Report.full(self, examples: Examples = 3, multiline: Bool = false) -> Tex
   }
 
   variants = cause_lists.variants(@reasons)
-  footer = details.footer()
+  footer = details.totals.footer()
   proof reading.pages_join(overview, details.text)
   proof reading.pages_join(overview + details.text, variants)
   proof reading.pages_join(overview + details.text + variants, footer)

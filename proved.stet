@@ -132,7 +132,7 @@ pub fn report_details(
   multiline: Bool,
 ) -> layout.Details {
   // Frames shown plus frames reported as folded equal the original number.
-  claim result.frames_shown + result.frames_folded
+  claim result.totals.shown + result.totals.folded
     == all_errors(failures).sum(error => error.frames.size)
 
   layout.details(Report(failures, join_alike, exempt_codes).groups, examples, multiline)
