@@ -152,7 +152,7 @@ pub fn Report.new(
   }
 }
 
-// One line that says what failed, and the reason for the most failures.
+// One line that says what failed, and names the root cause or the reason in the most failures.
 pub fn Report.summary(self) -> Text {
   claim not result.has('\n') and is_safe(result)
   claim if @main_reason is none and @main_cause is some(main) {

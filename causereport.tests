@@ -1,8 +1,8 @@
 import ./plain_alike { Options }
 import ./plain_report { plain_summary }
 import ./samples {
-  Sketch, caused_by, chain, crowded_forest, detailed_forest, dialing_jobs, lost_shards, noisy_jobs,
-  statuses, errors_in, forest, refused, too_large, unsafe_texts, upload,
+  Sketch, caused_by, chain, crowded_forest, detailed_forest, dialing_jobs, errors_in, forest,
+  lost_shards, noisy_jobs, refused, statuses, too_large, unsafe_texts, upload,
 }
 
 fn root_counts(failures: [Failure]) -> List<Text> {
@@ -53,7 +53,7 @@ test "the summary names the root cause of the most failures" {
     == "197 failures, caused by 197 x [ECONNREFUSED] connection refused"
 }
 
-test "one noisy task doesn't outweigh the reason that others failed" {
+test "one noisy task doesn't outweigh the root cause of the others" {
   job = caused_by("job failed", ["refused"])
   report = Report([caused_by("gave up", List<Str>.filled(5, "timed out")), job, job, job])
   expect report.summary() == "4 failures, caused by 3 x refused, and 1 other root cause"

@@ -11,16 +11,21 @@ import ./reading {
 }
 import ./stack_lines { StackLine }
 import ./tally { Counted }
-import ./wording { code_tag, label, pattern_label, printable, times }
+import ./wording { code_tag, label, pattern_label, quoted_if_needed, times }
 
 // How many of a group's messages, stacks, values of one field, or hints that only some of its
-// errors have, to show. The rest are counted.
-pub type Examples = Int where it >= 1
+// errors have, to show. The rest are counted. It's the caller's `examples`, or 1 if that's less.
+pub type ExampleLimit = Int where it >= 1
 
 // Deeper groups give their depth as a number, or a long chain of causes would be mostly spaces.
 const deepest_indent = 16
 
-pub fn group_text(group: Group, stacks: [StackLine], examples: Examples, multiline: Bool) -> Text {
+pub fn group_text(
+  group: Group,
+  stacks: [StackLine],
+  examples: ExampleLimit,
+  multiline: Bool,
+) -> Text {
   proved require every line in stacks { line.frame_count() >= 0 }
   claim is_page(result)
   claim counts_in(result) == Counts {
@@ -119,7 +124,13 @@ spec fn adds_messages(page: [u8], earlier: [u8], errors: Int, later: [Line]) -> 
       == Counts { ..before, messages: before.messages + errors, foreign: before.foreign + later }
 }
 
-fn add_messages(edit page: Text, indent: Int, group: Group, examples: Examples, multiline: Bool) {
+fn add_messages(
+  edit page: Text,
+  indent: Int,
+  group: Group,
+  examples: ExampleLimit,
+  multiline: Bool,
+) {
   proved require is_page(page), 0 <= indent <= 2 * deepest_indent + 2
   spec listed = group.messages[..min(examples, group.messages.size)]
   claim adds_messages(
@@ -199,13 +210,13 @@ fn more_messages_line(messages: Size, errors: Size) -> Text {
   words
 }
 
-fn field_line(field: FieldValues, group_count: Size, examples: Examples) -> Text {
+fn field_line(field: FieldValues, group_count: Size, examples: ExampleLimit) -> Text {
   claim are_words(result) and meaning(result) is :no_count
 
-  var out = "with {printable(field.name, "=")} = "
+  var out = "with {quoted_if_needed(field.name, "=")} = "
   for at, value in field.values.first_items(examples) {
     if at > 0 { out.add(", ") }
-    out.add("{printable(value.value, ",(")}{share(value.count, group_count)}")
+    out.add("{quoted_if_needed(value.value, ",(")}{share(value.count, group_count)}")
   }
 
   if field.values.size > examples {
@@ -216,7 +227,7 @@ fn field_line(field: FieldValues, group_count: Size, examples: Examples) -> Text
 }
 
 // The hints that all the group's errors have come first, and don't use up any examples.
-fn hint_lines(group: Group, examples: Examples) -> List<Text> {
+fn hint_lines(group: Group, examples: ExampleLimit) -> List<Text> {
   claim every line in result { are_words(line) and meaning(line) is :no_count }
 
   others = group.hints.count(hint => hint.count < group.count)
@@ -241,7 +252,7 @@ fn more_hints_line(hints: Size) -> Text {
 fn hint_line(hint: Counted<Text>, group_count: Size) -> Text {
   claim are_words(result) and meaning(result) is :no_count
 
-  "hint{share(hint.count, group_count)}: {printable(hint.value)}"
+  "hint{share(hint.count, group_count)}: {quoted_if_needed(hint.value)}"
 }
 
 // Says how many of a group's errors have something, unless they all do.

@@ -165,7 +165,7 @@ fn outermost_counts(failures: [Failure]) -> List<Size> {
   merge(walk.flatten(failures)).filter(group => group.depth == 0).map(group => group.count)
 }
 
-test "tasks that join each retry's error to the last are grouped, whichever reason came when" {
+test "tasks that join each retry's error to the last are grouped, whichever root cause came when" {
   failures = List.filled_by(200, task => {
     var error = joined([refused(), too_large()])
     for retry in 0..8 {
@@ -179,10 +179,10 @@ test "tasks that join each retry's error to the last are grouped, whichever reas
 }
 
 // An error with just these root causes, which are repeated, shuffled and nested at random.
-fn tangled(reasons: [Int], edit rng: random.Rng) -> Failure {
+fn tangled(roots: [Int], edit rng: random.Rng) -> Failure {
   var errors = List<Failure>()
-  for reason in reasons {
-    errors.grow_by(1 + rng.below(2), Failure { message: "{reason}" })
+  for root in roots {
+    errors.grow_by(1 + rng.below(2), Failure { message: "{root}" })
   }
 
   while errors.size > 1 {
@@ -198,8 +198,8 @@ test "errors are grouped exactly if they have the same root causes" (seed: u64) 
   var rng = random.new(seed), failures = List<Failure>()
   common = List.filled_by(rng.below(12), _ => rng.below(40))
   for _ in 0..12 {
-    reasons = Set.of(common + [rng.below(4), rng.below(4)]).keys().sorted()
-    failures.push(Failure { ..tangled(reasons, edit rng), message: "{reasons}" })
+    roots = Set.of(common + [rng.below(4), rng.below(4)]).keys().sorted()
+    failures.push(Failure { ..tangled(roots, edit rng), message: "{roots}" })
   }
 
   // Each failure's message lists its root causes, so there's one group for each message.

@@ -1,7 +1,7 @@
 // Lays out the middle of the full report, which has the groups.
 
 import ./enclosing { Enclosing }
-import ./group_text { Examples, group_text }
+import ./group_text { ExampleLimit, group_text }
 import ./groups { Group, frames_in, most_frames }
 import ./outline { heading_for, later_lines_of_report, listed_count }
 import ./reading { Counts, counts_in, is_page }
@@ -24,7 +24,7 @@ pub spec fn Details.accounts_for(self, groups: [Group]) -> Bool {
 }
 
 // Puts each group beneath the one that it caused.
-pub fn details(groups: [Group], examples: Examples, multiline: Bool) -> Details {
+pub fn details(groups: [Group], examples: ExampleLimit, multiline: Bool) -> Details {
   proved require groups.sum(group => frames_in(group.stacks)) <= most_frames
   claim result.accounts_for(groups)
   claim counts_in(result.text).foreign == later_lines_of_report(groups, examples, multiline)

@@ -15,17 +15,17 @@ import ./walk { Entry, causes_are_listed, is_forest }
 type Origin = single(ReasonId) | several(NumberSet)
 
 // What the errors in a group have in common. `parent` is the number of the enclosing group.
-data Likeness { parent: Size?, code: Text, is_root: Bool, origin: Size }
+data GroupKey { parent: Size?, code: Text, is_root: Bool, origin: Size }
 
-// If an error has one reason, then its place is shared by all the errors that are alike and
-// have that reason, and by no others. Errors that aren't alike never share a place.
+// If an error has one reason, then its place is shared by all its peers that have that reason, and
+// by no other errors. Errors that aren't peers never share a place.
 pub spec fn are_matched(entries: [Entry], places: [Size], ids: ReasonIds) -> Bool {
   places.size == entries.size and every a in 0..entries.size {
     every b in 0..entries.size {
-      (if places[a] == places[b] { are_alike(entries[a], entries[b], places) })
+      (if places[a] == places[b] { are_peers(entries[a], entries[b], places) })
         and every reason: ReasonId {
           if leads_only_to(entries[a].error, reason, ids)
-              and are_alike(entries[a], entries[b], places) {
+              and are_peers(entries[a], entries[b], places) {
             (places[a] == places[b]) == leads_only_to(entries[b].error, reason, ids)
           }
         }
@@ -34,7 +34,7 @@ pub spec fn are_matched(entries: [Entry], places: [Size], ids: ReasonIds) -> Boo
 }
 
 // They have one code, both or neither are root causes, and their enclosing errors share a place.
-pub spec fn are_alike(a: Entry, b: Entry, places: [Size]) -> Bool {
+pub spec fn are_peers(a: Entry, b: Entry, places: [Size]) -> Bool {
   a.error.code == b.error.code
     and a.error.causes.is_empty() == b.error.causes.is_empty()
     and enclosing_place(a, places) == enclosing_place(b, places)
@@ -68,7 +68,7 @@ pub fn places(entries: [Entry], ids: ReasonIds) -> List<Size> {
   }
 
   origins = origins_of(entries, ids)
-  var known = Map<Likeness, Size>(), groups = List<Size>()
+  var known = Map<GroupKey, Size>(), groups = List<Size>()
   for at, entry in entries {
     invariant groups.size == at and is_numbering(known)
     invariant every done in 0..at {
@@ -77,11 +77,11 @@ pub fn places(entries: [Entry], ids: ReasonIds) -> List<Size> {
     }
 
     invariant every group in 0..known.size { groups.has(group) }
-    invariant every group, likeness in known.keys() {
-      if likeness.parent is some(parent) { parent < group }
+    invariant every group, key in known.keys() {
+      if key.parent is some(parent) { parent < group }
     }
 
-    groups.push(number_of(edit known, Likeness {
+    groups.push(number_of(edit known, GroupKey {
       parent: entry.parent.map(parent => groups[parent]),
       code: entry.error.code,
       is_root: entry.error.causes.is_empty(),
@@ -96,7 +96,7 @@ pub fn places(entries: [Entry], ids: ReasonIds) -> List<Size> {
     sizes[group] += 1
   }
 
-  parents = known.keys().map(likeness => likeness.parent)
+  parents = known.keys().map(key => key.parent)
   positions = positions_of(parents, sizes)
   proof levels_are_depths(entries, groups, parents, entries.size)
   groups.map(group => positions[group])

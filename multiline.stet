@@ -1,6 +1,6 @@
 // Shows a message of several lines on several lines, none of which can pass for the report's own.
 
-import ./reading { are_words, expanded, is_printable, is_safe, meaning, with_mark }
+import ./reading { are_words, expanded, is_safe, is_safe_apart_from_tabs, meaning, with_mark }
 import ./wording { quoted }
 
 const tab_width = 8
@@ -38,13 +38,14 @@ pub fn marked(line: Str) -> Text {
 // Turns each tab into spaces, since the indent and the mark would move a terminal's own tab stops.
 // Returns none if any other character is unsafe to print.
 fn as_written(line: Str) -> Text? {
-  claim (result is not none) == is_printable(utf8_chars(line))
+  claim (result is not none) == is_safe_apart_from_tabs(utf8_chars(line))
   claim if result is some(text) { is_safe(text) and text == expanded(utf8_chars(line), 0) }
 
   var out = "", past_stop = 0
   for c in line.chars {
     invariant 0 <= past_stop < tab_width and is_safe(out)
-    invariant is_printable(utf8_chars(_rest)) == is_printable(utf8_chars(line))
+    invariant is_safe_apart_from_tabs(utf8_chars(_rest))
+      == is_safe_apart_from_tabs(utf8_chars(line))
     invariant out.bytes + expanded(utf8_chars(_rest), past_stop) == expanded(utf8_chars(line), 0)
 
     prove c.is_unsafe_to_print() == (reading.is_control(Int(c)) or reading.is_raw_byte(Int(c)))

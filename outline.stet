@@ -1,7 +1,7 @@
 // What the text has to show of each group. The claims about that text are in these terms, and
 // nothing here uses the code that writes it.
 
-import ./group_text { Examples }
+import ./group_text { ExampleLimit }
 import ./groups { Group }
 import ./reading { Heading, Line, with_mark }
 import ./tally { Counted }
@@ -17,12 +17,16 @@ pub spec fn listed_count(group: Group) -> Int {
 
 // A later line is one of a message's after its first, as it's printed. These four functions give
 // those of the whole report, of one group, of the messages that a group shows, and of one message.
-pub spec fn later_lines_of_report(groups: [Group], examples: Examples, multiline: Bool) -> [Line] {
+pub spec fn later_lines_of_report(
+  groups: [Group],
+  examples: ExampleLimit,
+  multiline: Bool,
+) -> [Line] {
   groups.flat_map(group => later_lines_of_group(group, examples, multiline))
 }
 
 // A group's only message is in its heading. Several are on `message` lines, one level further in.
-pub spec fn later_lines_of_group(group: Group, examples: Examples, multiline: Bool) -> [Line] {
+pub spec fn later_lines_of_group(group: Group, examples: ExampleLimit, multiline: Bool) -> [Line] {
   indent = heading_for(group).indent + if group.messages.size == 1 { 2 } else { 4 }
   later_lines_of_shown(group.messages[..min(examples, group.messages.size)], indent, multiline)
 }

@@ -25,9 +25,9 @@ pub spec fn paths_in(lines: [StackLine], enclosing: [ShownStack]) -> [CallPath] 
 pub spec fn CallPath.then(self, line: StackLine, enclosing: [ShownStack]) -> CallPath {
   match line {
     :shown(frame) => CallPath { ..self, frames: @frames + [frame] }
-    :folded(:recursion(run), _) => CallPath {
+    :folded(:recursion(repeat), _) => CallPath {
       ..self,
-      frames: continued(@frames, run.length, run.length * run.times),
+      frames: continued(@frames, repeat.length, repeat.length * repeat.times),
     }
     :folded(:shared(number), count) => CallPath {
       ..self,

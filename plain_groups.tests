@@ -33,7 +33,7 @@ pub fn plain_groups(failures: [Failure], options: Options = Options {}) -> List<
 fn groups_of(siblings: [Sibling], depth: Int, options: Options) -> List<PlainGroup> {
   var parts = List<List<Sibling>>()
   for sibling in siblings {
-    found = parts.find_where(part => are_alike(part[0].error, sibling.error, options))
+    found = parts.find_where(part => belong_together(part[0].error, sibling.error, options))
     if found is some(at) { parts[at].push(sibling) } else { parts.push([sibling]) }
   }
 
@@ -50,7 +50,7 @@ fn groups_of(siblings: [Sibling], depth: Int, options: Options) -> List<PlainGro
   groups
 }
 
-fn are_alike(a: Failure, b: Failure, options: Options) -> Bool {
+fn belong_together(a: Failure, b: Failure, options: Options) -> Bool {
   a.code == b.code
     and a.causes.is_empty() == b.causes.is_empty()
     and has_reasons_of(a, b, options)

@@ -243,14 +243,14 @@ fn lines_of(stack: Stack, errors: Int, enclosing: [Named]) -> List<Text> {
   frames = stack.frames + stack.shared_frames
   var lines = plain_fold(frames[..frames.size - shared]).map(piece => match piece {
     :frame(frame) => frame_line(frame)
-    :repeat(run) => {
-      cycle = if run.length == 1 {
+    :repeat(repeat) => {
+      cycle = if repeat.length == 1 {
         "frame repeats"
       } else {
-        "{run.length.with_commas()} frames repeat"
+        "{repeat.length.with_commas()} frames repeat"
       }
 
-      folded("the last {cycle} {run.times.with_noun("more time")}", run.length * run.times)
+      folded("the last {cycle} {repeat.times.with_noun("more time")}", repeat.length * repeat.times)
     }
   })
 
@@ -304,7 +304,7 @@ pub fn plain_fold(frames: [Frame]) -> List<Piece> {
   var pieces = List<Piece>(), at = 0
   while at < frames.size {
     pieces.push(choices[at])
-    at += if choices[at] is :repeat(run) { run.length * run.times } else { 1 }
+    at += if choices[at] is :repeat(repeat) { repeat.length * repeat.times } else { 1 }
   }
 
   pieces

@@ -128,7 +128,7 @@ pub fn report_details(
   failures: [Failure],
   join_alike: Bool,
   exempt_codes: [Str],
-  examples: group_text.Examples,
+  examples: group_text.ExampleLimit,
   multiline: Bool,
 ) -> layout.Details {
   // Frames shown plus frames reported as folded equal the original number.

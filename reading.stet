@@ -218,14 +218,14 @@ pub spec fn foreign_on(line: Line) -> [Line] {
 
 pub spec fn with_mark(line: [u8]) -> [u8] {
   if line.is_empty() { return "|" }
-  if is_printable(utf8_chars(line)) { return "| " + expanded(utf8_chars(line), 0) }
+  if is_safe_apart_from_tabs(utf8_chars(line)) { return "| " + expanded(utf8_chars(line), 0) }
 
   spaces = line.skip(0, ascii_set(" "))
   "| " + line[..spaces] + in_quotes(line[spaces..])
 }
 
 // None of the characters is unsafe to print, apart from tabs.
-pub spec fn is_printable(chars: [Int]) -> Bool {
+pub spec fn is_safe_apart_from_tabs(chars: [Int]) -> Bool {
   every c in chars { c == '\t' or not (is_control(c) or is_raw_byte(c)) }
 }
 

@@ -239,6 +239,6 @@ pub fn lost_shards() -> List<Failure> {
   ]
 }
 
-pub fn caused_by(message: Str, reasons: [Str]) -> Failure {
-  Failure { message, causes: reasons.map(reason => Failure { message: reason }) }
+pub fn caused_by(message: Str, roots: [Str]) -> Failure {
+  Failure { message, causes: roots.map(root => Failure { message: root }) }
 }

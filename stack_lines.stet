@@ -9,14 +9,14 @@ import ./reading { Meaning, are_words, count_reads_back, is_safe, meaning }
 import ./records { Frame }
 import ./stacks { Piece, Repeat, Stack, fold }
 import ./tally { Counted }
-import ./wording { frames_text, printable, times }
+import ./wording { frames_text, quoted_if_needed, times }
 
 // A heading has the stack's number, and then how many errors have that stack.
-pub type StackLine = heading(Size, Size) | shown(Frame) | folded(Reason, i128)
+pub type StackLine = heading(Size, Size) | shown(Frame) | folded(FoldKind, i128)
 
 // Why frames were folded. `shared` has the number of the enclosing group's stack, if that has a
 // heading. `duplicates` counts errors, and `other_stacks` counts distinct stacks.
-pub type Reason = recursion(Repeat) | shared(Size?) | duplicates(Int) | other_stacks(Size)
+pub type FoldKind = recursion(Repeat) | shared(Size?) | duplicates(Int) | other_stacks(Size)
 
 // A group's lines, and the stacks that they show, which its causes' lines can point to.
 pub data StackLines { lines: List<StackLine>, shown: List<ShownStack> }
@@ -131,7 +131,7 @@ fn lines_of(counted: Counted<Stack>, enclosing: Enclosing) -> List<StackLine> {
   pieces = fold(printed)
   var lines: List<StackLine> = pieces.map(piece => match piece {
     :frame(frame) => StackLine.shown(frame)
-    :repeat(run) => StackLine.folded(:recursion(run), i128(run.length) * run.times)
+    :repeat(repeat) => StackLine.folded(:recursion(repeat), i128(repeat.length) * repeat.times)
   })
 
   proof pieces_read_back(pieces, lines, enclosing.stacks)
@@ -156,30 +156,30 @@ pub fn StackLine.text(self) -> Text {
 
   match self {
     :heading(number, count) => "stack {number.with_commas()} {times(count)}:"
-    :shown(frame) => "at {printable(frame.function)}{location(frame)}"
-    :folded(reason, frames) => folded_text(reason.text(), frames)
+    :shown(frame) => "at {quoted_if_needed(frame.function)}{location(frame)}"
+    :folded(kind, frames) => folded_text(kind.text(), frames)
   }
 }
 
-fn folded_text(reason: Str, frames: i128) -> Text {
-  proved require is_safe(reason), not reason.has('('), frames >= 0
+fn folded_text(explanation: Str, frames: i128) -> Text {
+  proved require is_safe(explanation), not explanation.has('('), frames >= 0
   claim are_words(result) and meaning(result) == :folded(frames)
 
   spec suffix: [u8] = if frames == 1 { " frame folded" } else { " frames folded" }
-  proof count_reads_back("... " + reason + " ", "", frames, suffix, "")
-  words = "... {reason} ({frames_text(frames)} folded)"
-  prove words == "... " + reason + " " + "(" + "" + reading.numeral(frames) + suffix + ")" + ""
+  proof count_reads_back("... " + explanation + " ", "", frames, suffix, "")
+  words = "... {explanation} ({frames_text(frames)} folded)"
+  prove words == "... " + explanation + " " + "(" + "" + reading.numeral(frames) + suffix + ")" + ""
   words
 }
 
-fn Reason.text(self) -> Text {
+fn FoldKind.text(self) -> Text {
   claim is_safe(result) and not result.has('(')
 
   match self {
-    :recursion(run) if run.length == 1 =>
-      "the last frame repeats {run.times.with_noun("more time")}"
-    :recursion(run) =>
-      "the last {run.length.with_commas()} frames repeat {run.times.with_noun("more time")}"
+    :recursion(repeat) if repeat.length == 1 =>
+      "the last frame repeats {repeat.times.with_noun("more time")}"
+    :recursion(repeat) =>
+      "the last {repeat.length.with_commas()} frames repeat {repeat.times.with_noun("more time")}"
     :shared(some(number)) => "shared with stack {number.with_commas()} of the enclosing error"
     :shared(none) => "shared with the enclosing error"
     :duplicates(errors) => "the same stack in {errors.with_noun("more error")}"
@@ -192,8 +192,8 @@ fn location(frame: Frame) -> Text {
 
   match frame.line {
     some(line) if frame.file.is_empty() => " (line {line})"
-    some(line) => " ({printable(frame.file)}:{line})"
+    some(line) => " ({quoted_if_needed(frame.file)}:{line})"
     none if frame.file.is_empty() => ""
-    none => " ({printable(frame.file)})"
+    none => " ({quoted_if_needed(frame.file)})"
   }
 }

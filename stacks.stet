@@ -70,7 +70,7 @@ pub data Repeat { length: Size, times: Size }
 pub spec fn Piece.frame_count(self) -> Int {
   match self {
     :frame(_) => 1
-    :repeat(run) => run.length * run.times
+    :repeat(repeat) => repeat.length * repeat.times
   }
 }
 
@@ -92,11 +92,11 @@ pub fn fold(frames: [Frame]) -> List<Piece> {
 
     // The search only proposes a repeat, so a slip there couldn't hide a frame.
     (length, end) = search.best_repeat(at)
-    run = repeat_at(frames[..end], at, length)
-    folded = run.length * run.times
+    repeat = repeat_at(frames[..end], at, length)
+    folded = repeat.length * repeat.times
     if folded >= least_folded {
-      proof continues_as_it_repeats(frames, at, run.length, folded)
-      pieces.push(:repeat(run))
+      proof continues_as_it_repeats(frames, at, repeat.length, folded)
+      pieces.push(:repeat(repeat))
       at += folded
     } else {
       pieces.push(:frame(frames[at]))
@@ -199,7 +199,7 @@ pub spec fn unfolded(pieces: [Piece]) -> [Frame] {
   before = unfolded(pieces[..pieces.size - 1])
   match last {
     :frame(frame) => before + [frame]
-    :repeat(run) => continued(before, run.length, run.length * run.times)
+    :repeat(repeat) => continued(before, repeat.length, repeat.length * repeat.times)
   }
 }
 

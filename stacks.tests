@@ -11,7 +11,7 @@ fn folded(text: Str) -> Text {
   fold(letters(text))
     .map(piece => match piece {
       :frame(frame) => frame.function
-      :repeat(run) => "({run.length}x{run.times})"
+      :repeat(repeat) => "({repeat.length}x{repeat.times})"
     })
     .join("")
 }

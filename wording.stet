@@ -10,7 +10,7 @@ pub fn label(code: Str, message: Str) -> Text {
   claim is_label(result, code, message)
 
   // A message mustn't be taken for a code.
-  words = if message.starts_with("[") { quoted(message) } else { printable(message) }
+  words = if message.starts_with("[") { quoted(message) } else { quoted_if_needed(message) }
   if code.is_empty() { return words }
 
   tag = code_tag(code)
@@ -34,7 +34,7 @@ pub fn pattern_label(code: Str, pattern: Str, variants: Size) -> Text {
 pub fn code_tag(code: Str) -> Text {
   claim not result.has('\n') and is_safe(result)
 
-  "[{printable(code, "]")}]"
+  "[{quoted_if_needed(code, "]")}]"
 }
 
 // The number of errors that something occurs in.
@@ -59,7 +59,7 @@ pub fn wide_with_commas(count: i128) -> Text {
 
 // Returns the text as it is, unless it's empty, has spaces around it or a quote at its start, is
 // unsafe to print, or has any of the punctuation that will surround it. Then it's quoted.
-pub fn printable(text: Str, punctuation: Str = "") -> Text {
+pub fn quoted_if_needed(text: Str, punctuation: Str = "") -> Text {
   claim not result.has('\n') and is_safe(result)
   claim spells(result, text)
   claim result.starts_with("\"") or every byte in punctuation.bytes { not result.has(byte) }

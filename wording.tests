@@ -40,9 +40,9 @@ test frames_text {
 test "text is quoted if it starts or ends with any kind of space" {
   chars = List.filled_by(0x1_0000, code => Char.of(u32(code))).filter_map(c => c)
   for space in chars.filter(c => c.is_space() and not c.is_unsafe_to_print()) {
-    expect printable("late{space}") == "\"late{space}\""
-    expect printable("{space}late") == "\"{space}late\""
-    expect printable("{space}") == "\"{space}\""
-    expect printable("too{space}late") == "too{space}late"
+    expect quoted_if_needed("late{space}") == "\"late{space}\""
+    expect quoted_if_needed("{space}late") == "\"{space}late\""
+    expect quoted_if_needed("{space}") == "\"{space}\""
+    expect quoted_if_needed("too{space}late") == "too{space}late"
   }
 }

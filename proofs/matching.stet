@@ -85,7 +85,7 @@ proof fn origins_beneath(
   causes_are_listed(entries, at)
 }
 
-spec fn Likeness.describes(self, entry: Entry, origin: Size, groups: [Size]) -> Bool {
+spec fn GroupKey.describes(self, entry: Entry, origin: Size, groups: [Size]) -> Bool {
   @parent == enclosing_place(entry, groups)
     and @code == entry.error.code
     and @is_root == entry.error.causes.is_empty()

@@ -8,7 +8,7 @@ proof fn pieces_read_back(pieces: [Piece], lines: [StackLine], enclosing: [Shown
   require every at, piece in pieces {
     match piece {
       :frame(frame) => lines[at] is :shown(same) and same == frame
-      :repeat(run) => lines[at] is :folded(:recursion(same), _) and same == run
+      :repeat(repeat) => lines[at] is :folded(:recursion(same), _) and same == repeat
     }
   }
 
