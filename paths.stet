@@ -2,9 +2,9 @@
 // these terms, and nothing here uses the code that chooses them.
 
 import ./enclosing { ShownStack, frames_numbered }
+import ./folding { continued }
 import ./records { Frame }
 import ./stack_lines { StackLine }
-import ./stacks { continued }
 
 // What's read of one stack: its heading's number, its frames, and how many errors have them.
 pub spec data CallPath { number: Int?, frames: List<Frame>, errors: Int }

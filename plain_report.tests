@@ -1,11 +1,12 @@
 // A slow, obvious version of the report's text, for errors whose words need no quotes, unless a
 // message has line breaks.
 
+import ./folding { Piece, Repeat }
 import ./plain_alike { Options, plain_pattern, plain_reasons }
 import ./plain_groups { PlainGroup, counted, plain_groups }
 import ./records { Failure, Frame }
 import ./samples { errors_in, roots_in }
-import ./stacks { Piece, Repeat, Stack }
+import ./stacks { Stack }
 import ./tally { Counted }
 
 pub fn plain_summary(failures: [Failure], options: Options = Options {}) -> Text {

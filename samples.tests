@@ -33,6 +33,10 @@ table frame_of(call: Call) -> Frame {
 
 pub fn frames_of(words: [Word]) -> List<Frame> { words.map(word => Frame { function: word.name }) }
 
+pub fn letters(text: Str) -> List<Frame> {
+  text.char_list().map(letter => Frame { function: "{letter}" })
+}
+
 pub fn forest(sketches: [Sketch]) -> List<Failure> {
   // The path from a holder of the whole forest down to the last error.
   var path: List<Failure> = [Failure { message: "" }]

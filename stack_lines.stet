@@ -3,11 +3,12 @@
 part proofs/stack_lines
 
 import ./enclosing { Enclosing, ShownStack, are_numbered }
+import ./folding { Piece, Repeat, fold }
 import ./groups { Group, frames_in, most_frames }
 import ./paths { CallPath, is_in_a_stack, new_path, paths_in }
 import ./reading { Meaning, are_words, count_reads_back, is_safe, meaning }
 import ./records { Frame }
-import ./stacks { Piece, Repeat, Stack, fold }
+import ./stacks { Stack }
 import ./tally { Counted }
 import ./wording { frames_text, quoted_if_needed, times }
 

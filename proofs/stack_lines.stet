@@ -13,7 +13,7 @@ proof fn pieces_read_back(pieces: [Piece], lines: [StackLine], enclosing: [Shown
   }
 
   claim new_path(none).after(lines, enclosing)
-    == CallPath { number: none, frames: stacks.unfolded(pieces), errors: 1 }
+    == CallPath { number: none, frames: folding.unfolded(pieces), errors: 1 }
   decreases pieces.size
 
   if pieces.size > 0 {

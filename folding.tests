@@ -1,0 +1,111 @@
+import random
+import ./plain_report { plain_fold }
+import ./samples { Word, frames_of, letters, texts_of }
+
+// Writes a repeat as its length and its times.
+fn folded(text: Str) -> Text {
+  fold(letters(text))
+    .map(piece => match piece {
+      :frame(frame) => frame.function
+      :repeat(repeat) => "({repeat.length}x{repeat.times})"
+    })
+    .join("")
+}
+
+test folded {
+  ""                => ""
+  "abc"             => "abc"
+  "aa"              => "aa"
+  "aaa"             => "a(1x2)"
+  "xaaaaay"         => "xa(1x4)y"
+  "abababa"         => "ab(2x2)a"
+  "aabaabaab"       => "aab(3x2)"
+  "aaaabaaaabaaaab" => "a(1x3)b(5x2)"
+  "aaaxbbb"         => "a(1x2)xb(1x2)"
+  "abcxabc"         => "abcxabc"
+  "abaaaabaaa"      => "aba(1x2)(5x1)"
+  "abaaabaacdccdc"  => "abaa(4x1)cdc(3x1)"
+  "xabaaabaaabx"    => "xaba(1x2)(4x1)bx"
+}
+
+test "calls from different lines aren't one run" {
+  frames = List.filled_by(5, line => Frame { function: "walk", file: "tree.stet", line })
+  expect fold(frames).size == 5
+}
+
+test "a cycle may be long" {
+  frames = List.filled_by(3000, at => Frame { function: "step{at % 1000}" })
+  pieces = fold(frames)
+  expect pieces.size == 1001 and pieces[1000] == :repeat(Repeat { length: 1000, times: 2 })
+}
+
+test "the search shows as few frames as a plain version" (runs: List<(List<Word>, samples.Rise)>) {
+  var frames = List<Frame>()
+  for (cycle, times) in runs.first_items(6) {
+    for _ in 0..=times { frames.append(frames_of(cycle.first_items(6))) }
+  }
+
+  expect fold(frames) == plain_fold(frames)
+}
+
+test "the search finds cycles on both sides of each block's size" (seed: u64) {
+  block = each(4, 8, 16, 32, 64)
+  var rng = random.new(seed), frames = List<Frame>()
+  for _ in 0..3 {
+    cycle = List.filled_by(block - 2 + rng.below(8), _ => Frame { function: "{rng.below(2)}" })
+    for _ in 0..=rng.below(3) { frames.extend(cycle) }
+  }
+
+  expect fold(frames) == plain_fold(frames)
+}
+
+// Whether the copies show at most one cycle's frames, with or without other frames around them.
+fn is_shown_once(cycle: [Frame], copies: Int) -> Bool {
+  // It takes two frames to be worth a count.
+  most = if cycle.size * copies == 2 { 2 } else { cycle.size }
+  frames = List.filled_by(cycle.size * copies, at => cycle[at % cycle.size])
+  shown_count(frames) <= most and shown_count(letters("xy") + frames + letters("z")) <= most + 3
+}
+
+fn shown_count(frames: [Frame]) -> Int { fold(frames).count(piece => piece is :frame(_)) }
+
+test "overlapping runs are folded as a plain version folds them" (seed: u64) {
+  var rng = random.new(seed)
+  frames = nested_runs(4, edit rng)
+  expect fold(frames.first_items(200)) == plain_fold(frames.first_items(200))
+}
+
+test "every short cycle is shown once" {
+  for cycle in texts_of(["a", "b", "c"], 6)[1..] {
+    for copies in 2..=4 { expect is_shown_once(letters(cycle), copies) }
+  }
+}
+
+test "so is one with runs of its own, wherever it starts" (seed: u64) {
+  var rng = random.new(seed)
+  frames = nested_runs(4, edit rng)
+  start = rng.below(frames.size)
+  expect is_shown_once(frames[start..] + frames[..start], 2 + rng.below(3))
+}
+
+// A few stretches, each of which goes part or all of the way round a cycle that's made likewise.
+fn nested_runs(levels: Int, edit rng: random.Rng) -> List<Frame> {
+  if levels == 0 { return [Frame { function: "{rng.below(4)}" }] }
+
+  var frames = List<Frame>()
+  for _ in 0..=rng.below(3) {
+    cycle = nested_runs(rng.below(levels), edit rng)
+    for at in 0..=rng.below(4 * cycle.size) { frames.push(cycle[at % cycle.size]) }
+  }
+
+  frames
+}
+
+test "the search agrees with a plain version on every short stack of two calls" {
+  for size in 0..=12 {
+    for bits in 0..1 << size {
+      frames = List.filled_by(size, at => Frame { function: "{(bits >> at) & 1}" })
+      expect fold(frames) == plain_fold(frames)
+    }
+  }
+}
