@@ -1,7 +1,16 @@
 // Folds the recursion in a stack into counts, without losing track of any frame.
+//
+// runs.stet finds the runs, and this chooses which parts of them to fold. Where runs overlap, one
+// fold can spoil a better one further on, so it takes two passes:
+// 1. `fewest_shown` goes backward, and works out how few frames can be shown from each one onward.
+// 2. `fold` goes forward. At each frame it takes the longest repeat that keeps to that number, and
+//    skips to its end. If there's none, it shows the frame.
+//
+// Both passes use a Sweep to find the runs at a frame, and neither folds less than `least_folded`.
 
 import ./records { Frame }
 import ./runs { Run, runs_in }
+import ./sweep { Sweep }
 
 // A frame, or a count that stands for more copies of the frames just before it.
 pub type Piece = frame(Frame) | repeat(Repeat)
@@ -26,17 +35,21 @@ pub fn fold(frames: [Frame]) -> List<Piece> {
   claim unfolded(result) == frames
   claim result.sum(piece => piece.frame_count()) == frames.size
 
-  var search = CycleSearch(frames), pieces = List<Piece>(), at = 0
+  runs = runs_in(frames)
+  fewest = fewest_shown(runs, frames.size)
+  var sweep = Sweep(runs, frames.size, :forward), pieces = List<Piece>(), at = 0
   while at < frames.size {
     // The pieces so far stand for just the frames before `at`.
     invariant 0 <= at <= frames.size and unfolded(pieces) == frames[..at]
     invariant pieces.sum(piece => piece.frame_count()) == at
+    invariant sweep.frame_count == frames.size
 
-    // The search only proposes a repeat, so a slip there couldn't hide a frame.
-    (length, end) = search.best_repeat(at)
-    repeat = repeat_at(frames[..end], at, length)
-    folded = repeat.length * repeat.times
-    if folded >= least_folded {
+    sweep.move_to(at)
+
+    // A proposal is checked against the frames, so a slip in the runs couldn't hide one.
+    if longest_proposal(sweep.open, fewest, at) is some(proposal)
+        and real_repeat(frames[..proposal.end], at, proposal.length) is some(repeat) {
+      folded = repeat.length * repeat.times
       proof continues_as_it_repeats(frames, at, repeat.length, folded)
       pieces.push(:repeat(repeat))
       at += folded
@@ -49,90 +62,70 @@ pub fn fold(frames: [Frame]) -> List<Piece> {
   pieces
 }
 
-// Counts the whole copies of the `length` frames before `at` that follow them.
-fn repeat_at(frames: [Frame], at: Size, length: Size) -> Repeat {
-  require length <= at <= frames.size
-  claim result.length == length and at + length * result.times <= frames.size
-  claim every i in at..at + length * result.times { frames[i] == frames[i - length] }
-
-  if length == 0 { return Repeat { length, times: 0 } }
-
-  var end = at
-  while end < frames.size and frames[end] == frames[end - length] { end += 1 }
-  Repeat { length, times: (end - at) / length }
-}
-
 // For each position, the fewest frames that have to be shown from there on.
 fn fewest_shown(runs: [Run], frame_count: Size) -> List<Size> {
   proved require every run in runs { run.end <= frame_count }
   claim result.size == frame_count + 1
 
-  var fewest = List<Size>.filled(frame_count + 1, 0)
-  var open = List<Run>(), waiting = runs.sorted_by(run => run.end - run.length)
+  var fewest = List<Size>.filled(frame_count + 1, 0), sweep = Sweep(runs, frame_count, :backward)
   for at in reverse 0..frame_count {
-    invariant every run in open + waiting { run.end <= frame_count }
+    invariant sweep.frame_count == frame_count
 
-    while waiting.last() is some(run) and at + run.length <= run.end {
-      invariant every later in open + waiting { later.end <= frame_count }
-      decreases waiting.size
-
-      open.push(run)
-      _ = waiting.pop()
-    }
-
-    open.retain(run => run.repeats_at(at))
-    fewest[at] = 1 + fewest[at + 1]
-    for run in open {
+    sweep.move_to(at)
+    var least = 1 + fewest[at + 1]
+    for run in sweep.open {
       // More copies than this can be folded as twos and threes, so they needn't be tried.
       for times in 1..=3 {
         end = at + run.length * times
-        if at + least_folded <= end <= run.end { fewest[at] = min(fewest[at], fewest[end]) }
+        if at + least_folded <= end <= run.end { least = min(least, fewest[end]) }
       }
     }
+
+    fewest[at] = least
   }
 
   fewest
 }
 
-// Goes through a stack from its first frame. `open` has the runs that have a copy starting at the
-// current frame, and `waiting` has those that are still to come, with the next one last.
-type CycleSearch { fewest: List<Size>, open: List<Run>, waiting: List<Run> }
-  claim every run in @open { run.end < @fewest.size }
-  claim every run in @waiting { run.end < @fewest.size }
+// Says that the frames from the current one until `end` are copies of the `length` before it.
+data Proposal { length: Size, end: Size }
 
-fn CycleSearch.new(frames: [Frame]) -> CycleSearch {
-  claim result.fewest.size == frames.size + 1
-
-  runs = runs_in(frames)
-  fewest = fewest_shown(runs, frames.size)
-  CycleSearch { fewest, open: [], waiting: runs.sorted_by(run => -run.from) }
-}
-
-// Moves on to `at`, and returns the cycle's length and the end of the longest repeat from there
-// that still lets the fewest frames be shown. If there's none, the length is 0.
+// Of the repeats from `at` that still let the fewest frames be shown, returns the one that folds
+// the most. Returns none if the frame there should be shown.
 //
 // It tries every copy in a run. That stays cheap, because `fold` doesn't keep stopping at one place
 // in a run's cycle, when a single repeat would get it to the last of those stops.
-fn CycleSearch.best_repeat(edit self, at: Size) -> (Size, Size) {
-  require at < @fewest.size
-  claim result.0 <= at <= result.1 < @fewest.size and @fewest == old @fewest
+fn longest_proposal(open: [Run], fewest: [Size], at: Size) -> Proposal? {
+  proved require at < fewest.size
+    and every run in open { run.end < fewest.size and run.length <= at }
+  claim if result is some(best) { 0 < best.length <= at <= best.end < fewest.size }
 
-  while @waiting.last() is some(run) and run.from <= at {
-    decreases @waiting.size
-
-    @open.push(run)
-    _ = @waiting.pop()
-  }
-
-  @open.retain(run => run.repeats_at(at))
-  var best: (Size, Size) = (0, at)
-  for run in @open {
+  var best: Proposal? = none
+  for run in open {
     for end in at + run.length..=run.end by run.length {
-      if end > best.1 and @fewest[end] == @fewest[at] { best = (run.length, end) }
+      if fewest[end] == fewest[at] and end >= at + least_folded and end > (best?.end else at) {
+        best = Proposal { length: run.length, end }
+      }
     }
   }
 
   best
+}
+
+// Counts the whole copies of the `length` frames before `at` that follow them, if there are any.
+fn real_repeat(frames: [Frame], at: Size, length: Size) -> Repeat? {
+  require 0 < length <= at <= frames.size
+  claim if result is some(repeat) {
+    repeat.length == length
+      and at < at + length * repeat.times <= frames.size
+      and every i in at..at + length * repeat.times { frames[i] == frames[i - length] }
+  }
+
+  var end = at
+  while end < frames.size and frames[end] == frames[end - length] { end += 1 }
+
+  times = (end - at) / length
+  if times > 0 { Repeat { length, times } } else { none }
 }
 
 // The frames that a reader would get by writing out every repeat.
