@@ -1,33 +1,27 @@
 // Chooses the root cause or the reason that the summary names.
 
-import ./reasons { Reason, are_ids_for, failures_with_reason }
-import ./records {
-  Failure, ReasonId, ReasonIds, RootCause, failures_for, failures_with, is_in_reason,
-}
-import ./tally { Counted }
+import ./candidates { Candidates }
+import ./reasons { are_ids_for, failures_with_reason }
+import ./records { Failure, ReasonId, ReasonIds, failures_for, failures_with, is_in_reason }
 import ./walk
 
-// Returns the root cause that's found in the most failures. The earliest in `roots` wins a tie.
-pub fn main_cause(roots: [Counted<RootCause>], failures: [Failure]) -> Counted<RootCause>? {
-  claim if result is some(main) { roots.has(main) } else { roots.is_empty() }
-  claim if result is some(main) {
-    every root in roots {
-      failures_with(root.value, failures) <= failures_with(main.value, failures)
-    }
-  }
+// Returns the position of the candidate that's found in the most failures. The earliest wins a tie.
+pub fn find_main(candidates: Candidates, failures: [Failure], ids: ReasonIds) -> Size? {
+  spec roots = candidates.root_causes
+  spec reasons = candidates.reasons
+  claim if result is some(main) { main < candidates.size() } else { candidates.size() == 0 }
 
-  counts = failure_counts(failures, ReasonIds {})
-  roots.max_by(root => counts.get(:alone(root.value)) else 0)
-}
-
-// Returns the reason that's found in the most failures. The earliest wins a tie.
-pub fn main_reason(reasons: [Reason], failures: [Failure], ids: ReasonIds) -> Reason? {
-  claim if result is some(main) { reasons.has(main) } else { reasons.is_empty() }
-
-  // As a `proved require`, this condition keeps an importer from proving its own `must not panic`.
+  // As a `proved require`, the condition on `ids` keeps an importer from proving its own
+  // `must not panic`.
   claim if are_ids_for(ids, reasons) and result is some(main) {
-    every reason in reasons {
-      failures_with_reason(reason, failures) <= failures_with_reason(main, failures)
+    if candidates.are_reasons() {
+      every reason in reasons {
+        failures_with_reason(reason, failures) <= failures_with_reason(reasons[main], failures)
+      }
+    } else {
+      every root in roots {
+        failures_with(root.value, failures) <= failures_with(roots[main].value, failures)
+      }
     }
   }
 
@@ -38,8 +32,8 @@ pub fn main_reason(reasons: [Reason], failures: [Failure], ids: ReasonIds) -> Re
     }
   }
 
-  positions = List<Size>.filled_by(reasons.size, at => at)
-  reasons[try positions.max_by(at => counts.get(:listed(at)) else 0)]
+  found_in = List<Int>.filled_by(candidates.size(), at => counts.get(candidates.id_at(at)) else 0)
+  found_in.find_max_by(count => count)
 }
 
 // How many of the failures each reason is found in, however often it occurs in each.

@@ -1,8 +1,9 @@
 // Lists the root causes, the reasons and each reason's variants, with their counts.
 
+import ./candidates { Candidates }
 import ./page { add_line }
-import ./reading { counts_in, is_page, is_safe, lines_in, lists, meaning, no_counts }
-import ./reasons { Reason, reason_label }
+import ./reading { are_words, counts_in, is_page, is_safe, lines_in, lists, meaning, no_counts }
+import ./reasons { Reason }
 import ./records { RootCause }
 import ./tally { Counted }
 import ./wording { label }
@@ -30,45 +31,50 @@ spec fn continues(page: [u8], earlier: [u8]) -> Bool {
     and counts_in(page) == counts_in(earlier)
 }
 
-// The top of the report, which lists every root cause.
-pub fn overview(failure_count: Size, roots: [Counted<RootCause>]) -> Text {
-  claim every root in roots { result.contains(label(root.value.code, root.value.message)) }
-  claim is_page(result)
-    and lines_in(result).size == 1 + roots.size
-    and counts_in(result) == no_counts()
-  claim every at, root in roots {
-    lists(lines_in(result)[1 + at].words, root.count, root.value)
+// The top of the report, which lists every candidate.
+pub fn overview(failure_count: Size, candidates: Candidates) -> Text {
+  claim is_page(result) and counts_in(result) == no_counts()
+  claim lines_in(result).size == 1 + candidates.size()
+  claim if not candidates.are_reasons() {
+    every at, root in candidates.root_causes {
+      has_line_for(result, root) and lists(lines_in(result)[1 + at].words, root.count, root.value)
+    }
   }
 
-  var out = ""
-  title = "{failure_count.with_noun("failure")}, {roots.size.with_noun("root cause")}:"
-  proof reading.numbers_are_not_counts(failure_count, title)
-  add_line(edit out, 0, title)
-  add_root_causes(edit out, roots)
-  out
-}
-
-// The top of the report if alike root causes are joined, which lists every reason.
-pub fn reasons_overview(failure_count: Size, reasons: [Reason], root_count: Size) -> Text {
-  claim is_page(result) and counts_in(result) == no_counts()
-  claim every reason in reasons {
+  claim every reason in candidates.reasons {
     if reason.root_causes is [only] { has_line_for(result, only) }
   }
 
   var out = ""
-  title = "{failure_count.with_noun("failure")}, {reasons.size.with_noun("reason")}, {root_count.with_noun("root cause")}:"
-  proof reading.numbers_are_not_counts(failure_count, title)
-  add_line(edit out, 0, title)
-  for at, reason in reasons {
-    invariant is_page(out) and counts_in(out) == no_counts()
-    invariant every done in reasons[..at] {
-      if done.root_causes is [only] { has_line_for(out, only) }
+  add_line(edit out, 0, overview_title(failure_count, candidates))
+  for at in 0..candidates.size() {
+    invariant is_page(out) and counts_in(out) == no_counts() and lines_in(out).size == 1 + at
+    invariant if not candidates.are_reasons() {
+      every done, root in candidates.root_causes[..at] {
+        has_line_for(out, root) and lists(lines_in(out)[1 + done].words, root.count, root.value)
+      }
     }
 
-    add_counted(edit out, reason.count, reasons[0].count, reason_label(reason))
+    invariant if candidates.are_reasons() {
+      every done in candidates.reasons[..at] {
+        if done.root_causes is [only] { has_line_for(out, only) }
+      }
+    }
+
+    add_counted(edit out, candidates.count_at(at), candidates.count_at(0), candidates.label_at(at))
   }
 
   out
+}
+
+fn overview_title(failure_count: Size, candidates: Candidates) -> Text {
+  claim are_words(result) and meaning(result) is :no_count
+
+  var title = "{failure_count.with_noun("failure")}, "
+  if candidates.are_reasons() { title.add("{candidates.reasons.size.with_noun("reason")}, ") }
+  title.add("{candidates.root_causes.size.with_noun("root cause")}:")
+  proof reading.numbers_are_not_counts(failure_count, title)
+  title
 }
 
 // Lists the root causes of each reason that has several, since the overview has only its pattern.
@@ -105,22 +111,10 @@ pub fn variants(reasons: [Reason]) -> Text {
 
 fn add_root_causes(edit page: Text, roots: [Counted<RootCause>]) {
   proved require is_page(page)
-  claim continues(page, old page) and lines_in(page).size == lines_in(old page).size + roots.size
-  claim every root in roots { has_line_for(page, root) }
-  claim every at, root in roots {
-    lists(lines_in(page)[lines_in(old page).size + at].words, root.count, root.value)
-  }
+  claim continues(page, old page) and every root in roots { has_line_for(page, root) }
 
   for at, root in roots {
-    invariant continues(page, old page) and lines_in(page).size == lines_in(old page).size + at
-    invariant every done in roots[..at] { has_line_for(page, done) }
-    invariant every done in 0..at {
-      lists(
-        lines_in(page)[lines_in(old page).size + done].words,
-        roots[done].count,
-        roots[done].value,
-      )
-    }
+    invariant continues(page, old page) and every done in roots[..at] { has_line_for(page, done) }
 
     add_counted(edit page, root.count, roots[0].count, label(root.value.code, root.value.message))
   }

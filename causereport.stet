@@ -8,6 +8,7 @@ must terminate
 
 import ./alike { Joining }
 import ./blame
+import ./candidates { Candidates }
 import ./cause_lists
 import ./groups { frames_in, most_frames }
 import ./layout
@@ -128,18 +129,21 @@ pub fn Report.new(
   occurrences = walk.root_causes(entries)
   root_causes = tally.tally(occurrences)
   reasons = reasons_for(occurrences, joining)
-  if join_alike {
+  candidates = Candidates { root_causes, reasons }
+  if candidates.are_reasons() {
     // The proof in a program that imports this one needs this step.
     proof counts_agree(occurrences, root_causes, reasons)
   }
 
   ids = ids_of(reasons)
-  main_reason = if reasons.is_empty() { none } else { blame.main_reason(reasons, failures, ids) }
-
-  main_cause: Counted<RootCause>? = if main_reason is some(main) {
-    main.root_causes[0]
-  } else {
-    blame.main_cause(root_causes, failures)
+  var main_cause: Counted<RootCause>? = none, main_reason: Reason? = none
+  if blame.find_main(candidates, failures, ids) is some(at) {
+    if candidates.are_reasons() {
+      main_reason = reasons[at]
+      main_cause = reasons[at].root_causes[0]
+    } else {
+      main_cause = root_causes[at]
+    }
   }
 
   Report {
@@ -150,6 +154,10 @@ pub fn Report.new(
     main_reason,
     groups: groups.merge(entries, ids, joining),
   }
+}
+
+fn Report.candidates(self) -> Candidates {
+  Candidates { root_causes: @root_causes, reasons: @reasons }
 }
 
 // One line that says what failed, and names the root cause or the reason in the most failures.
@@ -193,17 +201,18 @@ pub fn Report.summary(self) -> Text {
     result.starts_with(label(group.code, group.messages[0].value) + ", caused by ")
   }
 
-  if @main_reason is some(main) {
-    return @blaming(reason_label(main), main.count, @reasons.size - 1, "other reason")
+  if @candidates().are_reasons() {
+    main = @main_reason else never
+    return @blaming(reason_label(main), main.count, "other reason")
   }
 
   root = @main_cause else return "no failures"
-  blamed = label(root.value.code, root.value.message)
-  @blaming(blamed, root.count, @root_causes.size - 1, "other root cause")
+  @blaming(label(root.value.code, root.value.message), root.count, "other root cause")
 }
 
-// The summary that blames something that occurs `count` times, when there are so many `others`.
-fn Report.blaming(self, blamed: Str, count: Size, others: Size, noun: Str) -> Text {
+// The summary that blames a candidate that occurs `count` times. `noun` is for the other
+// candidates.
+fn Report.blaming(self, blamed: Str, count: Size, noun: Str) -> Text {
   proved require not @groups.is_empty()
 
   var line = @failure_count.with_noun("failure")
@@ -213,6 +222,7 @@ fn Report.blaming(self, blamed: Str, count: Size, others: Size, noun: Str) -> Te
     line = label(outermost.code, outermost.messages[0].value)
   }
 
+  others = @candidates().size() - 1
   line.add(", caused by ")
   if count > 1 or others > 0 { line.add("{count.with_commas()} x ") }
   line.add(blamed)
@@ -264,12 +274,7 @@ pub fn Report.full(self, examples: Examples = 3, multiline: Bool = false) -> Tex
   details = layout.details(@groups, max(examples, 1), multiline)
   prove multiline or counts_in(details.text).foreign.is_empty()
   prove every line in counts_in(details.text).foreign { line.words.starts_with("|") }
-  overview = if @reasons.is_empty() {
-    cause_lists.overview(@failure_count, @root_causes)
-  } else {
-    cause_lists.reasons_overview(@failure_count, @reasons, @root_causes.size)
-  }
-
+  overview = cause_lists.overview(@failure_count, @candidates())
   variants = cause_lists.variants(@reasons)
   footer = details.totals.footer()
   proof reading.pages_join(overview, details.text)
