@@ -67,11 +67,7 @@ fn Member.slot(self) -> Slot {
 }
 
 // Returns the groups in the order of the report.
-pub fn merge(
-  entries: [Entry],
-  ids: ReasonIds = ReasonIds {},
-  joining: Joining = Joining(false),
-) -> List<Group> {
+pub fn merge(entries: [Entry], ids: ReasonIds, joining: Joining) -> List<Group> {
   proved require is_forest(entries)
   claim are_filled(result, entries, matching.places(entries, ids))
   claim result.sum(group => if group.depth == 0 { group.count } else { 0 })

@@ -7,11 +7,10 @@ import ./samples {
   Sketch, Word, caused_by, crowded_forest, detailed_forest, errors_in, forest, frames_of, refused,
   too_large, upload,
 }
-import ./walk
 
 // Writes each group as its depth, count, code and number of messages.
 fn outline(failures: [Failure]) -> List<Text> {
-  merge(walk.flatten(failures))
+  Report(failures).groups
     .map(group => "{group.depth}: {group.count} {group.code} {group.messages.size}")
 }
 
@@ -54,8 +53,7 @@ test "the order of an error's causes doesn't matter" {
 
 test "a root cause isn't joined with a wrapper that looks the same" {
   wrapper = Failure { ..refused(), causes: [refused()] }
-  expect merge(walk.flatten([refused(), wrapper])).map(group => group.is_root)
-    == [true, false, true]
+  expect Report([refused(), wrapper]).groups.map(group => group.is_root) == [true, false, true]
 }
 
 fn task(number: Int, host: Str) -> Failure {
@@ -68,7 +66,7 @@ fn task(number: Int, host: Str) -> Failure {
 fn counts(rows: [Counted<Text>]) -> Text { rows.map(row => "{row.value}*{row.count}").join(" ") }
 
 test "a group keeps every value of each field" {
-  [group] = merge(walk.flatten([task(1, "cache"), task(2, "db"), task(3, "db"), refused()]))
+  [group] = Report([task(1, "cache"), task(2, "db"), task(3, "db"), refused()]).groups
     else panic("one group")
   expect group.fields.map(field => "{field.name}: {counts(field.values)}")
     == ["task: 1*1 2*1 3*1", "host: db*2 cache*1"]
@@ -77,7 +75,7 @@ test "a group keeps every value of each field" {
 test "a field or a hint that an error repeats counts once" {
   field = Field { name: "host", value: "db" }
   repeated = Failure { ..refused(), fields: [field, field], hints: ["retry", "wait", "retry"] }
-  [group] = merge(walk.flatten([repeated, refused()])) else panic("one group")
+  [group] = Report([repeated, refused()]).groups else panic("one group")
   expect counts(group.fields[0].values) == "db*1" and counts(group.hints) == "retry*1 wait*1"
 }
 
@@ -95,7 +93,7 @@ test "each error's frames are compared with those of its own enclosing error" {
   cause = Failure { ..refused(), frames: frames_of([:a, :b, :c]) }
   near = Failure { ..upload(1, cause), frames: frames_of([:b, :c]) }
   far = Failure { ..upload(2, cause), frames: frames_of([:c]) }
-  expect merge(walk.flatten([far, near, near]))[1].stacks
+  expect Report([far, near, near]).groups[1].stacks
     == [counted_stack([:a], [:b, :c], 2), counted_stack([:a, :b], [:c], 1)]
 }
 
@@ -106,7 +104,7 @@ test "stacks that differ only in their shared frames are kept apart, with those 
     causes: [Failure { ..refused(), frames: frames_of([:a, caller]) }],
   })
 
-  expect merge(walk.flatten(failures))[1].stacks
+  expect Report(failures).groups[1].stacks
     == [counted_stack([:a], [:c], 2), counted_stack([:a], [:b], 1)]
 }
 
@@ -126,7 +124,7 @@ fn expect_same(groups: [Group], expected: [PlainGroup]) {
 test "grouping agrees with a plain version" (sketches: List<Sketch>, more: List<Sketch>) {
   set_time_limit(120s)
   failures = crowded_forest(sketches, more)
-  expect_same(merge(walk.flatten(failures)), plain_groups(failures))
+  expect_same(Report(failures).groups, plain_groups(failures))
 }
 
 test "grouping by reasons agrees with a plain version" (seed: u64, join_alike: Bool) {
@@ -152,7 +150,7 @@ test "errors are grouped if they have the same set of reasons" {
 
 test "each root cause has a group of its own" (sketches: List<Sketch>) {
   failures = forest(sketches)
-  roots = merge(walk.flatten(failures)).filter(group => group.is_root)
+  roots = Report(failures).groups.filter(group => group.is_root)
   expect roots.all(group => group.messages.size == 1)
   for error in errors_in(failures).filter(error => error.causes.is_empty()) {
     expect roots.any(group => group.code == error.code and group.messages[0].value == error.message)
@@ -162,7 +160,7 @@ test "each root cause has a group of its own" (sketches: List<Sketch>) {
 fn joined(take causes: List<Failure>) -> Failure { Failure { message: "gave up", causes } }
 
 fn outermost_counts(failures: [Failure]) -> List<Size> {
-  merge(walk.flatten(failures)).filter(group => group.depth == 0).map(group => group.count)
+  Report(failures).groups.filter(group => group.depth == 0).map(group => group.count)
 }
 
 test "tasks that join each retry's error to the last are grouped, whichever root cause came when" {
@@ -203,7 +201,7 @@ test "errors are grouped exactly if they have the same root causes" (seed: u64) 
   }
 
   // Each failure's message lists its root causes, so there's one group for each message.
-  groups = merge(walk.flatten(failures)).filter(group => group.depth == 0)
+  groups = Report(failures).groups.filter(group => group.depth == 0)
   expect groups.all(group => group.messages.size == 1)
   expect groups.size == Set.of(failures.map(failure => failure.message)).size
 }

@@ -3,9 +3,7 @@
 part proofs/proved
 
 import ./causereport { Examples, Failure, Group, Reason, Report, RootCause }
-import ./group_text
 import ./groups { are_filled }
-import ./layout
 import ./matching { are_matched }
 import ./outline
 import ./patterns { fits }
@@ -122,20 +120,6 @@ pub proof fn labels_differ(a: RootCause, b: RootCause) {
   if label(a.code, a.message) == label(b.code, b.message) {
     reading.label_has_one_reading(label(a.code, a.message), a, b)
   }
-}
-
-pub fn report_details(
-  failures: [Failure],
-  join_alike: Bool,
-  exempt_codes: [Str],
-  examples: group_text.ExampleLimit,
-  multiline: Bool,
-) -> layout.Details {
-  // Frames shown plus frames reported as folded equal the original number.
-  claim result.totals.shown + result.totals.folded
-    == all_errors(failures).sum(error => error.frames.size)
-
-  layout.details(Report(failures, join_alike, exempt_codes).groups, examples, multiline)
 }
 
 pub fn report_groups(failures: [Failure], join_alike: Bool, exempt_codes: [Str]) -> List<Group> {
