@@ -72,7 +72,7 @@ fn fewest_shown(runs: [Run], frame_count: Size) -> List<Size> {
     invariant sweep.frame_count == frame_count
 
     sweep.move_to(at)
-    var least = 1 + fewest[at + 1]
+    var least: Size = 1 + fewest[at + 1]
     for run in sweep.open {
       // More copies than this can be folded as twos and threes, so they needn't be tried.
       for times in 1..=3 {

@@ -22,6 +22,7 @@ pub fn FrameTotals.add(edit self, lines: [StackLine]) {
   }
 
   prove lines.sum(line => if line is :folded(_, frames) { frames } else { 0 }) <= frame_count
+  prove lines.count(line => line is :shown(_)) <= frame_count
   @shown += lines.count(line => line is :shown(_))
   @folded += lines.sum(line => if line is :folded(_, frames) { frames } else { 0 })
 }
