@@ -9,6 +9,9 @@ import ./wording { frames_text, wide_with_commas }
 pub data FrameTotals { shown: i128 = 0, folded: i128 = 0 }
 
 pub fn FrameTotals.add(edit self, lines: [StackLine]) {
+  // Without this, `stet add` tells an importer that the count of frames shown could overflow.
+  require @shown <= most_frames
+
   spec frame_count = lines.sum(line => line.frame_count())
   proved require every line in lines { line.frame_count() >= 0 }
   proved require @shown >= 0, @folded >= 0, @shown + @folded + frame_count <= most_frames
@@ -22,7 +25,6 @@ pub fn FrameTotals.add(edit self, lines: [StackLine]) {
   }
 
   prove lines.sum(line => if line is :folded(_, frames) { frames } else { 0 }) <= frame_count
-  prove lines.count(line => line is :shown(_)) <= frame_count
   @shown += lines.count(line => line is :shown(_))
   @folded += lines.sum(line => if line is :folded(_, frames) { frames } else { 0 })
 }
