@@ -249,8 +249,6 @@ summary and the report. That and the examples cover:
 - That `examples` below 1 gives exactly the same report as 1.
 - That `multiline` changes nothing else, and nothing at all if no message has a line feed.
 
-test/large.stet runs large and deep inputs through a built program. test/joining.stet does the same
-with `join_alike`, and test/multiline.stet with `multiline`. test/stack_time.stet and
-test/stretch_time.stet check that recurring frames don't make a deep stack slow. test/importer.sh checks
-that a project with `must not panic` and `must terminate` can add the package and use it with any
-options. `stet test --scripts` runs all six.
+The scripts in test/ run large and deep inputs through a built program, and test/timing.stet has their
+time limits. test/importer.sh checks that a project with `must not panic` and `must terminate` can add
+the package and use it with any options. `stet test --scripts` runs them all.

@@ -1,21 +1,19 @@
 // Lays out long messages in a built program, and checks that none of them is slow.
 
 import causereport { Failure, Report }
-import error
+import ./timing { multiline_limit, timed }
 
 const many = 100_000
 
-fn check(name: Str, failures: [Failure], line_count: Int, fourth: Str, last: Str) {
-  start = Clock.monotonic()
-  text = Report(failures).full(examples: many, multiline: true)
-  time = Clock.monotonic() - start
-  Console.print("{name}: {time.ms()} ms")
-  if time > 2s { fail error.other("{name} took {time.ms()} ms") }
+fn check_lines(name: Str, failures: [Failure], line_count: Int, fourth: Str, last: Str) {
+  report = timed(name, () => Report(failures).full(examples: many, multiline: true))
+  report.check_time(multiline_limit)
 
-  lines = text.lines()
-  if lines.size != line_count or lines[3] != fourth or lines.last() != last {
-    fail error.other("{name}: the report is wrong")
-  }
+  lines = report.text.lines()
+  report.check(
+    lines.size == line_count and lines[3] == fourth and lines.last() == last,
+    "has the wrong lines",
+  )
 }
 
 fn with_lines(line: fn(Int) -> Text) -> Failure {
@@ -23,8 +21,8 @@ fn with_lines(line: fn(Int) -> Text) -> Failure {
 }
 
 fn main() {
-  check("many rows", [with_lines(at => "row {at}")], 100_003, "error: row 0", "  | row 99999")
-  check(
+  check_lines("many rows", [with_lines(at => "row {at}")], 100_003, "error: row 0", "  | row 99999")
+  check_lines(
     "many quoted lines",
     [with_lines(at => "at\rf{at}")],
     100_003,
@@ -33,12 +31,18 @@ fn main() {
   )
 
   tabs = Failure { message: "bad\n{"é\t".repeat(many * 10)}^" }
-  check("many tabs", [tabs], 5, "error: bad", "  | {"é       ".repeat(many * 10)}^")
+  check_lines("many tabs", [tabs], 5, "error: bad", "  | {"é       ".repeat(many * 10)}^")
 
   caret = " ".repeat(many * 10) + "^"
-  check("a distant caret", [Failure { message: "bad\n{caret}" }], 5, "error: bad", "  | {caret}")
+  check_lines(
+    "a distant caret",
+    [Failure { message: "bad\n{caret}" }],
+    5,
+    "error: bad",
+    "  | {caret}",
+  )
 
-  check(
+  check_lines(
     "many messages",
     List.filled_by(many, at => Failure {
       message: "failed\njob {at}",

@@ -1,8 +1,7 @@
-// Runs large and awkward inputs through a built program, and prints how long each report took.
+// Reports on many failures, and on wide and deep trees of causes, in a built program.
 
 import causereport { Examples, Failure, Field, Frame, Report }
-import error
-import random
+import ./timing { Timed, many_stacks_factor, timed }
 
 fn frames(count: Int, name: fn(Int) -> Int) -> List<Frame> {
   List.filled_by(count, at => Frame { function: "f{name(at)}", file: "app.stet" })
@@ -33,8 +32,6 @@ fn nested(depth: Int, siblings: fn(Int) -> List<Failure>) -> Failure {
   joined
 }
 
-fn overflow(take stack: List<Frame>) -> Failure { Failure { message: "too deep", frames: stack } }
-
 // A failure with a caller of its own, whose cause was one call further in.
 fn request(number: Int, take cause: Failure) -> Failure {
   callers: List<Frame> = [Frame { function: "h{number}" }, Frame { function: "main" }]
@@ -42,25 +39,25 @@ fn request(number: Int, take cause: Failure) -> Failure {
   Failure { message: "request failed", frames: callers, causes: [inner] }
 }
 
-fn check(
+fn report_on(
   name: Str,
   failures: [Failure],
   expected: Str,
   examples: Examples = 3,
-) -> ignorable Duration {
-  start = Clock.monotonic()
-  text = Report(failures).full(examples)
-  time = Clock.monotonic() - start
-  Console.print("{name}: {text.size.with_commas()} bytes in {time.ms()} ms")
-  if not text.contains(expected) { fail error.other("{name}: the report lacks {expected}") }
-  time
+) -> ignorable Timed {
+  report = timed(name, () => Report(failures).full(examples))
+  report.check_contains(expected)
+  report
 }
 
 fn main() {
   many = 100_000
-  check("200 tasks", List.filled_by(200, task), "6,000 frames: 20 shown, 5,980 folded")
-  usual =
-    check("many tasks", List.filled_by(many, task), "3,000,000 frames: 20 shown, 2,999,980 folded")
+  report_on("200 tasks", List.filled_by(200, task), "6,000 frames: 20 shown, 5,980 folded")
+  usual = report_on(
+    "many tasks",
+    List.filled_by(many, task),
+    "3,000,000 frames: 20 shown, 2,999,980 folded",
+  )
 
   ending = """
         stack 100,000 (x1):
@@ -71,7 +68,7 @@ fn main() {
 
     """
   requests = List.filled_by(many, at => request(at, Failure { message: "timed out" }))
-  pointing = check("many callers", requests, ending, examples: many)
+  pointing = report_on("many callers", requests, ending, examples: many)
 
   // The same number of causes in groups of their own, which all point into one group's stacks.
   wide = List.filled_by(many, at => request(at, Failure {
@@ -80,23 +77,24 @@ fn main() {
     causes: [refused()],
   }))
 
-  spread = check("many groups of causes", wide, "shared with stack 100,000 of", examples: many)
+  spread = report_on("many groups of causes", wide, "shared with stack 100,000 of", examples: many)
 
-  // This leaves room for a busy machine. Trying every stack for every cause is far beyond it.
-  if max(pointing, spread) > usual * 30 { fail error.other("finding the enclosing stacks is slow") }
+  // Trying every stack for every cause is far beyond this.
+  pointing.check_time(usual.time * many_stacks_factor)
+  spread.check_time(usual.time * many_stacks_factor)
 
-  check(
+  report_on(
     "distinct causes",
     List.filled_by(many, at => Failure { message: "lost {at}" }),
     "100,000 failures, 100,000 root causes",
   )
-  check("long chain", [nested(many, _ => [])], "root cause at depth 100,000")
-  check(
+  report_on("long chain", [nested(many, _ => [])], "root cause at depth 100,000")
+  report_on(
     "joined in pairs",
     [nested(many, at => [Failure { message: "lost {at}" }])],
     "1 failure, 100,001 root causes",
   )
-  check(
+  report_on(
     "joined in opposite orders",
     [
       nested(many / 2, at => [Failure { message: "lost {at}" }]),
@@ -104,15 +102,4 @@ fn main() {
     ],
     "error (x2): joined",
   )
-  check("recursion", [overflow(frames(many, at => at % 2))], "100,000 frames: 2 shown")
-  check(
-    "two long runs",
-    [overflow(frames(many, at => if at % 50_000 == 49_999 { at } else { 0 }))],
-    "100,000 frames: 4 shown",
-  )
-  check("no recursion", [overflow(frames(many, at => at))], "100,000 frames: 100,000 shown")
-
-  // A walk down a lopsided tree has many equal frames, but no long runs.
-  var rng = random.new(1)
-  check("irregular recursion", [overflow(frames(many, _ => rng.below(3)))], "100,000 frames: ")
 }

@@ -2,13 +2,10 @@
 // up.
 
 import causereport { Failure, Frame, Report }
-import error
 import random
+import ./timing { Timed, broken_recursion_factor, timed }
 
 const depth = 1_000_000
-
-// This leaves room for a busy machine. A search that takes quadratic time is beyond it.
-const most_times_slower = 6
 
 // So many frames of a cycle, from its first, and then one other.
 fn stretch(cycle: [Str], size: Size, then: Str) -> List<Frame> {
@@ -17,36 +14,30 @@ fn stretch(cycle: [Str], size: Size, then: Str) -> List<Frame> {
   frames
 }
 
-// The last line of the stack's report, and the time that the report took.
-fn report_on(take frames: List<Frame>) -> (Text, Duration) {
+fn report_on(name: Str, take frames: List<Frame>) -> Timed {
   failures = [Failure { message: "too deep", frames }]
-  start = Clock.monotonic()
-  text = Report(failures).full()
-  time = Clock.monotonic() - start
-  (text.trim_end().cut_last('\n').1 else panic("a report has several lines"), time)
+  timed(name, () => Report(failures).full())
 }
 
-fn check(name: Str, limit: Duration, take frames: List<Frame>, expected: Str) {
-  (totals, time) = report_on(frames)
-  Console.print("{name}: {time.ms()} ms")
-  if time > limit {
-    fail error.other("{name} took {time.ms()} ms, and may take {limit.ms()}")
-  }
+fn check_totals(name: Str, limit: Duration, take frames: List<Frame>, expected: Str) {
+  report = report_on(name, frames)
+  report.check_time(limit)
 
-  if not totals.starts_with(expected) { fail error.other("{name} ended with {totals}") }
+  totals = report.text.trim_end().cut_last('\n').1 else panic("a report has several lines")
+  report.check(totals.starts_with(expected), "ended with {totals}")
 }
 
 fn main() {
   pair: List<Str> = ["eval", "apply"]
-  limit = report_on(stretch(pair, depth, "main")).1 * most_times_slower
+  limit = report_on("one stretch", stretch(pair, depth, "main")).time * broken_recursion_factor
 
-  check(
+  check_totals(
     "mutual recursion",
     limit,
     stretch(pair, 0, "load") + stretch(pair, 250_000, "load") + stretch(pair, 750_001, "main"),
     "1,000,004 frames: 5 shown, 999,999 folded",
   )
-  check(
+  check_totals(
     "three stretches",
     limit,
     [318_716, 143_656, 384_105].flat_map(size => stretch(["f0", "f1", "f2"], size, "load")),
@@ -61,7 +52,7 @@ fn main() {
       ends = (List.filled_by(count - 1, _ => rng.below(depth)) + [0, depth]).sorted()
       frames =
         List.filled_by(count, at => stretch(calls[..length], ends[at + 1] - ends[at], "load"))
-      check(
+      check_totals(
         "{count} stretches with cycles of {length}",
         limit,
         frames.join([]),
