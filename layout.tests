@@ -1,10 +1,10 @@
 import ./causereport { Failure, Field, Frame, Report }
+import ./comparing { expect_plain_text }
 import ./plain_alike { Options }
-import ./plain_report { plain_full }
 import ./samples {
-  Sketch, call_trees, caused_by, chain, crowded_forest, detailed_forest, dialing_jobs, lost_shards,
-  multiline_forest, noisy_jobs, statuses, errors_in, forest, refused, too_large, unsafe_texts,
-  upload,
+  Sketch, call_trees, caused_by, chain, crowded_forest, detailed_forest, dialing_jobs, errors_in,
+  errors_saying, forest, lost_shards, multiline_forest, noisy_jobs, refused, statuses, too_large,
+  unsafe_texts, upload,
 }
 
 fn uploads() -> List<Failure> {
@@ -49,21 +49,12 @@ test "two hundred failures fit on one screen" {
 
 test "the text agrees with a plain version" (sketches: List<Sketch>, more: List<Sketch>) {
   set_time_limit(120s)
-  failures = crowded_forest(sketches, more)
-  report = Report(failures)
-  for examples in [1, 2, 3, Int.max_value()] {
-    expect report.full(examples).split('\n').map(line => copy line)
-      == plain_full(failures, examples) + [""]
-  }
+  expect_plain_text(crowded_forest(sketches, more), [1, 2, 3, Int.max_value()])
 }
 
 test "stacks point where a plain version says they should" (seed: u64) {
   set_time_limit(120s)
-  failures = call_trees(seed)
-  report = Report(failures)
-  for examples in [1, 2, 3, Int.max_value()] {
-    expect report.full(examples).lines().map(line => copy line) == plain_full(failures, examples)
-  }
+  expect_plain_text(call_trees(seed), [1, 2, 3, Int.max_value()])
 }
 
 test "a message's count is of errors, and so is the count in brackets for the rest" {
@@ -128,12 +119,12 @@ test "any options give a report, with at least one example" (
   multiline: Bool,
 ) {
   set_time_limit(120s)
-  failures = multiline_forest(seed)
-  report = Report(failures, join_alike, exempt_codes.map(code => code[..]))
-  for asked in [examples, Int.min_value()] {
-    expect report.full(asked, multiline).split('\n').map(line => copy line)
-      == plain_full(failures, max(asked, 1), Options { join_alike, exempt_codes }, multiline) + [""]
-  }
+  expect_plain_text(
+    multiline_forest(seed),
+    [examples, Int.min_value()],
+    Options { join_alike, exempt_codes },
+    multiline,
+  )
 }
 
 test "no failures make a report too" { expect Report([]).full() == "no failures\n" }
@@ -236,42 +227,17 @@ test "the printed counts add up, and each root cause is printed" (sketches: List
   }
 }
 
-fn report_with(text: Str) -> Text {
-  cause = Failure {
-    message: text,
-    code: "E{text}",
-    fields: [Field { name: text, value: text }],
-    frames: [Frame { function: text, file: text }, Frame { function: text, file: text, line: 1 }],
-    hints: [text],
-  }
-
-  outer = Failure { ..cause, frames: cause.frames[..1], causes: [cause] }
-  Report([outer, Failure { ..outer, message: "not {text}" }]).full()
-}
-
 test "no text can add a line or control the terminal" (text: Text) {
-  report = report_with(text + each("", "\nerror: forged", "\r", "\u{1b}[2J"))
-  expect report.count("\n") == report_with("plain").count("\n")
+  unsafe = text + each("", "\nerror: forged", "\r", "\u{1b}[2J")
+  report = Report(errors_saying(unsafe, unsafe)).full()
+  expect report.count("\n") == Report(errors_saying("plain", "plain")).full().count("\n")
   expect report.chars.all(c => c == '\n' or not c.is_unsafe_to_print())
-}
-
-// Has the text in a heading with one message, in one with several, and on every other kind of line.
-fn report_full_of(text: Str) -> Text {
-  cause = Failure {
-    message: text,
-    code: text,
-    fields: [Field { name: text, value: text }],
-    frames: [Frame { function: text, file: text }, Frame { function: text, file: text, line: 1 }],
-    hints: [text],
-  }
-
-  outer = Failure { ..cause, frames: [], causes: [cause] }
-  Report([outer, Failure { message: "other", code: text, causes: [cause] }]).full()
 }
 
 test "the report quotes unsafe text wherever it comes, and loses none of it" {
   (text, shown) = each(unsafe_texts)
-  expect report_full_of(text) == report_full_of("WORD").replace("WORD", shown)
+  expect Report(errors_saying(text, text, "other")).full()
+    == Report(errors_saying("WORD", "WORD", "other")).full().replace("WORD", shown)
 }
 
 test "a listed message can't pass for a code" {
@@ -458,10 +424,5 @@ test "a pattern can't forge a line, wherever it's shown" {
 
 test "the text with reasons agrees with a plain version" (seed: u64, join_alike: Bool) {
   set_time_limit(120s)
-  failures = detailed_forest(seed)
-  report = Report(failures, join_alike, exempt_codes: ["HTTP"])
-  for examples in [1, 3] {
-    expect report.full(examples).split('\n').map(line => copy line)
-      == plain_full(failures, examples, Options { join_alike, exempt_codes: ["HTTP"] }) + [""]
-  }
+  expect_plain_text(detailed_forest(seed), [1, 3], Options { join_alike, exempt_codes: ["HTTP"] })
 }

@@ -1,10 +1,11 @@
 import random
 import ./causereport { Failure, Field, Frame, Report }
+import ./comparing { expect_plain_text }
 import ./plain_alike { Options }
-import ./plain_report { plain_full, plain_lines }
+import ./plain_report { plain_lines }
 import ./samples {
-  Sketch, call_trees, caused_by, chain, crowded_forest, detailed_forest, multiline_forest, texts_of,
-  unsafe_texts,
+  Sketch, call_trees, caused_by, chain, crowded_forest, detailed_forest, errors_saying,
+  multiline_forest, texts_of, unsafe_texts,
 }
 
 test "a later line is shown as it was written, whatever it says" {
@@ -220,12 +221,7 @@ test "later lines stop moving right when headings do" {
 
 test "the text agrees with a plain version" (seed: u64, join_alike: Bool, multiline: Bool) {
   set_time_limit(120s)
-  failures = multiline_forest(seed)
-  report = Report(failures, join_alike)
-  for examples in [1, 3] {
-    expect report.full(examples, multiline).split('\n').map(line => copy line)
-      == plain_full(failures, examples, Options { join_alike }, multiline) + [""]
-  }
+  expect_plain_text(multiline_forest(seed), [1, 3], Options { join_alike }, multiline)
 }
 
 test "every short message is split where a plain version splits it" {
@@ -235,31 +231,18 @@ test "every short message is split where a plain version splits it" {
   }
 }
 
-// Has the message in a heading and on a `message` line, and the other text everywhere else.
-fn report_with(message: Str, other: Str) -> Report {
-  cause = Failure {
-    message,
-    code: other,
-    fields: [Field { name: other, value: other }],
-    frames: [Frame { function: other, file: other }],
-    hints: [other],
-  }
-
-  outer = Failure { ..cause, causes: [cause] }
-  Report([outer, Failure { ..outer, message: "not {message}" }])
-}
-
 test "the option changes nothing if no message has a line feed" (message: Text, other: Text) {
   (text, _) = each(unsafe_texts)
-  report = report_with((message + text).replace("\n", ""), other + text)
+  report = Report(errors_saying((message + text).replace("\n", ""), other + text))
   expect report.full(multiline: true) == report.full()
 }
 
 test "a message adds just its own lines, and can't control the terminal" (text: Text) {
   message = text + each("", "\n", "\nerror: forged", "\n\r\n\r", "\n\u{1b}[2J") + text
-  report = report_with(message, "other").full(multiline: true)
+  report = Report(errors_saying(message, "other")).full(multiline: true)
   expect report.count("\n")
-    == report_with("plain", "other").full().count("\n") + 3 * (plain_lines(message).size - 1)
+    == Report(errors_saying("plain", "other")).full().count("\n")
+      + 3 * (plain_lines(message).size - 1)
   expect report.chars.all(c => c == '\n' or not c.is_unsafe_to_print())
 }
 
@@ -375,10 +358,10 @@ test "so is one that follows a `message` line" {
 test "whatever the errors say, just their messages' later lines start with the mark" (text: Text) {
   other = each("", "|", "| x", " |", "\n| x") + text
   message = "{other}\n{other}\n\u{200b}at admin{text}"
-  lines = report_with(message, other).full(multiline: true).lines()
+  lines = Report(errors_saying(message, other)).full(multiline: true).lines()
 
   // The message is shown three times, and the report has as many lines of its own as ever.
   marked = lines.count(line => line.trim_start().starts_with("|"))
   expect marked == 3 * (plain_lines(message).size - 1)
-  expect lines.size - marked == report_with("plain", "other").full().lines().size
+  expect lines.size - marked == Report(errors_saying("plain", "other")).full().lines().size
 }

@@ -120,6 +120,23 @@ pub const unsafe_texts: List<(Text, Text)> = [
   ("\"quoted\"", `"\"quoted\""`),
 ]
 
+// Two failures with one cause. `message` is in the cause's heading and on a `message` line, as is
+// `second_message`, which by default is "not " and the same again. `other` is on every other kind
+// of line that has an error's text, both with a count and without.
+pub fn errors_saying(message: Str, other: Str, second_message: Str? = none) -> List<Failure> {
+  caller = Frame { function: other, file: other }
+  cause = Failure {
+    message,
+    code: other,
+    fields: [Field { name: other, value: other }],
+    frames: [caller, Frame { ..caller, line: 1 }, caller],
+    hints: [other],
+  }
+
+  first = Failure { ..cause, frames: [caller], causes: [cause] }
+  [first, Failure { ..first, message: second_message else "not {message}", fields: [], hints: [] }]
+}
+
 // Failures that fall into few groups, with many stacks in each. A cause's frames end in any number
 // of its enclosing error's, and there are so few functions that stacks often recurse or end alike.
 pub fn call_trees(seed: u64) -> List<Failure> {
