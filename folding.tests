@@ -1,31 +1,31 @@
 import random
 import ./plain_report { plain_fold }
-import ./samples { Word, frames_of, letters, texts_of }
+import ./samples { Word, calls, texts_of }
 
 // Writes a repeat as its length and its times.
-fn folded(text: Str) -> Text {
-  fold(letters(text))
+fn folded(names: Str) -> Text {
+  fold(calls(names))
     .map(piece => match piece {
       :frame(frame) => frame.function
       :repeat(repeat) => "({repeat.length}x{repeat.times})"
     })
-    .join("")
+    .join(" ")
 }
 
 test folded {
-  ""                => ""
-  "abc"             => "abc"
-  "aa"              => "aa"
-  "aaa"             => "a(1x2)"
-  "xaaaaay"         => "xa(1x4)y"
-  "abababa"         => "ab(2x2)a"
-  "aabaabaab"       => "aab(3x2)"
-  "aaaabaaaabaaaab" => "a(1x3)b(5x2)"
-  "aaaxbbb"         => "a(1x2)xb(1x2)"
-  "abcxabc"         => "abcxabc"
-  "abaaaabaaa"      => "aba(1x2)(5x1)"
-  "abaaabaacdccdc"  => "abaa(4x1)cdc(3x1)"
-  "xabaaabaaabx"    => "xaba(1x2)(4x1)bx"
+  ""                              => ""
+  "a b c"                         => "a b c"
+  "a a"                           => "a a"
+  "a a a"                         => "a (1x2)"
+  "x a a a a a y"                 => "x a (1x4) y"
+  "a b a b a b a"                 => "a b (2x2) a"
+  "a a b a a b a a b"             => "a a b (3x2)"
+  "a a a a b a a a a b a a a a b" => "a (1x3) b (5x2)"
+  "a a a x b b b"                 => "a (1x2) x b (1x2)"
+  "a b c x a b c"                 => "a b c x a b c"
+  "a b a a a a b a a a"           => "a b a (1x2) (5x1)"
+  "a b a a a b a a c d c c d c"   => "a b a a (4x1) c d c (3x1)"
+  "x a b a a a b a a a b x"       => "x a b a (1x2) (4x1) b x"
 }
 
 test "calls from different lines aren't one run" {
@@ -42,7 +42,9 @@ test "a cycle may be long" {
 test "the search shows as few frames as a plain version" (runs: List<(List<Word>, samples.Rise)>) {
   var frames = List<Frame>()
   for (cycle, times) in runs.first_items(6) {
-    for _ in 0..=times { frames.append(frames_of(cycle.first_items(6))) }
+    for _ in 0..=times {
+      frames.append(calls(cycle.first_items(6).map(word => word.name).join(" ")))
+    }
   }
 
   expect fold(frames) == plain_fold(frames)
@@ -64,7 +66,7 @@ fn is_shown_once(cycle: [Frame], copies: Int) -> Bool {
   // It takes two frames to be worth a count.
   most = if cycle.size * copies == 2 { 2 } else { cycle.size }
   frames = List.filled_by(cycle.size * copies, at => cycle[at % cycle.size])
-  shown_count(frames) <= most and shown_count(letters("xy") + frames + letters("z")) <= most + 3
+  shown_count(frames) <= most and shown_count(calls("x y") + frames + calls("z")) <= most + 3
 }
 
 fn shown_count(frames: [Frame]) -> Int { fold(frames).count(piece => piece is :frame(_)) }
@@ -76,8 +78,8 @@ test "overlapping runs are folded as a plain version folds them" (seed: u64) {
 }
 
 test "every short cycle is shown once" {
-  for cycle in texts_of(["a", "b", "c"], 6)[1..] {
-    for copies in 2..=4 { expect is_shown_once(letters(cycle), copies) }
+  for cycle in texts_of(["a ", "b ", "c "], 6)[1..] {
+    for copies in 2..=4 { expect is_shown_once(calls(cycle), copies) }
   }
 }
 

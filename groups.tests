@@ -4,8 +4,8 @@ import ./plain_alike { Options }
 import ./plain_groups { PlainGroup, plain_groups }
 import ./records { Failure, Field }
 import ./samples {
-  Sketch, Word, caused_by, crowded_forest, detailed_forest, errors_in, forest, frames_of, refused,
-  too_large, upload,
+  Sketch, calls, caused_by, crowded_forest, detailed_forest, errors_in, forest, refused, too_large,
+  upload,
 }
 
 // Writes each group as its depth, count, code and number of messages.
@@ -79,33 +79,33 @@ test "a field or a hint that an error repeats counts once" {
   expect counts(group.fields[0].values) == "db*1" and counts(group.hints) == "retry*1 wait*1"
 }
 
-fn counted_stack(own: [Word], shared: [Word], count: Size) -> Counted<Stack> {
+fn counted_stack(own: Str, shared: Str, count: Size) -> Counted<Stack> {
   value = Stack {
-    frames: frames_of(own),
-    shared_frames: frames_of(shared),
-    shared_count: shared.size,
+    frames: calls(own),
+    shared_frames: calls(shared),
+    shared_count: calls(shared).size,
   }
 
   Counted { value, count }
 }
 
 test "each error's frames are compared with those of its own enclosing error" {
-  cause = Failure { ..refused(), frames: frames_of([:a, :b, :c]) }
-  near = Failure { ..upload(1, cause), frames: frames_of([:b, :c]) }
-  far = Failure { ..upload(2, cause), frames: frames_of([:c]) }
+  cause = Failure { ..refused(), frames: calls("a b c") }
+  near = Failure { ..upload(1, cause), frames: calls("b c") }
+  far = Failure { ..upload(2, cause), frames: calls("c") }
   expect Report([far, near, near]).groups[1].stacks
-    == [counted_stack([:a], [:b, :c], 2), counted_stack([:a, :b], [:c], 1)]
+    == [counted_stack("a", "b c", 2), counted_stack("a b", "c", 1)]
 }
 
 test "stacks that differ only in their shared frames are kept apart, with those frames" {
-  failures = [Word.b, :c, :c].map(caller => Failure {
+  failures = ["b", "c", "c"].map(caller => Failure {
     message: "request failed",
-    frames: frames_of([caller]),
-    causes: [Failure { ..refused(), frames: frames_of([:a, caller]) }],
+    frames: calls(caller),
+    causes: [Failure { ..refused(), frames: calls("a {caller}") }],
   })
 
   expect Report(failures).groups[1].stacks
-    == [counted_stack([:a], [:c], 2), counted_stack([:a], [:b], 1)]
+    == [counted_stack("a", "c", 2), counted_stack("a", "b", 1)]
 }
 
 fn expect_same(groups: [Group], expected: [PlainGroup]) {

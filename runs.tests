@@ -1,5 +1,5 @@
 import random
-import ./samples { texts_of }
+import ./samples { calls, texts_of }
 
 // Follows every length of cycle from every frame.
 fn plain_runs(frames: [Frame]) -> List<Run> {
@@ -25,8 +25,8 @@ fn finds_each_run_once(frames: [Frame]) -> Bool {
 }
 
 test "each run of a short stack is found once" {
-  for calls in texts_of(["a", "b"], 11) + texts_of(["a", "b", "c"], 6) {
-    expect finds_each_run_once(calls.char_list().map(call => Frame { function: "{call}" }))
+  for names in texts_of(["a ", "b "], 11) + texts_of(["a ", "b ", "c "], 6) {
+    expect finds_each_run_once(calls(names))
   }
 }
 

@@ -31,11 +31,8 @@ table frame_of(call: Call) -> Frame {
   :no_line        => Frame { function: "f", file: "a.stet" }
 }
 
-pub fn frames_of(words: [Word]) -> List<Frame> { words.map(word => Frame { function: word.name }) }
-
-pub fn letters(text: Str) -> List<Frame> {
-  text.char_list().map(letter => Frame { function: "{letter}" })
-}
+// A frame for each of the names, which are separated by spaces.
+pub fn calls(names: Str) -> List<Frame> { names.words().map(name => Frame { function: name }) }
 
 pub fn forest(sketches: [Sketch]) -> List<Failure> {
   // The path from a holder of the whole forest down to the last error.

@@ -1,7 +1,5 @@
 import ./causereport { Failure, Report }
-import ./samples { Sketch, errors_in, forest, refused }
-
-fn calls(names: Str) -> List<Frame> { names.words().map(name => Frame { function: name }) }
+import ./samples { Sketch, calls, errors_in, forest, refused }
 
 // The report without its list of root causes.
 fn details(failures: [Failure], examples: causereport.Examples = 3) -> Text {
