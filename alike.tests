@@ -42,7 +42,7 @@ test "messages with different codes are never alike" {
   expect joining.split("NET", "port 80").shape != joining.split("", "port 80").shape
 }
 
-test "with an exempt code, or without the option, only equal messages are alike" {
+test "with an exempt code, or without joining, only equal messages are alike" {
   (joining, code) = each(
     (Joining(true, ["DNS", "HTTP"]), "HTTP"),
     (Joining(true, [""]), ""),

@@ -97,13 +97,16 @@ test "following a stack gives the frames of the errors that it counts" (seed: u6
   for examples in [1, 2, 3, Int.max_value()] { expect shows_paths_that_ran(failures, examples) }
 }
 
-test "that holds for errors of any shape" (sketches: List<Sketch>, more: List<Sketch>) {
+test "following a stack gives its errors' frames, in trees of any shape" (
+  sketches: List<Sketch>,
+  more: List<Sketch>,
+) {
   set_time_limit(120s)
   failures = crowded_forest(sketches, more)
   for examples in [1, Int.max_value()] { expect shows_paths_that_ran(failures, examples) }
 }
 
-test "that holds deeper than the report indents" {
+test "following a stack gives its errors' frames, deeper than the report indents" {
   var error = Failure {
     message: "root",
     frames: List.filled_by(21, at => Frame { function: "f{at}" }),

@@ -205,7 +205,7 @@ test "a summary with one reason mentions no others" {
   expect joined_summary([Failure { message: "shard 2 lost" }]) == "shard 2 lost"
 }
 
-test "there's no main reason without the option, or without failures" {
+test "there's no main reason without join_alike, or without failures" {
   expect Report(lost_shards()).main_reason is none
 
   empty = Report([], join_alike: true)

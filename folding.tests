@@ -39,7 +39,7 @@ test "a cycle may be long" {
   expect pieces.size == 1001 and pieces[1000] == :repeat(Repeat { length: 1000, times: 2 })
 }
 
-test "the search shows as few frames as a plain version" (runs: List<(List<Word>, samples.Rise)>) {
+test "folding shows as few frames as a plain version" (runs: List<(List<Word>, samples.Rise)>) {
   var frames = List<Frame>()
   for (cycle, times) in runs.first_items(6) {
     for _ in 0..=times {
@@ -50,7 +50,7 @@ test "the search shows as few frames as a plain version" (runs: List<(List<Word>
   expect fold(frames) == plain_fold(frames)
 }
 
-test "the search finds cycles on both sides of each block's size" (seed: u64) {
+test "cycles are folded on both sides of each block size in the search for runs" (seed: u64) {
   block = each(4, 8, 16, 32, 64)
   var rng = random.new(seed), frames = List<Frame>()
   for _ in 0..3 {
@@ -83,7 +83,7 @@ test "every short cycle is shown once" {
   }
 }
 
-test "so is one with runs of its own, wherever it starts" (seed: u64) {
+test "a cycle with runs of its own is shown once, wherever it starts" (seed: u64) {
   var rng = random.new(seed)
   frames = nested_runs(4, edit rng)
   start = rng.below(frames.size)
@@ -103,7 +103,7 @@ fn nested_runs(levels: Int, edit rng: random.Rng) -> List<Frame> {
   frames
 }
 
-test "the search agrees with a plain version on every short stack of two calls" {
+test "folding agrees with a plain version on every short stack of two calls" {
   for size in 0..=12 {
     for bits in 0..1 << size {
       frames = List.filled_by(size, at => Frame { function: "{(bits >> at) & 1}" })

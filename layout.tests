@@ -47,7 +47,7 @@ test "two hundred failures fit on one screen" {
     """
 }
 
-test "the text agrees with a plain version" (sketches: List<Sketch>, more: List<Sketch>) {
+test "the full report agrees with a plain version" (sketches: List<Sketch>, more: List<Sketch>) {
   set_time_limit(120s)
   expect_plain_text(crowded_forest(sketches, more), [1, 2, 3, Int.max_value()])
 }
@@ -127,7 +127,9 @@ test "any options give a report, with at least one example" (
   )
 }
 
-test "no failures make a report too" { expect Report([]).full() == "no failures\n" }
+test "the report of no failures says that there are none" {
+  expect Report([]).full() == "no failures\n"
+}
 
 test "what only some of a group's errors have is counted" {
   failures = List.filled_by(3, at => Failure {
@@ -275,7 +277,7 @@ test "a heading has the pattern of its own group's messages" {
   ]
 }
 
-test "a wrapper's messages have no pattern if their code is exempt, or without the option" {
+test "a wrapper's messages have no pattern if their code is exempt, or without join_alike" {
   failures = [upload(1, refused()), upload(2, refused())]
   expect headings(Report(failures, join_alike: true))[0]
     == "error (x2): [UPLOAD] can't upload photo * (2 variants)"

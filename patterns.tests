@@ -23,7 +23,7 @@ test joined {
   ["port 1 refused"]                                  => none
 }
 
-test "a start or an ending stops at any ASCII punctuation, and nowhere else" {
+test "a pattern's start or ending stops at any ASCII punctuation, and nowhere else" {
   for mark in '!'..='~' {
     expected = if mark is '0'..='9' | 'a'..='z' | 'A'..='Z' { "no *" } else { "no 0{mark}*{mark}0" }
     expect joined(["no 0{mark}1{mark}0", "no 0{mark}2{mark}0"]) == expected

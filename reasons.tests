@@ -35,7 +35,7 @@ test "a tie goes to the reason that was seen first, even if its root causes are 
     == ["try *", "disk full"]
 }
 
-test "without the option there are no reasons" {
+test "without join_alike there are no reasons" {
   failures = [caused_by("failed", ["try 1", "try 2"])]
   expect Report(failures).reasons.is_empty()
   expect Report(failures, exempt_codes: ["HTTP"]).reasons.is_empty()

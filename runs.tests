@@ -30,7 +30,7 @@ test "each run of a short stack is found once" {
   }
 }
 
-test "so is each run of a stack that keeps copying its last frames" (seed: u64) {
+test "each run of a stack that keeps copying its last frames is found once" (seed: u64) {
   var rng = random.new(seed), frames = List<Frame>()
   for _ in 0..10 {
     frames.push(Frame { function: "{rng.below(3)}" })

@@ -93,7 +93,7 @@ test "a cycle that starts and ends with the same frame is shown once" {
     """
 }
 
-test "so is a long one" {
+test "a long cycle that starts and ends with the same frame is shown once" {
   cycle = calls("eval {List.filled_by(100, at => "f{at}").join(" ")} eval eval")
   expect details([Failure { message: "too deep", frames: cycle + cycle }]).lines().last()
     == "206 frames: 103 shown, 103 folded"
