@@ -34,9 +34,9 @@
 - A group's stacks have headings, numbered from 1, unless all its errors have the same stack. Errors
   with no frames have no heading, and don't use up a number or an example.
 - The shared frames are the outermost ones that equal the enclosing error's in function, file and
-  line. Their line points to the enclosing group's shown stack that ends in the most of them. Those
-  that it lacks are printed after the cause's own, and recursion is folded across both. If no shown
-  stack ends in any, they're all printed, and there's no such line.
+  line. Their line points to the enclosing group's shown stack that ends in the most of them, the
+  first on a tie. Those that it lacks are printed after the cause's own, and recursion is folded
+  across both. If no shown stack ends in any, they're all printed, and there's no such line.
 - Repeats are folded only if they're adjacent, and only if that hides at least two frames. In "the last
   5 frames repeat", those five include any that were just folded.
 - If several ways to fold a stack show equally few frames, each count comes as early as it can, and
