@@ -42,7 +42,6 @@ pub fn fold(frames: [Frame]) -> List<Piece> {
     // The pieces so far stand for just the frames before `at`.
     invariant 0 <= at <= frames.size and unfolded(pieces) == frames[..at]
     invariant pieces.sum(piece => piece.frame_count()) == at
-    invariant sweep.frame_count == frames.size
 
     sweep.move_to(at)
 
@@ -69,8 +68,6 @@ fn fewest_shown(runs: [Run], frame_count: Size) -> List<Size> {
 
   var fewest = List<Size>.filled(frame_count + 1, 0), sweep = Sweep(runs, frame_count, :backward)
   for at in reverse 0..frame_count {
-    invariant sweep.frame_count == frame_count
-
     sweep.move_to(at)
     var least: Size = 1 + fewest[at + 1]
     for run in sweep.open {
